@@ -5,7 +5,9 @@ import server/http { Created, Reply, Request, Response, SignedIn }
 import server/private_rows { Private }
 import server/verbs { Verbs }
 import ./slicing { Height, Slicing }
+import ./spans { Span }
 import ./state { database, Submission, Title }
+import ./strip { Comment, Flaw, Strip }
 
 pub fn add_routes(edit router: http.Router<Text>) {
   router.with(http.Options { max_body: 16 << 20, cpu: 2s }, group => {
@@ -14,7 +16,17 @@ pub fn add_routes(edit router: http.Router<Text>) {
 }
 
 type SliceHeights = List<Height> where 1 <= it.size <= 10_000
-data NewEpisode { title: Title, slice_heights: SliceHeights }
+type Spans = List<Span> where it.size <= 2_000
+type Comments = List<Comment> where it.size <= 50_000
+
+// The lists have no defaults, so that an export that forgot its balloons isn't cut through them.
+data NewEpisode {
+  title: Title,
+  slice_heights: SliceHeights,
+  panels: Spans,
+  balloons: Spans,
+  comments: Comments,
+}
 
 type NewEpisodes = List<NewEpisode> where 1 <= it.size <= 100
 data NewBatch is Json { episodes: NewEpisodes }
@@ -27,19 +39,34 @@ fn submit(caller: SignedIn<Text>, request: Request, new: NewBatch) -> Response {
   database.write(request, caller, (state, tx) => {
     batch = tx.new_id()
     var episodes = List<Summary>()
-    for sent in new.episodes {
-      old_slices =
-        Slicing.of_heights(sent.slice_heights) else fail error.bad_request("the strip is too tall")
+    for index, sent in new.episodes {
       id = tx.new_id()
-      state.episodes.insert(id, Private(tx.user_id, Submission {
-        batch,
-        title: sent.title,
-        old_slices,
-      }))
-
+      submission = Submission { batch, title: sent.title, strip: sent.to_strip(index) }
+      state.episodes.insert(id, Private(tx.user_id, submission))
       episodes.push(Summary { id, title: sent.title })
     }
 
     Created(BatchResponse { id: batch, episodes }).respond()
   })
+}
+
+// `index` is the episode's place in its batch, by which an error names it.
+fn NewEpisode.to_strip(self, index: Size) -> Strip {
+  old_slices = Slicing.of_heights(@slice_heights)
+    else fail invalid(index, "slice_heights", "must add up to at most {slicing.max_strip_height}")
+
+  Strip(old_slices, @panels, @balloons, @comments) catch flaw { fail refusal_for(index, flaw) }
+}
+
+fn refusal_for(index: Size, flaw: Flaw) -> error.Error {
+  match flaw {
+    :panel_off_strip(i) => invalid(index, "panels[{i}]", "ends below the strip")
+    :balloon_off_strip(i) => invalid(index, "balloons[{i}]", "ends below the strip")
+    :comment_off_slice(i) => invalid(index, "comments[{i}]", "isn't inside its slice")
+    :comment_id_repeated(i) => invalid(index, "comments[{i}].id", "is used by an earlier comment")
+  }
+}
+
+fn invalid(index: Size, field: Str, take reason: error.Sentence) -> error.Error {
+  error.with_field(error.bad_request(reason), "episodes[{index}].{field}")
 }

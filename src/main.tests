@@ -14,23 +14,51 @@ fn log_in(name: Str) -> TestClient {
     .with_login(anonymous().post("/login", "name={name}&password={name}+password", :form))
 }
 
-const one_episode = `{"episodes":[{"title":"1화","slice_heights":[1500,1500]}]}`
+// The second panel is taller than a new slice, and has a balloon on it.
+const sample_episode = `{"title":"1화","slice_heights":[1500,900],`
+  + `"panels":[{"top":0,"bottom":900},{"top":900,"bottom":2400}],`
+  + `"balloons":[{"top":1800,"bottom":2000}],`
+  + `"comments":[{"id":"c1","slice":1,"x":40,"y":450}]}`
+
+fn submit(dev: TestClient, episodes: [Text]) -> Reply {
+  dev.post("/batches", `{"episodes":[` + episodes.join(",") + `]}`)
+}
 
 test "a batch is saved once for each idempotency key, even across a crash" with scenarios {
   with_server(() => {
     dev = sign_up("dev").with_header("idempotency-key", "k")
-    first = dev.post("/batches", one_episode)
+    first = submit(dev, [sample_episode])
     expect first.status() == 201 and first.text_at("episodes.0.title") == "1화"
 
     kill()
     start([])
-    expect dev.post("/batches", one_episode).body == first.body
+    expect submit(dev, [sample_episode]).body == first.body
+  })
+}
+
+test "an invalid episode is refused, with the field that's wrong" with scenarios {
+  with_server(() => {
+    dev = sign_up("dev")
+    for (valid, invalid, field) in [
+      ("[1500,900]", "[]", "slice_heights"),
+      ("[1500,900]", "[1500,0,900]", "slice_heights[1]"),
+      ("[1500,900]", "[1500,999000]", "slice_heights"),
+      ("2400", "2401", "panels[1]"),
+      ("2000", "2401", "balloons[0]"),
+      ("2000", "1800", "balloons[0]"),
+      ("450", "900", "comments[0]"),
+      ("450", "-1", "comments[0].y"),
+      ("450", `450},{"id":"c1","slice":0,"x":0,"y":0`, "comments[1].id"),
+    ] {
+      reply = submit(dev, [sample_episode, sample_episode.replace(valid, invalid)])
+      expect reply.status() == 400 and reply.text_at("field") == "episodes[1].{field}"
+    }
   })
 }
 
 fn set_up_customer(name: Str) -> Customer {
   (dev, spare) = (sign_up(name), log_in(name))
-  expect dev.post("/batches", one_episode).status() == 201
+  expect submit(dev, [sample_episode]).status() == 201
   Customer { people: [dev], leavers: [(spare, spare.new_request("POST", "/logout", ""))] }
 }
 

@@ -1,5 +1,6 @@
 // These tests break each rule in `State.rules` on purpose. The routes never do, so nothing else
 // would notice if a rule were weakened or removed.
+import ./samples { stacked }
 
 // Returns whether the rules let `user_id` make this edit, to a State in which Dev has one episode.
 fn is_allowed(user_id: Str, make_edit: fn(edit State)) -> Bool {
@@ -12,8 +13,8 @@ fn is_allowed(user_id: Str, make_edit: fn(edit State)) -> Bool {
 }
 
 fn add_episode(edit state: State, id: Str) {
-  old_slices = Slicing.of_heights([100]) else panic("this height fits")
-  state.episodes.put(id, Private("dev", Submission { batch: "batch", title: "1화", old_slices }))
+  strip = Strip(stacked([100]))
+  state.episodes.put(id, Private("dev", Submission { batch: "batch", title: "1화", strip }))
 }
 
 test "only its developer can add or remove an episode" {
