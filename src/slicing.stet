@@ -36,3 +36,15 @@ pub fn Slicing.count(self) -> Size { @edges.size - 1 }
 
 // The height of the whole strip.
 pub fn Slicing.height(self) -> Height { @edges[@edges.size - 1] }
+
+pub spec fn Slicing.fits(self, max_height: Int) -> Bool {
+  every i in 1..@edges.size { @edges[i] - @edges[i - 1] <= max_height }
+}
+
+// Returns the slice that has this row.
+pub fn Slicing.slice_at(self, row: Row) -> Size {
+  require row < @height()
+  claim result < @count() and @edges[result] <= row < @edges[result + 1]
+
+  @edges.partition_point(edge => edge <= row) - 1
+}

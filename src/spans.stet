@@ -1,8 +1,52 @@
 // Bands of rows, such as panels and balloons. Cuts run right across the strip, so their widths
 // don't matter.
 import json { Json }
-import ./slicing { Row }
+import ./slicing { Height, Row }
 
 // The rows from `top` up to, and not including, `bottom`.
 pub data Span { top: Row, bottom: Row } where top < bottom, "must have its top above its bottom"
 pub Span is Json
+
+// A cut along a span's top or bottom edge leaves it whole.
+pub fn Span.is_crossed_at(self, cut: Int) -> Bool {
+  // It's crossed if it has both the row above the cut and the row below.
+  claim result == (@top <= cut - 1 < @bottom and @top <= cut < @bottom)
+
+  @top < cut < @bottom
+}
+
+pub spec fn crosses_any(spans: [Span], cut: Int) -> Bool {
+  any span in spans { span.top < cut < span.bottom }
+}
+
+// Says for each row from 0 through `height` whether a cut there would cross one of the spans. They
+// may overlap, and come in any order.
+pub fn crossed_rows(spans: [Span], height: Height) -> List<Bool> {
+  require every span in spans { span.bottom <= height }
+  claim result.size == height + 1
+  claim every row in 0..result.size { result[row] == crosses_any(spans, row) }
+
+  // The lowest bottom of the spans that start at each row.
+  var bottoms = List.filled(height + 1, 0)
+  for i, span in spans {
+    invariant every done in spans[..i] { done.bottom <= bottoms[done.top] }
+    invariant every top, bottom in bottoms {
+      bottom == 0 or any done in spans { done.top == top and done.bottom == bottom }
+    }
+
+    bottoms[span.top] = max(bottoms[span.top], span.bottom)
+  }
+
+  var crossed = List<Bool>(), reach = 0
+  for row, bottom in bottoms {
+    invariant every span in spans { span.top >= row or span.bottom <= reach }
+    invariant reach == 0 or any span in spans { span.top < row and span.bottom == reach }
+    invariant crossed.size == row
+    invariant every above in 0..row { crossed[above] == crosses_any(spans, above) }
+
+    crossed.push(reach > row)
+    reach = max(reach, bottom)
+  }
+
+  crossed
+}
