@@ -16,6 +16,13 @@ pub type Slicing { pub readonly edges: List<Row> }
 
 pub Slicing is store.Row
 
+pub fn Slicing.of_edges(take edges: List<Row>) -> Slicing {
+  require edges.size >= 2 and edges[0] == 0
+  require every i in 1..edges.size { edges[i - 1] < edges[i] }
+
+  Slicing { edges }
+}
+
 // Stacks slices of these heights. Returns none if there are none, or the strip would be too tall.
 pub fn Slicing.of_heights(heights: [Height]) -> Slicing? {
   claim (result is not none) == (1 <= heights.sum() <= max_strip_height)

@@ -1,0 +1,87 @@
+import random
+import ./obstacles
+import ./samples { span }
+
+const usual = Limits { max_height: 1000, min_height: 300 }
+
+test "a strip that fits is one slice, however short" {
+  height = each(1, 299, 1000)
+  expect best_slicing(height, [], [], usual).edges == [0, height]
+}
+
+test "cuts go in the blank space between panels" {
+  panels = [span(0, 600), span(650, 1400), span(1450, 2000)]
+  expect best_slicing(2000, panels, [], usual).edges == [0, 650, 1450, 2000]
+}
+
+test "an earlier cut moves up so that the last slice isn't tiny" {
+  expect best_slicing(2010, [], [], usual).edges == [0, 1000, 1710, 2010]
+}
+
+test "a tiny slice is better than a cut panel, and is as tall as it can be" {
+  panels = [span(0, 990), span(1030, 2020)]
+  expect best_slicing(2020, panels, [], usual).edges == [0, 990, 1030, 2020]
+}
+
+test "a panel that's too tall is cut clear of its balloon" {
+  expect best_slicing(1500, [span(0, 1500)], [span(800, 1100)], usual).edges == [0, 800, 1500]
+}
+
+// The model below follows README.md's words, and calls none of the planner's code.
+
+fn model_crosses(spans: [Span], cut: Int) -> Bool {
+  spans.any(band => band.top <= cut - 1 and cut <= band.bottom - 1)
+}
+
+// Returns none if these edges aren't allowed.
+fn model_cost(
+  edges: [Row],
+  panels: [Span],
+  balloons: [Span],
+  limits: Limits,
+) -> (Int, Int, Int, Int)? {
+  heights = List.filled_by(edges.size - 1, i => edges[i + 1] - edges[i])
+  if heights.any(height => height > limits.max_height) { return none }
+  if edges.any(edge => model_crosses(balloons, edge)) { return none }
+
+  tiny = heights.filter(height => height < limits.min_height)
+  panel_cuts = edges.count(edge => model_crosses(panels, edge))
+  (panel_cuts, tiny.size, tiny.sum(height => limits.min_height - height), heights.size)
+}
+
+fn every_slicing(height: Height) -> List<List<Row>> {
+  var slicings: List<List<Row>> = [[0]]
+  for row in 1..height {
+    var with_cut = copy slicings
+    for edit edges in with_cut { edges.push(row) }
+    slicings.append(with_cut)
+  }
+
+  for edit edges in slicings { edges.push(height) }
+  slicings
+}
+
+fn random_spans(edit rng: random.Rng, height: Height) -> List<Span> {
+  List.filled_by(rng.below(4), _ => {
+    top = rng.below(height)
+    span(top, top + 1 + rng.below(min(height - top, 6)))
+  })
+}
+
+test "no slicing of a small strip is better, and it has an obstacle only if none is allowed" {
+  var rng = random.new(1)
+  height = each(1..=12)
+  slicings = every_slicing(height)
+  for _ in 0..300 {
+    (panels, balloons) = (random_spans(edit rng, height), random_spans(edit rng, height))
+    max_height = 1 + rng.below(7)
+    limits = Limits { max_height, min_height: 1 + rng.below(max_height) }
+
+    least = slicings.filter_map(edges => model_cost(edges, panels, balloons, limits)).min()
+    expect obstacles.find(height, balloons, max_height).is_empty() == (least is not none)
+    if least is not none {
+      chosen = best_slicing(height, panels, balloons, limits)
+      expect model_cost(chosen.edges, panels, balloons, limits) == least
+    }
+  }
+}
