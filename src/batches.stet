@@ -4,16 +4,22 @@ import json { Json }
 import server/http { Created, Reply, Request, Response, SignedIn }
 import server/private_rows { Private }
 import server/verbs { Verbs }
+import ./episode { Episode }
+import ./planner { Limits }
 import ./slicing { Height, Slicing }
 import ./spans { Span }
 import ./state { database, Submission, Title }
 import ./strip { Comment, Flaw, Strip }
+import ./views { Summary }
 
 pub fn add_routes(edit router: http.Router<Text>) {
   router.with(http.Options { max_body: 16 << 20, cpu: 2s }, group => {
     group.write("POST /batches", submit)
   })
 }
+
+// This keeps a plan to some 20,000 slices at most.
+const least_max_height = 100
 
 type SliceHeights = List<Height> where 1 <= it.size <= 10_000
 type Spans = List<Span> where it.size <= 2_000
@@ -29,25 +35,38 @@ data NewEpisode {
 }
 
 type NewEpisodes = List<NewEpisode> where 1 <= it.size <= 100
-data NewBatch is Json { episodes: NewEpisodes }
+data NewBatch is Json { limits: Limits, episodes: NewEpisodes }
 
-data Summary { id: Text, title: Text }
 data BatchResponse is Json { id: Text, episodes: List<Summary> }
 
 // Saves every episode of the batch, or none if one of them is invalid.
 fn submit(caller: SignedIn<Text>, request: Request, new: NewBatch) -> Response {
+  if new.limits.max_height < least_max_height {
+    fail error.with_field(
+      error.bad_request("must be at least {least_max_height}"),
+      "limits.max_height",
+    )
+  }
+
+  // Planning comes before the change, since other writers wait for that.
+  planned = request.compute(() => new.plan())
   database.write(request, caller, (state, tx) => {
     batch = tx.new_id()
     var episodes = List<Summary>()
     for index, sent in new.episodes {
       id = tx.new_id()
-      submission = Submission { batch, title: sent.title, strip: sent.to_strip(index) }
+      submission = Submission { batch, title: sent.title, episode: planned[index] }
+      episodes.push(views.summary(id, submission))
       state.episodes.insert(id, Private(tx.user_id, submission))
-      episodes.push(Summary { id, title: sent.title })
     }
 
     Created(BatchResponse { id: batch, episodes }).respond()
   })
+}
+
+fn NewBatch.plan(self) -> List<Episode> {
+  strips = List.filled_by(@episodes.size, index => @episodes[index].to_strip(index))
+  strips.map(strip => Episode(strip, @limits))
 }
 
 // `index` is the episode's place in its batch, by which an error names it.

@@ -8,14 +8,21 @@ import server/auth
 import server/config
 import server/http
 import server/members
+import server/private_rows
 import server/saved_state
+import ./access
 import ./accounts
 import ./batches
+import ./episode_routes
 import ./state { database }
+
+// A saved episode can only be read through this one function, whose claim says who by.
+claim never uses private_rows.read_as except [access.Viewer.open]
 
 fn add_routes(edit router: http.Router<Text>) {
   accounts.add_routes(edit router)
   batches.add_routes(edit router)
+  episode_routes.add_routes(edit router)
   router.health("/healthz", () => true)
 }
 

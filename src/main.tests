@@ -20,8 +20,49 @@ const sample_episode = `{"title":"1화","slice_heights":[1500,900],`
   + `"balloons":[{"top":1800,"bottom":2000}],`
   + `"comments":[{"id":"c1","slice":1,"x":40,"y":450}]}`
 
-fn submit(dev: TestClient, episodes: [Text]) -> Reply {
-  dev.post("/batches", `{"episodes":[` + episodes.join(",") + `]}`)
+const usual_limits = `{"max_height":1000,"min_height":300}`
+
+fn submit(dev: TestClient, episodes: [Text], limits: Str = usual_limits) -> Reply {
+  dev.post("/batches", `{"limits":` + limits + `,"episodes":[` + episodes.join(",") + `]}`)
+}
+
+// Submits one episode, and returns its path.
+fn submitted(dev: TestClient, episode: Str = sample_episode) -> Text {
+  "/episodes/" + submit(dev, [episode]).text_at("episodes.0.id")
+}
+
+// Its balloon is taller than a new slice.
+const held_episode: Text = sample_episode.replace("1800", "999")
+
+test "each episode of a batch is planned or held by itself" with scenarios {
+  with_server(() => {
+    dev = sign_up("dev")
+    batch = submit(dev, [held_episode, sample_episode])
+
+    held = dev.get("/episodes/" + batch.text_at("episodes.0.id"))
+    expect held.text_at("status") == "held" and not held.contains("cuts")
+    expect held.json_at("obstacles") == `[{"top":999,"bottom":2000}]`
+
+    planned = dev.get("/episodes/" + batch.text_at("episodes.1.id"))
+    expect planned.text_at("status") == "in_review" and planned.json_at("cuts") == "[900,1800]"
+  })
+}
+
+test "limits that are out of range or contradict each other are refused" with scenarios {
+  with_server(() => {
+    dev = sign_up("dev")
+    expect submit(dev, [sample_episode], `{"max_height":100,"min_height":100}`).status() == 201
+    expect submit(dev, [sample_episode], `{"max_height":100,"min_height":101}`).status() == 400
+    expect submit(dev, [sample_episode], `{"max_height":99,"min_height":1}`).status() == 400
+  })
+}
+
+test "an episode is hidden from other members" with scenarios {
+  with_server(() => {
+    episode = submitted(sign_up("dev"))
+    expect sign_up("stranger").get(episode).status() == 404
+    expect anonymous().get(episode).status() == 401
+  })
 }
 
 test "a batch is saved once for each idempotency key, even across a crash" with scenarios {

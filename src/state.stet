@@ -2,12 +2,12 @@
 import server/private_rows { Private }
 import server/saved_state { Tx }
 import server/store
-import ./strip { Strip }
+import ./episode { Episode }
 
 pub type Title = Text where 1 <= it.char_count() <= 200
 
 // An episode that a developer has submitted.
-pub data Submission { batch: Text, title: Title, strip: Strip }
+pub data Submission { batch: Text, title: Title, episode: Episode }
 
 // The key is the episode's id, and the row's owner is its developer.
 pub type State { pub episodes: store.Table<Text, Private<Submission>> = store.Table() }

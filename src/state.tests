@@ -1,6 +1,8 @@
 // These tests break each rule in `State.rules` on purpose. The routes never do, so nothing else
 // would notice if a rule were weakened or removed.
+import ./planner { Limits }
 import ./samples { stacked }
+import ./strip { Strip }
 
 // Returns whether the rules let `user_id` make this edit, to a State in which Dev has one episode.
 fn is_allowed(user_id: Str, make_edit: fn(edit State)) -> Bool {
@@ -13,8 +15,8 @@ fn is_allowed(user_id: Str, make_edit: fn(edit State)) -> Bool {
 }
 
 fn add_episode(edit state: State, id: Str) {
-  strip = Strip(stacked([100]))
-  state.episodes.put(id, Private("dev", Submission { batch: "batch", title: "1화", strip }))
+  episode = Episode(Strip(stacked([100])), Limits { max_height: 60, min_height: 10 })
+  state.episodes.put(id, Private("dev", Submission { batch: "batch", title: "1화", episode }))
 }
 
 test "only its developer can add or remove an episode" {

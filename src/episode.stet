@@ -1,0 +1,59 @@
+// An episode and its plan. The claims on Episode hold for every one that's ever stored.
+import server/store
+import ./obstacles { is_obstacle }
+import ./planner { Limits }
+import ./slicing { Row, Slicing }
+import ./spans { Span, crossed_rows, crosses_any }
+import ./strip { Strip }
+
+pub type Plan = held(obstacles: List<Span>) | sliced(slices: Slicing, panel_cuts: Set<Row>)
+
+pub type Episode { pub readonly strip: Strip, pub readonly limits: Limits, pub readonly plan: Plan }
+  claim is_sound(@plan, @strip, @limits)
+
+pub Episode is store.Row
+
+// The slices cover the strip within the height limit, no cut crosses a balloon, and the cuts that
+// cross a panel are the ones listed.
+spec fn is_sound(plan: Plan, strip: Strip, limits: Limits) -> Bool {
+  :sliced(slices, panel_cuts) = plan else return true
+  slices.height() == strip.height()
+    and slices.fits(limits.max_height)
+    and every edge in slices.edges { not crosses_any(strip.balloons, edge) }
+    and every edge in slices.edges { panel_cuts.has(edge) == crosses_any(strip.panels, edge) }
+}
+
+pub fn Episode.new(take strip: Strip, limits: Limits) -> Episode {
+  claim result.strip == strip and result.limits == limits
+
+  plan = plan_for(strip, limits)
+  Episode { strip, limits, plan }
+}
+
+fn plan_for(strip: Strip, limits: Limits) -> Plan {
+  claim is_sound(result, strip, limits)
+
+  // By `obstacles.no_way_around`, a held episode then can't be sliced in any way.
+  claim if result is :held(found) {
+    not found.is_empty() and every obstacle in found {
+      obstacle.bottom <= strip.height() and is_obstacle(obstacle, strip.balloons, limits.max_height)
+    }
+  }
+
+  found = obstacles.find(strip.height(), strip.balloons, limits.max_height)
+  if not found.is_empty() { return :held(found) }
+
+  slices = planner.best_slicing(strip.height(), strip.panels, strip.balloons, limits)
+  is_in_panel = crossed_rows(strip.panels, strip.height())
+  panel_cuts = Set.of(slices.edges.filter(edge => is_in_panel[edge]))
+  :sliced(slices, panel_cuts)
+}
+
+pub type Status = held | in_review | ready
+
+pub fn Episode.status(self) -> Status {
+  match @plan {
+    :held(_) => :held
+    :sliced(_, panel_cuts) => if panel_cuts.is_empty() { :ready } else { :in_review }
+  }
+}

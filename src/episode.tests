@@ -1,0 +1,20 @@
+import ./samples { span, stacked }
+
+fn planned(panels: [Span], balloons: [Span] = []) -> Episode {
+  Episode(Strip(stacked([3000]), panels, balloons), Limits { max_height: 1100, min_height: 300 })
+}
+
+test "an episode that's only cut in blank space is ready at once" {
+  expect planned([span(0, 1100), span(1100, 2000)]).status() == :ready
+}
+
+test "only the cuts through panels are put up for review" {
+  episode = planned([span(0, 1100), span(1100, 3000)])
+  expect episode.status() == :in_review
+  expect episode.plan == :sliced(stacked([1100, 1100, 800]), Set.of([Row(2200)]))
+}
+
+test "an episode that needs a cut through a balloon is held" {
+  episode = planned([], balloons: [span(100, 700), span(699, 1201)])
+  expect episode.status() == :held and episode.plan == :held([span(100, 1201)])
+}
