@@ -1,8 +1,8 @@
 // Who may do what. Handlers look inside rows only through these functions.
 import error
 import server/http
-import server/private_rows { Private }
-import ./state { State, Submission }
+import server/private_rows
+import ./state { EpisodeRow, State, Submission }
 
 // Who is asking.
 pub check Viewer { id: Text }
@@ -13,14 +13,37 @@ pub fn viewer_for(caller: http.SignedIn<Text>) -> Viewer {
   Viewer { id: caller.id }
 }
 
-// Returns none if the viewer may not see this episode.
-pub fn Viewer.open(self, row: Private<Submission>) -> Submission? {
-  claim (result is not none) == (@id == row.owner)
+// A member's part in one episode. They may have both.
+pub type Role = developer | artist
 
-  row.read(private_rows.read_as(@id))
+fn Viewer.has_role(self, role: Role, row: EpisodeRow) -> Bool {
+  match role {
+    :developer => @id == row.developer_id()
+    :artist => @id == row.artist_id
+  }
+}
+
+// Returns none if the viewer may not see this episode.
+pub fn Viewer.open(self, row: EpisodeRow) -> read Submission? {
+  claim (result is not none) == (@id == row.submission.owner or @id == row.artist_id)
+
+  if not (@has_role(:developer, row) or @has_role(:artist, row)) { return none }
+  row.submission.read(private_rows.read_as(row.developer_id()))
 }
 
 // Someone else's episode gets 404, as if it didn't exist.
 pub fn Viewer.find(self, state: State, id: Str) -> Submission {
-  error.found(@open(error.found(state.episodes.get(id))))
+  row = error.found(state.episodes.get(id))
+  error.found(@open(row))
+}
+
+// Returns the row of an episode in which the viewer has this role.
+pub fn Viewer.row_as(self, role: Role, state: State, id: Str) -> EpisodeRow {
+  row = error.found(state.episodes.get(id))
+  if @open(row) is none { fail error.not_found() }
+  if not @has_role(role, row) {
+    fail error.forbidden("only the episode's {role} may do that", code: "wrong_role")
+  }
+
+  row
 }

@@ -8,7 +8,7 @@ import ./episode { Episode }
 import ./planner { Limits }
 import ./slicing { Height, Slicing }
 import ./spans { Span }
-import ./state { database, Submission, Title }
+import ./state { database, EpisodeRow, Label, Submission, Title }
 import ./strip { Comment, Flaw, Strip }
 import ./views { Summary }
 
@@ -28,6 +28,7 @@ type Comments = List<Comment> where it.size <= 50_000
 // The lists have no defaults, so that an export that forgot its balloons isn't cut through them.
 data NewEpisode {
   title: Title,
+  artist: Text,  // a member's name
   slice_heights: SliceHeights,
   panels: Spans,
   balloons: Spans,
@@ -51,13 +52,17 @@ fn submit(caller: SignedIn<Text>, request: Request, new: NewBatch) -> Response {
   // Planning comes before the change, since other writers wait for that.
   planned = request.compute(() => new.plan())
   database.write(request, caller, (state, tx) => {
+    developer = tx.members.get(tx.user_id) else panic("the caller isn't a member")
     batch = tx.new_id()
     var episodes = List<Summary>()
     for index, sent in new.episodes {
+      artist = tx.members.by_name(sent.artist) else fail invalid(index, "artist", "isn't a member")
       id = tx.new_id()
-      submission = Submission { batch, title: sent.title, episode: planned[index] }
+      label = Label { batch, title: sent.title, developer: developer.name, artist: artist.name }
+      submission = Submission { label, episode: planned[index] }
       episodes.push(views.summary(id, submission))
-      state.episodes.insert(id, Private(tx.user_id, submission))
+      row = EpisodeRow { artist_id: artist.id, submission: Private(tx.user_id, submission) }
+      state.episodes.insert(id, row)
     }
 
     Created(BatchResponse { id: batch, episodes }).respond()

@@ -8,7 +8,12 @@ import ./strip { Strip }
 
 pub type Plan = held(obstacles: List<Span>) | sliced(slices: Slicing, panel_cuts: Set<Row>)
 
-pub type Episode { pub readonly strip: Strip, pub readonly limits: Limits, pub readonly plan: Plan }
+pub type Episode {
+  pub readonly strip: Strip,
+  pub readonly limits: Limits,
+  pub readonly plan: Plan,
+  pub readonly approved_cuts: Set<Row> = Set(),
+}
   claim is_sound(@plan, @strip, @limits)
 
 pub Episode is store.Row
@@ -24,7 +29,7 @@ spec fn is_sound(plan: Plan, strip: Strip, limits: Limits) -> Bool {
 }
 
 pub fn Episode.new(take strip: Strip, limits: Limits) -> Episode {
-  claim result.strip == strip and result.limits == limits
+  claim result.strip == strip and result.limits == limits and result.approved_cuts.is_empty()
 
   plan = plan_for(strip, limits)
   Episode { strip, limits, plan }
@@ -54,6 +59,23 @@ pub type Status = held | in_review | ready
 pub fn Episode.status(self) -> Status {
   match @plan {
     :held(_) => :held
-    :sliced(_, panel_cuts) => if panel_cuts.is_empty() { :ready } else { :in_review }
+    :sliced(_, panel_cuts) => if @approved_cuts.has_all(panel_cuts) { :ready } else { :in_review }
   }
+}
+
+pub type Refusal = held | not_a_panel_cut(Row)
+
+// Records that the artist is content with these cuts. If one is refused, none is approved.
+pub fn Episode.approve(edit self, cuts: [Row]) {
+  claim identical(self, Episode { ..old self, approved_cuts: @approved_cuts })
+  claim every cut: Row {
+    @approved_cuts.has(cut) == ((old @approved_cuts).has(cut) or (succeeds and cuts.has(cut)))
+  }
+
+  :sliced(_, panel_cuts) = @plan else fail Refusal.held
+  if cuts.first_where(cut => not panel_cuts.has(cut)) is some(stray) {
+    fail Refusal.not_a_panel_cut(stray)
+  }
+
+  @approved_cuts.extend(cuts)
 }

@@ -18,3 +18,18 @@ test "an episode that needs a cut through a balloon is held" {
   episode = planned([], balloons: [span(100, 700), span(699, 1201)])
   expect episode.status() == :held and episode.plan == :held([span(100, 1201)])
 }
+
+test "an episode is ready once every panel cut is approved" {
+  var episode = planned([span(0, 3000)])
+  episode.approve([2200, 2200])
+  expect episode.status() == :in_review
+  episode.approve([1100])
+  expect episode.status() == :ready
+}
+
+test "only a cut through a panel can be approved" {
+  var episode = planned([span(1100, 3000)])
+  stray: Row = each(0, 1100, 2199, 3000, 3001)
+  expect episode.approve([2200, stray]) fails :not_a_panel_cut(_)
+  expect episode.approved_cuts.is_empty()
+}

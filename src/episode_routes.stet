@@ -1,12 +1,66 @@
 // The routes for episodes that have been submitted.
-import server/http { Request, SignedIn }
+import error
+import json { Json }
+import server/http { Request, Response, SignedIn }
+import server/private_rows { Private }
 import server/verbs { Verbs }
-import ./access
+import ./access { Role }
+import ./episode { Episode, Refusal }
+import ./slicing { Row }
 import ./state { database }
 import ./views
 
-pub fn add_routes(edit router: http.Router<Text>) { router.read("GET /episodes/:id", show) }
+pub fn add_routes(edit router: http.Router<Text>) {
+  router.read("GET /episodes/:id", show)
+  router.read("GET /episodes/:id/review", show_review)
+
+  // This has room to approve every cut of the tallest strip at once.
+  router.with(http.Options { max_body: 1 << 20 }, group => {
+    group.write("POST /episodes/:id/approvals", approve)
+  })
+}
 
 fn show(caller: SignedIn<Text>, request: Request, id: Str) -> views.Details {
   database.read(request, state => views.details(id, access.viewer_for(caller).find(state, id)))
+}
+
+fn show_review(caller: SignedIn<Text>, request: Request, id: Str) -> views.Review {
+  database.read(request, state => views.review(access.viewer_for(caller).find(state, id).episode))
+}
+
+data Approval is Json { cuts: List<Row> }
+
+fn approve(caller: SignedIn<Text>, request: Request, id: Str, approval: Approval) -> Response {
+  change_episode(caller, request, id, :artist, episode => {
+    episode.approve(approval.cuts) catch refusal { fail conflict_for(refusal) }
+    http.json_of(200, views.review(episode))
+  })
+}
+
+// Checks the caller's role, edits the episode and saves it, all in one change.
+fn change_episode(
+  caller: SignedIn<Text>,
+  request: Request,
+  id: Str,
+  role: Role,
+  change: pure fn(edit Episode) -> Response fails error.Error,
+) -> Response {
+  database.write(request, caller, (state, _) => {
+    viewer = access.viewer_for(caller)
+    var row = viewer.row_as(role, state, id)
+    var submission = copy error.found(viewer.open(row))
+    response = change(edit submission.episode)
+    row.submission = Private(row.developer_id(), submission)
+    state.episodes.put(id, row)
+    response
+  })
+}
+
+fn conflict_for(refusal: Refusal) -> error.Error {
+  match refusal {
+    :held => error.conflict("the episode is held", code: "held")
+    :not_a_panel_cut(row) => {
+      error.conflict("no cut crosses a panel at row {row}", code: "not_a_panel_cut")
+    }
+  }
 }

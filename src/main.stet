@@ -16,8 +16,8 @@ import ./batches
 import ./episode_routes
 import ./state { database }
 
-// A saved episode can only be read through this one function, whose claim says who by.
-claim never uses private_rows.read_as except [access.Viewer.open]
+// A saved episode can only be read by the rules, and through `open`, whose claim says who by.
+claim never uses private_rows.read_as except [access.Viewer.open, state.State.rules]
 
 fn add_routes(edit router: http.Router<Text>) {
   accounts.add_routes(edit router)

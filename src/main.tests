@@ -5,6 +5,11 @@ import server/scenarios { Reply, TestClient, anonymous, as_user, kill, start }
 
 fn with_server(scenario: fn()) { scenarios.run(main, scenario) }
 
+// Runs a scenario with a developer, and with the artist whom the sample episode names.
+fn with_team(scenario: fn(TestClient, TestClient)) {
+  with_server(() => scenario(sign_up("dev"), sign_up("mina")))
+}
+
 fn sign_up(name: Str) -> TestClient {
   as_user(name).with_login(anonymous().post("/join", "name={name}&password={name}+password", :form))
 }
@@ -15,7 +20,7 @@ fn log_in(name: Str) -> TestClient {
 }
 
 // The second panel is taller than a new slice, and has a balloon on it.
-const sample_episode = `{"title":"1화","slice_heights":[1500,900],`
+const sample_episode = `{"title":"1화","artist":"mina","slice_heights":[1500,900],`
   + `"panels":[{"top":0,"bottom":900},{"top":900,"bottom":2400}],`
   + `"balloons":[{"top":1800,"bottom":2000}],`
   + `"comments":[{"id":"c1","slice":1,"x":40,"y":450}]}`
@@ -35,8 +40,7 @@ fn submitted(dev: TestClient, episode: Str = sample_episode) -> Text {
 const held_episode: Text = sample_episode.replace("1800", "999")
 
 test "each episode of a batch is planned or held by itself" with scenarios {
-  with_server(() => {
-    dev = sign_up("dev")
+  with_team((dev, _) => {
     batch = submit(dev, [held_episode, sample_episode])
 
     held = dev.get("/episodes/" + batch.text_at("episodes.0.id"))
@@ -49,38 +53,38 @@ test "each episode of a batch is planned or held by itself" with scenarios {
 }
 
 test "limits that are out of range or contradict each other are refused" with scenarios {
-  with_server(() => {
-    dev = sign_up("dev")
+  with_team((dev, _) => {
     expect submit(dev, [sample_episode], `{"max_height":100,"min_height":100}`).status() == 201
     expect submit(dev, [sample_episode], `{"max_height":100,"min_height":101}`).status() == 400
     expect submit(dev, [sample_episode], `{"max_height":99,"min_height":1}`).status() == 400
   })
 }
 
-test "an episode is hidden from other members" with scenarios {
-  with_server(() => {
-    episode = submitted(sign_up("dev"))
+test "an episode is shown to its artist, and hidden from other members" with scenarios {
+  with_team((dev, artist) => {
+    episode = submitted(dev)
+    expect artist.get(episode).status() == 200
     expect sign_up("stranger").get(episode).status() == 404
     expect anonymous().get(episode).status() == 401
   })
 }
 
 test "a batch is saved once for each idempotency key, even across a crash" with scenarios {
-  with_server(() => {
-    dev = sign_up("dev").with_header("idempotency-key", "k")
-    first = submit(dev, [sample_episode])
+  with_team((dev, _) => {
+    keyed = dev.with_header("idempotency-key", "k")
+    first = submit(keyed, [sample_episode])
     expect first.status() == 201 and first.text_at("episodes.0.title") == "1화"
 
     kill()
     start([])
-    expect submit(dev, [sample_episode]).body == first.body
+    expect submit(keyed, [sample_episode]).body == first.body
   })
 }
 
 test "an invalid episode is refused, with the field that's wrong" with scenarios {
-  with_server(() => {
-    dev = sign_up("dev")
+  with_team((dev, _) => {
     for (valid, invalid, field) in [
+      ("mina", "nobody", "artist"),
       ("[1500,900]", "[]", "slice_heights"),
       ("[1500,900]", "[1500,0,900]", "slice_heights[1]"),
       ("[1500,900]", "[1500,999000]", "slice_heights"),
@@ -97,15 +101,40 @@ test "an invalid episode is refused, with the field that's wrong" with scenarios
   })
 }
 
+test "the artist inspects the cuts through panels, and nobody else can approve them"
+    with scenarios {
+  with_team((dev, artist) => {
+    episode = submitted(dev)
+    review = artist.get("{episode}/review")
+    expect review.json_at("cuts") == `[{"row":1800,"is_approved":false}]`
+    expect review.json_at("panels") == `[{"index":1,"top":900,"bottom":2400}]`
+
+    expect dev.post("{episode}/approvals", `{"cuts":[1800]}`).status() == 403
+    expect sign_up("stranger").post("{episode}/approvals", `{"cuts":[1800]}`).status() == 404
+    stray = artist.post("{episode}/approvals", `{"cuts":[1800,900]}`)
+    expect stray.status() == 409 and stray.text_at("error") == "not_a_panel_cut"
+    expect dev.get(episode).text_at("status") == "in_review"
+
+    approved = artist.post("{episode}/approvals", `{"cuts":[1800]}`)
+    expect approved.json_at("cuts") == `[{"row":1800,"is_approved":true}]`
+    expect dev.get(episode).text_at("status") == "ready"
+  })
+}
+
+// A customer is a developer and their artist.
 fn set_up_customer(name: Str) -> Customer {
-  (dev, spare) = (sign_up(name), log_in(name))
-  expect submit(dev, [sample_episode]).status() == 201
-  Customer { people: [dev], leavers: [(spare, spare.new_request("POST", "/logout", ""))] }
+  (dev, spare, artist) = (sign_up(name), log_in(name), sign_up("{name}_artist"))
+  sent = sample_episode.replace("mina", "{name}_artist").replace("1화", "{name}'s episode")
+  episode = submitted(dev, sent)
+  expect artist.post("{episode}/approvals", `{"cuts":[1800]}`).status() == 200
+  Customer { people: [dev, artist], leavers: [(spare, spare.new_request("POST", "/logout", ""))] }
 }
 
 test "each route keeps customers apart" with scenarios {
   set_time_limit(5m)
-  access_test.run(with_server, set_up_customer)
+
+  // A developer may name any member as an artist.
+  access_test.run(with_server, set_up_customer, [:shared_input("POST /batches", "artist")])
 }
 
 // This fails if a generated request breaks a rule in state.stet, causes a panic or gets a 500.

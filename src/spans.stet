@@ -1,22 +1,21 @@
 // Bands of rows, such as panels and balloons. Cuts run right across the strip, so their widths
 // don't matter.
 import json { Json }
-import ./slicing { Height, Row }
+import ./slicing { Height, Row, Slicing }
 
 // The rows from `top` up to, and not including, `bottom`.
 pub data Span { top: Row, bottom: Row } where top < bottom, "must have its top above its bottom"
 pub Span is Json
 
 // A cut along a span's top or bottom edge leaves it whole.
-pub fn Span.is_crossed_at(self, cut: Int) -> Bool {
-  // It's crossed if it has both the row above the cut and the row below.
-  claim result == (@top <= cut - 1 < @bottom and @top <= cut < @bottom)
-
-  @top < cut < @bottom
-}
-
 pub spec fn crosses_any(spans: [Span], cut: Int) -> Bool {
   any span in spans { span.top < cut < span.bottom }
+}
+
+pub fn Span.is_cut_by(self, slices: Slicing) -> Bool {
+  require @bottom <= slices.height()
+
+  slices.slice_at(@top) != slices.slice_at(@bottom - 1)
 }
 
 // Says for each row from 0 through `height` whether a cut there would cross one of the spans. They

@@ -6,11 +6,17 @@ import ./episode { Episode }
 
 pub type Title = Text where 1 <= it.char_count() <= 200
 
-// An episode that a developer has submitted.
-pub data Submission { batch: Text, title: Title, episode: Episode }
+// What people know an episode by. `developer` and `artist` are members' names.
+pub data Label { batch: Text, title: Title, developer: Text, artist: Text }
 
-// The key is the episode's id, and the row's owner is its developer.
-pub type State { pub episodes: store.Table<Text, Private<Submission>> = store.Table() }
+pub data Submission { label: Label, episode: Episode }
+
+// A submission, with the members who may see it. Its owner is its developer.
+pub data EpisodeRow { artist_id: Text, submission: Private<Submission> }
+
+pub fn EpisodeRow.developer_id(self) -> Str { @submission.owner }
+
+pub type State { pub episodes: store.Table<Text, EpisodeRow> = store.Table() }
 pub State is store.Tables
 
 pub const database = saved_state.Database<State>.new()
@@ -21,8 +27,41 @@ pub State is saved_state.Stored {
   fn rules(before: State, after: State, edit tx: Tx) {
     State { episodes } = after  // A new table won't compile until it's listed here.
 
-    by_developer = episodes.all_old_rows(before.episodes, row => row.owner == tx.user_id)
-      and episodes.all_new_values(before.episodes, row => row.owner, id => id == tx.user_id)
-    tx.guard_rule("only its developer can change an episode", by_developer)
+    by_developer = episodes.all_changes(before.episodes, (_, was, now) => match (was, now) {
+      (some(row), none) | (none, some(row)) => row.developer_id() == tx.user_id
+      else => true
+    })
+
+    tx.guard_rule("only its developer can add or remove an episode", by_developer)
+
+    is_as_submitted = all_edits(before, after, (was, now) => {
+      (a, b) = (was.for_rules(), now.for_rules())
+      was.developer_id() == now.developer_id()
+        and was.artist_id == now.artist_id
+        and a.label == b.label
+        and a.episode.strip == b.episode.strip
+        and a.episode.limits == b.episode.limits
+    })
+
+    tx.guard_rule("what was submitted never changes", is_as_submitted)
+
+    by_artist = all_edits(before, after, (was, now) => {
+      (a, b) = (was.for_rules().episode, now.for_rules().episode)
+      tx.user_id == was.artist_id or a.approved_cuts == b.approved_cuts
+    })
+
+    tx.guard_rule("only its artist can review an episode", by_artist)
   }
+}
+
+// Tests each row that a change has edited, as it was and as it is now.
+fn all_edits(before: State, after: State, rule: fn(EpisodeRow, EpisodeRow) -> Bool) -> Bool {
+  after.episodes.all_changes(before.episodes, (_, was, now) => {
+    if was is some(old_row) and now is some(new_row) { rule(old_row, new_row) } else { true }
+  })
+}
+
+// The rules have to look inside everyone's rows. A claim in main.stet keeps other code from this.
+fn EpisodeRow.for_rules(self) -> read Submission {
+  @submission.read(private_rows.read_as(@developer_id())) else panic("an owner can read their row")
 }

@@ -1,7 +1,7 @@
 // These tests break each rule in `State.rules` on purpose. The routes never do, so nothing else
 // would notice if a rule were weakened or removed.
 import ./planner { Limits }
-import ./samples { stacked }
+import ./samples { span, stacked }
 import ./strip { Strip }
 
 // Returns whether the rules let `user_id` make this edit, to a State in which Dev has one episode.
@@ -14,13 +14,40 @@ fn is_allowed(user_id: Str, make_edit: fn(edit State)) -> Bool {
   tx.broken_rule is none
 }
 
-fn add_episode(edit state: State, id: Str) {
-  episode = Episode(Strip(stacked([100])), Limits { max_height: 60, min_height: 10 })
-  state.episodes.put(id, Private("dev", Submission { batch: "batch", title: "1화", episode }))
+fn add_episode(edit state: State, id: Str) { state.episodes.put(id, row_of(in_review())) }
+
+// Its one panel is cut at row 60.
+fn in_review() -> Episode {
+  Episode(Strip(stacked([100]), [span(0, 100)]), Limits { max_height: 60, min_height: 10 })
+}
+
+fn row_of(episode: Episode) -> EpisodeRow {
+  label = Label { batch: "batch", title: "1화", developer: "Dev", artist: "Mina" }
+  submission = Submission { label, episode }
+  EpisodeRow { artist_id: "artist", submission: Private("dev", submission) }
+}
+
+fn may_edit(user_id: Str, make_edit: fn(edit Episode)) -> Bool {
+  var episode = in_review()
+  make_edit(edit episode)
+  is_allowed(user_id, state => state.episodes.put("first", row_of(episode)))
 }
 
 test "only its developer can add or remove an episode" {
-  user = each("dev", "stranger")
+  user = each("dev", "artist", "stranger")
   expect is_allowed(user, state => add_episode(edit state, "second")) == (user == "dev")
   expect is_allowed(user, state => state.episodes.remove("first")) == (user == "dev")
+}
+
+test "nobody can swap an episode's strip or its artist" {
+  user = each("dev", "artist")
+  expect not may_edit(user, episode => episode = Episode(Strip(stacked([100])), episode.limits))
+
+  reassigned = EpisodeRow { ..row_of(in_review()), artist_id: "dev" }
+  expect not is_allowed(user, state => state.episodes.put("first", reassigned))
+}
+
+test "only its artist can approve a cut" {
+  user = each("dev", "artist", "stranger")
+  expect may_edit(user, episode => episode.approve([60])) == (user == "artist")
 }

@@ -24,7 +24,10 @@ fn main() {
   login = Login { name: "ann", password: "a long password" }
   token = api.post_json<Joined>("/join", json.encode(login)).token
   api.auth = web.bearer_from_secret(copy token, url)
-  _ = api.post_json<Batch>("/batches", `{"limits":{"max_height":1000,"min_height":300},"episodes":[{"title":"1","slice_heights":[1500],"panels":[],"balloons":[],"comments":[]}]}`)
+  _ = api.post_json<Batch>(
+    "/batches",
+    `{"limits":{"max_height":1000,"min_height":300},"episodes":[{"title":"1","artist":"ann","slice_heights":[1500],"panels":[],"balloons":[],"comments":[]}]}`,
+  )
 
   // On Windows, :term is a kill.
   stopped = exec.stop(server, :term, 10s)
