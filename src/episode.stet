@@ -1,5 +1,6 @@
 // An episode and its plan. The claims on Episode hold for every one that's ever stored.
 import server/store
+import ./manifest { Manifest }
 import ./obstacles { is_obstacle }
 import ./planner { Limits }
 import ./slicing { Row, Slicing }
@@ -13,8 +14,15 @@ pub type Episode {
   pub readonly limits: Limits,
   pub readonly plan: Plan,
   pub readonly approved_cuts: Set<Row> = Set(),
+  pub readonly is_accepted: Bool = false,
 }
   claim is_sound(@plan, @strip, @limits)
+  // An accepted episode isn't held, and has no cut through a panel that wasn't approved.
+  claim if @is_accepted {
+    @plan is :sliced(slices, _) and every edge in slices.edges {
+      @approved_cuts.has(edge) or not crosses_any(@strip.panels, edge)
+    }
+  }
 
 pub Episode is store.Row
 
@@ -29,7 +37,8 @@ spec fn is_sound(plan: Plan, strip: Strip, limits: Limits) -> Bool {
 }
 
 pub fn Episode.new(take strip: Strip, limits: Limits) -> Episode {
-  claim result.strip == strip and result.limits == limits and result.approved_cuts.is_empty()
+  claim result.strip == strip and result.limits == limits
+  claim result.approved_cuts.is_empty() and not result.is_accepted
 
   plan = plan_for(strip, limits)
   Episode { strip, limits, plan }
@@ -54,16 +63,18 @@ fn plan_for(strip: Strip, limits: Limits) -> Plan {
   :sliced(slices, panel_cuts)
 }
 
-pub type Status = held | in_review | ready
+pub type Status = held | in_review | ready | accepted
 
 pub fn Episode.status(self) -> Status {
+  if @is_accepted { return :accepted }
+
   match @plan {
     :held(_) => :held
     :sliced(_, panel_cuts) => if @approved_cuts.has_all(panel_cuts) { :ready } else { :in_review }
   }
 }
 
-pub type Refusal = held | not_a_panel_cut(Row)
+pub type Refusal = held | in_review | accepted | not_accepted | not_a_panel_cut(Row)
 
 // Records that the artist is content with these cuts. If one is refused, none is approved.
 pub fn Episode.approve(edit self, cuts: [Row]) {
@@ -72,10 +83,31 @@ pub fn Episode.approve(edit self, cuts: [Row]) {
     @approved_cuts.has(cut) == ((old @approved_cuts).has(cut) or (succeeds and cuts.has(cut)))
   }
 
+  if @is_accepted { fail Refusal.accepted }
   :sliced(_, panel_cuts) = @plan else fail Refusal.held
   if cuts.first_where(cut => not panel_cuts.has(cut)) is some(stray) {
     fail Refusal.not_a_panel_cut(stray)
   }
 
   @approved_cuts.extend(cuts)
+}
+
+// Makes the plan final. Accepting it again does nothing, so a lost reply can be asked for again.
+pub fn Episode.accept(edit self) {
+  claim identical(self, Episode { ..old self, is_accepted: @is_accepted })
+  claim succeeds == @is_accepted
+
+  match @status() {
+    :held => fail Refusal.held
+    :in_review => fail Refusal.in_review
+    :ready | :accepted => @is_accepted = true
+  }
+}
+
+pub fn Episode.manifest(self) -> Manifest {
+  claim succeeds == @is_accepted
+  claim if succeeds { @plan is :sliced(slices, _) and result.moves(@strip, slices) }
+
+  if @is_accepted and @plan is :sliced(slices, _) { return Manifest(@strip, slices) }
+  fail Refusal.not_accepted
 }

@@ -33,3 +33,23 @@ test "only a cut through a panel can be approved" {
   expect episode.approve([2200, stray]) fails :not_a_panel_cut(_)
   expect episode.approved_cuts.is_empty()
 }
+
+test "an episode that's held or partly approved can't be accepted" {
+  var held = planned([], balloons: [span(0, 2000)])
+  expect held.approve([]) fails :held
+  expect held.accept() fails :held
+
+  var episode = planned([span(0, 3000)])
+  episode.approve([1100])
+  expect episode.accept() fails :in_review
+}
+
+test "an episode has a manifest only once it's accepted, which ends its review" {
+  var episode = planned([span(0, 3000)])
+  episode.approve([1100, 2200])
+  expect episode.manifest() fails :not_accepted
+
+  episode.accept()
+  expect episode.manifest().slices.map(slice => slice.height) == [1100, 1100, 800]
+  expect episode.approve([1100]) fails :accepted
+}

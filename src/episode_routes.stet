@@ -6,6 +6,7 @@ import server/private_rows { Private }
 import server/verbs { Verbs }
 import ./access { Role }
 import ./episode { Episode, Refusal }
+import ./manifest { Manifest }
 import ./slicing { Row }
 import ./state { database }
 import ./views
@@ -13,6 +14,8 @@ import ./views
 pub fn add_routes(edit router: http.Router<Text>) {
   router.read("GET /episodes/:id", show)
   router.read("GET /episodes/:id/review", show_review)
+  router.write("POST /episodes/:id/accept", accept)
+  router.read("GET /episodes/:id/manifest", show_manifest)
 
   // This has room to approve every cut of the tallest strip at once.
   router.with(http.Options { max_body: 1 << 20 }, group => {
@@ -37,6 +40,21 @@ fn approve(caller: SignedIn<Text>, request: Request, id: Str, approval: Approval
   })
 }
 
+fn accept(caller: SignedIn<Text>, request: Request, id: Str) -> Response {
+  change_episode(caller, request, id, :developer, episode => {
+    episode.accept() catch refusal { fail conflict_for(refusal) }
+    http.json_of(200, manifest_of(episode))
+  })
+}
+
+fn show_manifest(caller: SignedIn<Text>, request: Request, id: Str) -> Manifest {
+  database.read(request, state => manifest_of(access.viewer_for(caller).find(state, id).episode))
+}
+
+fn manifest_of(episode: Episode) -> Manifest {
+  episode.manifest() catch refusal { fail conflict_for(refusal) }
+}
+
 // Checks the caller's role, edits the episode and saves it, all in one change.
 fn change_episode(
   caller: SignedIn<Text>,
@@ -59,6 +77,9 @@ fn change_episode(
 fn conflict_for(refusal: Refusal) -> error.Error {
   match refusal {
     :held => error.conflict("the episode is held", code: "held")
+    :in_review => error.conflict("the artist hasn't approved every panel cut", code: "in_review")
+    :accepted => error.conflict("the episode has been accepted", code: "accepted")
+    :not_accepted => error.conflict("the episode hasn't been accepted", code: "not_accepted")
     :not_a_panel_cut(row) => {
       error.conflict("no cut crosses a panel at row {row}", code: "not_a_panel_cut")
     }

@@ -1,4 +1,5 @@
 // These tests run the real server on a simulated network, disk and clock.
+import tasks
 import server/access_test { Customer }
 import server/request_search
 import server/scenarios { Reply, TestClient, anonymous, as_user, kill, start }
@@ -121,12 +122,63 @@ test "the artist inspects the cuts through panels, and nobody else can approve t
   })
 }
 
+const sample_manifest = `{"slices":[`
+  + `{"top":0,"height":900,"crops":[{"old_slice":0,"source_y":0,"target_y":0,"height":900}]},`
+  + `{"top":900,"height":900,"crops":[{"old_slice":0,"source_y":900,"target_y":0,"height":600},`
+  + `{"old_slice":1,"source_y":0,"target_y":600,"height":300}]},`
+  + `{"top":1800,"height":600,"crops":[{"old_slice":1,"source_y":300,"target_y":0,"height":600}]}],`
+  + `"comments":[{"id":"c1","slice":2,"x":40,"y":150}]}`
+
+test "once its cuts are approved, the developer accepts an episode and gets its manifest"
+    with scenarios {
+  with_team((dev, artist) => {
+    episode = submitted(dev)
+    expect dev.post("{episode}/accept", "").text_at("error") == "in_review"
+    expect artist.post("{episode}/approvals", `{"cuts":[1800]}`).status() == 200
+    expect dev.get("{episode}/manifest").text_at("error") == "not_accepted"
+    expect artist.post("{episode}/accept", "").status() == 403
+
+    for _ in 0..2 {
+      expect dev.post("{episode}/accept", "").body == sample_manifest
+    }
+
+    expect artist.get("{episode}/manifest").body == sample_manifest
+    expect dev.get(episode).text_at("status") == "accepted"
+  })
+}
+
+test "a held episode can't be accepted" with scenarios {
+  with_team((dev, _) => {
+    refused = dev.post("{submitted(dev, held_episode)}/accept", "")
+    expect refused.status() == 409 and refused.text_at("error") == "held"
+  })
+}
+
+test "whatever fails, an approval or an acceptance that was acknowledged is kept" with scenarios {
+  with_team((dev, artist) => {
+    episode = submitted(dev)
+    (approval, acceptance) = simulate(() => {
+      (artist.post("{episode}/approvals", `{"cuts":[1800]}`), dev.post("{episode}/accept", ""))
+    })
+
+    if approval.end is :status(200) { expect dev.get(episode).text_at("status") != "in_review" }
+    if acceptance.end is :status(200) {
+      expect dev.get("{episode}/manifest").body == sample_manifest
+    }
+  })
+}
+
 // A customer is a developer and their artist.
 fn set_up_customer(name: Str) -> Customer {
   (dev, spare, artist) = (sign_up(name), log_in(name), sign_up("{name}_artist"))
-  sent = sample_episode.replace("mina", "{name}_artist").replace("1화", "{name}'s episode")
+  sent = sample_episode
+    .replace("mina", "{name}_artist")
+    .replace("1화", "{name}'s episode")
+    .replace("c1", "{name}'s comment")
   episode = submitted(dev, sent)
   expect artist.post("{episode}/approvals", `{"cuts":[1800]}`).status() == 200
+  expect dev.post("{episode}/accept", "").status() == 200
+  _ = submitted(dev, sent)
   Customer { people: [dev, artist], leavers: [(spare, spare.new_request("POST", "/logout", ""))] }
 }
 

@@ -51,6 +51,16 @@ pub State is saved_state.Stored {
     })
 
     tx.guard_rule("only its artist can review an episode", by_artist)
+
+    accepted_by_developer = all_edits(before, after, (was, now) => {
+      tx.user_id == was.developer_id() or not now.for_rules().episode.is_accepted
+    })
+
+    tx.guard_rule("only its developer can accept an episode", accepted_by_developer)
+
+    is_final =
+      all_edits(before, after, (was, now) => not was.for_rules().episode.is_accepted or now == was)
+    tx.guard_rule("an accepted episode never changes", is_final)
   }
 }
 

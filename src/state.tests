@@ -5,9 +5,9 @@ import ./samples { span, stacked }
 import ./strip { Strip }
 
 // Returns whether the rules let `user_id` make this edit, to a State in which Dev has one episode.
-fn is_allowed(user_id: Str, make_edit: fn(edit State)) -> Bool {
+fn is_allowed(user_id: Str, make_edit: fn(edit State), first: Episode = in_review()) -> Bool {
   var before = State {}
-  add_episode(edit before, "first")
+  before.episodes.put("first", row_of(first))
   var after = copy before, tx = saved_state.fake_tx(user_id, Moment.epoch())
   make_edit(edit after)
   saved_state.run_rules(before, after, edit tx)
@@ -50,4 +50,26 @@ test "nobody can swap an episode's strip or its artist" {
 test "only its artist can approve a cut" {
   user = each("dev", "artist", "stranger")
   expect may_edit(user, episode => episode.approve([60])) == (user == "artist")
+}
+
+// Its cut is in blank space.
+fn ready() -> Episode {
+  Episode(Strip(stacked([100])), Limits { max_height: 60, min_height: 10 })
+}
+
+fn accepted() -> Episode {
+  var episode = ready()
+  episode.accept()
+  episode
+}
+
+test "only its developer can accept an episode" {
+  user = each("dev", "artist", "stranger")
+  may_accept = is_allowed(user, state => state.episodes.put("first", row_of(accepted())), ready())
+  expect may_accept == (user == "dev")
+}
+
+test "an accepted episode never changes" {
+  user = each("dev", "artist")
+  expect not is_allowed(user, state => state.episodes.put("first", row_of(ready())), accepted())
 }
