@@ -7,7 +7,7 @@ import server/verbs { Verbs }
 import ./episode { Episode }
 import ./planner { Limits }
 import ./slicing { Height, Slicing }
-import ./spans { Span }
+import ./spans { Spans }
 import ./state { database, EpisodeRow, Label, Submission, Title }
 import ./strip { Comment, Flaw, Strip }
 import ./views { Summary }
@@ -22,7 +22,6 @@ pub fn add_routes(edit router: http.Router<Text>) {
 const least_max_height = 100
 
 type SliceHeights = List<Height> where 1 <= it.size <= 10_000
-type Spans = List<Span> where it.size <= 2_000
 type Comments = List<Comment> where it.size <= 50_000
 
 // The lists have no defaults, so that an export that forgot its balloons isn't cut through them.

@@ -12,11 +12,12 @@ pub type Plan = held(obstacles: List<Span>) | sliced(slices: Slicing, panel_cuts
 pub type Episode {
   pub readonly strip: Strip,
   pub readonly limits: Limits,
+  pub readonly protected: List<Span> = [],  // what the artist won't have cut, such as a face
   pub readonly plan: Plan,
   pub readonly approved_cuts: Set<Row> = Set(),
   pub readonly is_accepted: Bool = false,
 }
-  claim is_sound(@plan, @strip, @limits)
+  claim is_sound(@plan, @strip, @limits, @protected)
   // An accepted episode isn't held, and has no cut through a panel that wasn't approved.
   claim if @is_accepted {
     @plan is :sliced(slices, _) and every edge in slices.edges {
@@ -26,13 +27,14 @@ pub type Episode {
 
 pub Episode is store.Row
 
-// The slices cover the strip within the height limit, no cut crosses a balloon, and the cuts that
-// cross a panel are the ones listed.
-spec fn is_sound(plan: Plan, strip: Strip, limits: Limits) -> Bool {
+// The slices cover the strip within the height limit, no cut crosses a balloon or anything
+// protected, and the cuts that cross a panel are the ones listed.
+spec fn is_sound(plan: Plan, strip: Strip, limits: Limits, protected: [Span]) -> Bool {
   :sliced(slices, panel_cuts) = plan else return true
   slices.height() == strip.height()
     and slices.fits(limits.max_height)
     and every edge in slices.edges { not crosses_any(strip.balloons, edge) }
+    and every edge in slices.edges { not crosses_any(protected, edge) }
     and every edge in slices.edges { panel_cuts.has(edge) == crosses_any(strip.panels, edge) }
 }
 
@@ -40,24 +42,27 @@ pub fn Episode.new(take strip: Strip, limits: Limits) -> Episode {
   claim result.strip == strip and result.limits == limits
   claim result.approved_cuts.is_empty() and not result.is_accepted
 
-  plan = plan_for(strip, limits)
+  plan = plan_for(strip, limits, protected: [])
   Episode { strip, limits, plan }
 }
 
-fn plan_for(strip: Strip, limits: Limits) -> Plan {
-  claim is_sound(result, strip, limits)
+fn plan_for(strip: Strip, limits: Limits, protected: [Span]) -> Plan {
+  require every span in protected { span.bottom <= strip.height() }
+  claim is_sound(result, strip, limits, protected)
 
   // By `obstacles.no_way_around`, a held episode then can't be sliced in any way.
   claim if result is :held(found) {
     not found.is_empty() and every obstacle in found {
-      obstacle.bottom <= strip.height() and is_obstacle(obstacle, strip.balloons, limits.max_height)
+      obstacle.bottom <= strip.height()
+        and is_obstacle(obstacle, strip.balloons + protected, limits.max_height)
     }
   }
 
-  found = obstacles.find(strip.height(), strip.balloons, limits.max_height)
+  uncuttable = strip.balloons + protected
+  found = obstacles.find(strip.height(), uncuttable, limits.max_height)
   if not found.is_empty() { return :held(found) }
 
-  slices = planner.best_slicing(strip.height(), strip.panels, strip.balloons, limits)
+  slices = planner.best_slicing(strip.height(), strip.panels, uncuttable, limits)
   is_in_panel = crossed_rows(strip.panels, strip.height())
   panel_cuts = Set.of(slices.edges.filter(edge => is_in_panel[edge]))
   :sliced(slices, panel_cuts)
@@ -74,7 +79,13 @@ pub fn Episode.status(self) -> Status {
   }
 }
 
-pub type Refusal = held | in_review | accepted | not_accepted | not_a_panel_cut(Row)
+pub type Refusal =
+  | held
+  | in_review
+  | accepted
+  | not_accepted
+  | not_a_panel_cut(Row)
+  | span_off_strip(Size)
 
 // Records that the artist is content with these cuts. If one is refused, none is approved.
 pub fn Episode.approve(edit self, cuts: [Row]) {
@@ -90,6 +101,25 @@ pub fn Episode.approve(edit self, cuts: [Row]) {
   }
 
   @approved_cuts.extend(cuts)
+}
+
+// Replaces the protected spans, and plans again. Approvals are of rows, which don't change, so a
+// cut that stays where it was needn't be approved again.
+pub fn Episode.protect(edit self, take protected: List<Span>) {
+  claim identical(self, Episode { ..old self, protected: @protected, plan: @plan })
+  claim if succeeds {
+    @protected == protected and not @is_accepted
+  } else {
+    identical(self, old self)
+  }
+
+  if @is_accepted { fail Refusal.accepted }
+  if protected.find_where(span => span.bottom > @strip.height()) is some(i) {
+    fail Refusal.span_off_strip(i)
+  }
+
+  @plan = plan_for(@strip, @limits, protected)
+  @protected = protected
 }
 
 // Makes the plan final. Accepting it again does nothing, so a lost reply can be asked for again.

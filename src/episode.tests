@@ -53,3 +53,23 @@ test "an episode has a manifest only once it's accepted, which ends its review" 
   expect episode.manifest().slices.map(slice => slice.height) == [1100, 1100, 800]
   expect episode.approve([1100]) fails :accepted
 }
+
+test "protecting rows moves a cut, which then needs its own approval" {
+  var episode = planned([span(0, 3000)])
+  episode.approve([1100, 2200])
+  episode.protect([span(2100, 2300)])
+  expect episode.accept() fails :in_review
+  expect episode.approve([2200]) fails :not_a_panel_cut(2200)
+
+  episode.approve([2100])
+  episode.accept()
+  expect episode.protect([]) fails :accepted
+}
+
+test "protected rows can hold an episode, until they're released" {
+  var episode = planned([], balloons: [span(0, 600)])
+  episode.protect([span(500, 1200)])
+  expect episode.plan == :held([span(0, 1200)])
+  episode.protect([])
+  expect episode.status() == :ready
+}

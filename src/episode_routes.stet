@@ -8,6 +8,7 @@ import ./access { Role }
 import ./episode { Episode, Refusal }
 import ./manifest { Manifest }
 import ./slicing { Row }
+import ./spans { Spans }
 import ./state { database }
 import ./views
 
@@ -17,9 +18,10 @@ pub fn add_routes(edit router: http.Router<Text>) {
   router.write("POST /episodes/:id/accept", accept)
   router.read("GET /episodes/:id/manifest", show_manifest)
 
-  // This has room to approve every cut of the tallest strip at once.
+  // This has room for every cut of the tallest strip, or the longest list of spans.
   router.with(http.Options { max_body: 1 << 20 }, group => {
     group.write("POST /episodes/:id/approvals", approve)
+    group.write("PUT /episodes/:id/protected", protect)
   })
 }
 
@@ -35,14 +37,23 @@ data Approval is Json { cuts: List<Row> }
 
 fn approve(caller: SignedIn<Text>, request: Request, id: Str, approval: Approval) -> Response {
   change_episode(caller, request, id, :artist, episode => {
-    episode.approve(approval.cuts) catch refusal { fail conflict_for(refusal) }
+    episode.approve(approval.cuts) catch refusal { fail error_for(refusal) }
+    http.json_of(200, views.review(episode))
+  })
+}
+
+data Protection is Json { spans: Spans }
+
+fn protect(caller: SignedIn<Text>, request: Request, id: Str, protection: Protection) -> Response {
+  change_episode(caller, request, id, :artist, episode => {
+    episode.protect(protection.spans) catch refusal { fail error_for(refusal) }
     http.json_of(200, views.review(episode))
   })
 }
 
 fn accept(caller: SignedIn<Text>, request: Request, id: Str) -> Response {
   change_episode(caller, request, id, :developer, episode => {
-    episode.accept() catch refusal { fail conflict_for(refusal) }
+    episode.accept() catch refusal { fail error_for(refusal) }
     http.json_of(200, manifest_of(episode))
   })
 }
@@ -52,7 +63,7 @@ fn show_manifest(caller: SignedIn<Text>, request: Request, id: Str) -> Manifest 
 }
 
 fn manifest_of(episode: Episode) -> Manifest {
-  episode.manifest() catch refusal { fail conflict_for(refusal) }
+  episode.manifest() catch refusal { fail error_for(refusal) }
 }
 
 // Checks the caller's role, edits the episode and saves it, all in one change.
@@ -74,12 +85,13 @@ fn change_episode(
   })
 }
 
-fn conflict_for(refusal: Refusal) -> error.Error {
+fn error_for(refusal: Refusal) -> error.Error {
   match refusal {
     :held => error.conflict("the episode is held", code: "held")
     :in_review => error.conflict("the artist hasn't approved every panel cut", code: "in_review")
     :accepted => error.conflict("the episode has been accepted", code: "accepted")
     :not_accepted => error.conflict("the episode hasn't been accepted", code: "not_accepted")
+    :span_off_strip(i) => error.with_field(error.bad_request("ends below the strip"), "spans[{i}]")
     :not_a_panel_cut(row) => {
       error.conflict("no cut crosses a panel at row {row}", code: "not_a_panel_cut")
     }

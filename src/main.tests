@@ -1,5 +1,6 @@
 // These tests run the real server on a simulated network, disk and clock.
 import tasks
+import tasks
 import server/access_test { Customer }
 import server/request_search
 import server/scenarios { Reply, TestClient, anonymous, as_user, kill, start }
@@ -168,6 +169,46 @@ test "whatever fails, an approval or an acceptance that was acknowledged is kept
   })
 }
 
+// These rows are just above the sample's balloon, and take in its cut.
+const face = `{"spans":[{"top":1700,"bottom":1850}]}`
+
+test "the artist objects to a cut by protecting its rows" with scenarios {
+  with_team((dev, artist) => {
+    episode = submitted(dev)
+    expect dev.put("{episode}/protected", face).status() == 403
+    off_strip = artist.put("{episode}/protected", face.replace("1850", "2401"))
+    expect off_strip.status() == 400 and off_strip.text_at("field") == "spans[0]"
+
+    review = artist.put("{episode}/protected", face)
+    expect review.json_at("cuts") == `[{"row":1700,"is_approved":false}]`
+    expect dev.get(episode).json_at("protected") == `[{"top":1700,"bottom":1850}]`
+  })
+}
+
+test "when the artist objects as the developer accepts, just one of them succeeds" with scenarios {
+  with_team((dev, artist) => {
+    episode = submitted(dev)
+    expect artist.post("{episode}/approvals", `{"cuts":[1800]}`).status() == 200
+
+    statuses = simulate(only: [], () => tasks.map_index(2, i => {
+      reply = if i == 0 {
+        dev.post("{episode}/accept", "")
+      } else {
+        artist.put("{episode}/protected", face)
+      }
+
+      reply.status()
+    }))
+
+    shown = dev.get(episode)
+    if shown.text_at("status") == "accepted" {
+      expect statuses == [200, 409] and shown.json_at("cuts") == "[900,1800]"
+    } else {
+      expect statuses == [409, 200] and shown.json_at("cuts") == "[900,1700]"
+    }
+  })
+}
+
 // A customer is a developer and their artist.
 fn set_up_customer(name: Str) -> Customer {
   (dev, spare, artist) = (sign_up(name), log_in(name), sign_up("{name}_artist"))
@@ -176,7 +217,8 @@ fn set_up_customer(name: Str) -> Customer {
     .replace("1화", "{name}'s episode")
     .replace("c1", "{name}'s comment")
   episode = submitted(dev, sent)
-  expect artist.post("{episode}/approvals", `{"cuts":[1800]}`).status() == 200
+  expect artist.put("{episode}/protected", face).status() == 200
+  expect artist.post("{episode}/approvals", `{"cuts":[1700]}`).status() == 200
   expect dev.post("{episode}/accept", "").status() == 200
   _ = submitted(dev, sent)
   Customer { people: [dev, artist], leavers: [(spare, spare.new_request("POST", "/logout", ""))] }

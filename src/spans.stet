@@ -7,6 +7,8 @@ import ./slicing { Height, Row, Slicing }
 pub data Span { top: Row, bottom: Row } where top < bottom, "must have its top above its bottom"
 pub Span is Json
 
+pub type Spans = List<Span> where it.size <= 2_000
+
 // A cut along a span's top or bottom edge leaves it whole.
 pub spec fn crosses_any(spans: [Span], cut: Int) -> Bool {
   any span in spans { span.top < cut < span.bottom }

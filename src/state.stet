@@ -47,7 +47,8 @@ pub State is saved_state.Stored {
 
     by_artist = all_edits(before, after, (was, now) => {
       (a, b) = (was.for_rules().episode, now.for_rules().episode)
-      tx.user_id == was.artist_id or a.approved_cuts == b.approved_cuts
+      tx.user_id == was.artist_id
+        or (a.approved_cuts == b.approved_cuts and a.protected == b.protected)
     })
 
     tx.guard_rule("only its artist can review an episode", by_artist)

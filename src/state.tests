@@ -47,9 +47,10 @@ test "nobody can swap an episode's strip or its artist" {
   expect not is_allowed(user, state => state.episodes.put("first", reassigned))
 }
 
-test "only its artist can approve a cut" {
+test "only its artist can approve a cut or protect rows" {
   user = each("dev", "artist", "stranger")
   expect may_edit(user, episode => episode.approve([60])) == (user == "artist")
+  expect may_edit(user, episode => episode.protect([span(50, 70)])) == (user == "artist")
 }
 
 // Its cut is in blank space.

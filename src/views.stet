@@ -19,6 +19,7 @@ pub data Details {
   summary: format.Flat<Summary>,
   height: Int,
   limits: Limits,
+  protected: List<Span>,
   cuts: List<Row>? = none,
   obstacles: List<Span>? = none,
 }
@@ -31,6 +32,7 @@ pub fn details(id: Str, submission: Submission) -> Details {
     summary: format.Flat(summary(id, submission)),
     height: episode.strip.height(),
     limits: episode.limits,
+    protected: episode.protected,
   }
 
   match episode.plan {
