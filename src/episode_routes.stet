@@ -5,14 +5,15 @@ import server/http { Request, Response, SignedIn }
 import server/private_rows { Private }
 import server/verbs { Verbs }
 import ./access { Role }
-import ./episode { Episode, Refusal }
+import ./episode { Episode, Refusal, Status }
 import ./manifest { Manifest }
 import ./slicing { Row }
 import ./spans { Spans }
-import ./state { database }
+import ./state { database, list_key }
 import ./views
 
 pub fn add_routes(edit router: http.Router<Text>) {
+  router.read("GET /episodes", list)
   router.read("GET /episodes/:id", show)
   router.read("GET /episodes/:id/review", show_review)
   router.write("POST /episodes/:id/accept", accept)
@@ -22,6 +23,23 @@ pub fn add_routes(edit router: http.Router<Text>) {
   router.with(http.Options { max_body: 1 << 20 }, group => {
     group.write("POST /episodes/:id/approvals", approve)
     group.write("PUT /episodes/:id/protected", protect)
+  })
+}
+
+type PageSize = Int where 1 <= it <= 200
+data Wanted is http.Query { batch: Text?, status: Status?, from: Text = "", limit: PageSize = 100 }
+
+data Listing { episodes: List<views.Summary>, next: Text? }
+Listing is Json { writes_null = true }
+
+fn list(caller: SignedIn<Text>, request: Request, wanted: Wanted) -> Listing {
+  database.read(request, state => {
+    viewer = access.viewer_for(caller)
+    key = list_key(caller.id, wanted.batch, wanted.status)
+    rows = state.episodes.all_with_key(it => it.lists, key)
+    page =
+      rows.page(wanted.from, wanted.limit, (id, row) => views.summary(id, try viewer.open(row)))
+    Listing { episodes: page.items, next: page.next }
   })
 }
 

@@ -83,7 +83,8 @@ test "a batch is saved once for each idempotency key, even across a crash" with 
   })
 }
 
-test "an invalid episode is refused, with the field that's wrong" with scenarios {
+test "a batch with an invalid episode is refused whole, with the field that's wrong"
+    with scenarios {
   with_team((dev, _) => {
     for (valid, invalid, field) in [
       ("mina", "nobody", "artist"),
@@ -100,6 +101,8 @@ test "an invalid episode is refused, with the field that's wrong" with scenarios
       reply = submit(dev, [sample_episode, sample_episode.replace(valid, invalid)])
       expect reply.status() == 400 and reply.text_at("field") == "episodes[1].{field}"
     }
+
+    expect dev.get("/episodes").int_at("episodes.size") == 0
   })
 }
 
@@ -206,6 +209,41 @@ test "when the artist objects as the developer accepts, just one of them succeed
     } else {
       expect statuses == [409, 200] and shown.json_at("cuts") == "[900,1700]"
     }
+  })
+}
+
+fn statuses_in(listing: Reply) -> List<Text> {
+  List.filled_by(listing.int_at("episodes.size"), i => listing.text_at("episodes.{i}.status"))
+}
+
+test "members list their own episodes, by batch, by status and in pages" with scenarios {
+  with_team((dev, artist) => {
+    batch = submit(dev, [held_episode, sample_episode]).text_at("id")
+    own_work = submitted(dev, sample_episode.replace("mina", "dev"))
+    expect dev.post("{own_work}/approvals", `{"cuts":[1800]}`).status() == 200
+
+    expect statuses_in(dev.get("/episodes")) == ["held", "in_review", "ready"]
+    expect statuses_in(artist.get("/episodes")) == ["held", "in_review"]
+    expect statuses_in(dev.get("/episodes?status=in_review")) == ["in_review"]
+    expect statuses_in(dev.get("/episodes?batch={batch}")) == ["held", "in_review"]
+    expect statuses_in(dev.get("/episodes?batch={batch}&status=held")) == ["held"]
+    expect statuses_in(sign_up("stranger").get("/episodes?batch={batch}")).is_empty()
+
+    next = dev.get("/episodes?limit=2").text_at("next")
+    expect statuses_in(dev.get("/episodes?limit=2&from={next}")) == ["ready"]
+  })
+}
+
+test "whatever fails, a batch is saved whole or not at all, and a retry doesn't repeat it"
+    with scenarios {
+  with_team((dev, _) => {
+    keyed = dev.with_header("idempotency-key", "k")
+    reply = simulate(() => submit(keyed, [held_episode, sample_episode]))
+    saved = dev.get("/episodes").int_at("episodes.size")
+    expect saved == 2 or (saved == 0 and reply.end is not :status(201))
+
+    expect submit(keyed, [held_episode, sample_episode]).status() == 201
+    expect dev.get("/episodes").int_at("episodes.size") == 2
   })
 }
 

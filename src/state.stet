@@ -2,7 +2,7 @@
 import server/private_rows { Private }
 import server/saved_state { Tx }
 import server/store
-import ./episode { Episode }
+import ./episode { Episode, Status }
 
 pub type Title = Text where 1 <= it.char_count() <= 200
 
@@ -16,7 +16,32 @@ pub data EpisodeRow { artist_id: Text, submission: Private<Submission> }
 
 pub fn EpisodeRow.developer_id(self) -> Str { @submission.owner }
 
-pub type State { pub episodes: store.Table<Text, EpisodeRow> = store.Table() }
+// One list of episodes: a member's, narrowed to a batch or a status if those are given.
+pub type ListKey = (Text, Text, Text)
+
+pub fn list_key(member_id: Str, batch: Str?, status: Status?) -> ListKey {
+  (member_id, batch else "", status?.name else "")
+}
+
+pub data EpisodeIndexes { lists: store.Index<ListKey> }
+
+pub EpisodeIndexes is store.Indexes<Text, EpisodeRow> {
+  fn add_keys(edit self, _id: Text, row: EpisodeRow) {
+    submission = row.submission.read_for_index(@lists)
+    (batch, status) = (submission.label.batch, submission.episode.status())
+    for member_id in Set.of([row.submission.owner, row.artist_id]) {
+      @lists.add(list_key(member_id, none, none))
+      @lists.add(list_key(member_id, batch, none))
+      @lists.add(list_key(member_id, none, status))
+      @lists.add(list_key(member_id, batch, status))
+    }
+  }
+}
+
+pub type State {
+  pub episodes: store.Table<Text, EpisodeRow, store.InMemory, EpisodeIndexes> = store.Table(),
+}
+
 pub State is store.Tables
 
 pub const database = saved_state.Database<State>.new()
