@@ -15,6 +15,7 @@ import ./views
 pub fn add_routes(edit router: http.Router<Text>) {
   router.read("GET /episodes", list)
   router.read("GET /episodes/:id", show)
+  router.write("DELETE /episodes/:id", delete)
   router.read("GET /episodes/:id/review", show_review)
   router.write("POST /episodes/:id/accept", accept)
   router.read("GET /episodes/:id/manifest", show_manifest)
@@ -45,6 +46,14 @@ fn list(caller: SignedIn<Text>, request: Request, wanted: Wanted) -> Listing {
 
 fn show(caller: SignedIn<Text>, request: Request, id: Str) -> views.Details {
   database.read(request, state => views.details(id, access.viewer_for(caller).find(state, id)))
+}
+
+fn delete(caller: SignedIn<Text>, request: Request, id: Str) -> Response {
+  database.write(request, caller, (state, _) => {
+    _ = access.viewer_for(caller).row_as(:developer, state, id)
+    state.episodes.remove(id)
+    http.empty(204)
+  })
 }
 
 fn show_review(caller: SignedIn<Text>, request: Request, id: Str) -> views.Review {

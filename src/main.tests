@@ -247,6 +247,17 @@ test "whatever fails, a batch is saved whole or not at all, and a retry doesn't 
   })
 }
 
+test "only its developer can delete an episode" with scenarios {
+  with_team((dev, artist) => {
+    episode = submitted(dev)
+    expect sign_up("stranger").delete(episode).status() == 404
+    expect artist.delete(episode).status() == 403
+    expect dev.delete(episode).status() == 204
+    expect dev.get(episode).status() == 404
+    expect statuses_in(artist.get("/episodes")).is_empty()
+  })
+}
+
 // A customer is a developer and their artist.
 fn set_up_customer(name: Str) -> Customer {
   (dev, spare, artist) = (sign_up(name), log_in(name), sign_up("{name}_artist"))

@@ -23,11 +23,30 @@ pub fn list_key(member_id: Str, batch: Str?, status: Status?) -> ListKey {
   (member_id, batch else "", status?.name else "")
 }
 
-pub data EpisodeIndexes { lists: store.Index<ListKey> }
+// Episodes differ in size by a thousand times, so a developer's quota counts what's in them.
+const max_items_per_developer = 10_000_000
+const items_per_bare_episode = 100
+
+fn items_in(episode: Episode) -> Size {
+  strip = episode.strip
+  planned = match episode.plan {
+    :held(obstacles) => obstacles.size
+    :sliced(slices, _) => slices.count()
+  }
+
+  submitted =
+    strip.old_slices.count() + strip.panels.size + strip.balloons.size + strip.comments.size
+  reviewed = episode.protected.size + episode.approved_cuts.size
+  items_per_bare_episode + submitted + planned + reviewed
+}
+
+pub data EpisodeIndexes { lists: store.Index<ListKey>, items_by_developer: store.Index<Text> }
 
 pub EpisodeIndexes is store.Indexes<Text, EpisodeRow> {
   fn add_keys(edit self, _id: Text, row: EpisodeRow) {
     submission = row.submission.read_for_index(@lists)
+    @items_by_developer.add_amount(row.submission.owner, items_in(submission.episode))
+
     (batch, status) = (submission.label.batch, submission.episode.status())
     for member_id in Set.of([row.submission.owner, row.artist_id]) {
       @lists.add(list_key(member_id, none, none))
@@ -87,6 +106,15 @@ pub State is saved_state.Stored {
     is_final =
       all_edits(before, after, (was, now) => not was.for_rules().episode.is_accepted or now == was)
     tx.guard_rule("an accepted episode never changes", is_final)
+
+    // Only new episodes are refused, so that a full account can still finish its reviews.
+    is_within_quota = episodes.size() <= before.episodes.size()
+      or episodes.sum_by(it => it.items_by_developer, tx.user_id) <= max_items_per_developer
+    tx.guard_rule(
+      "a developer stays within their quota",
+      is_within_quota,
+      message: "Your account is full. Delete the episodes that you've finished with.",
+    )
   }
 }
 

@@ -2,6 +2,7 @@
 // would notice if a rule were weakened or removed.
 import ./planner { Limits }
 import ./samples { span, stacked }
+import ./slicing { Height }
 import ./strip { Strip }
 
 // Returns whether the rules let `user_id` make this edit, to a State in which Dev has one episode.
@@ -73,4 +74,17 @@ test "only its developer can accept an episode" {
 test "an accepted episode never changes" {
   user = each("dev", "artist")
   expect not is_allowed(user, state => state.episodes.put("first", row_of(ready())), accepted())
+}
+
+test "a developer can add episodes up to their quota" {
+  // This counts as a million items: 100 for itself, its old slices and one new slice.
+  strip = Strip(stacked(List.filled(999_899, Height(1))))
+  large = row_of(Episode(strip, Limits { max_height: 1_000_000, min_height: 1 }))
+  fills_quota_exactly = each(true, false)
+  may_add = is_allowed("dev", state => {
+    if fills_quota_exactly { state.episodes.remove("first") }
+    for i in 0..10 { state.episodes.insert("{i}", large) }
+  })
+
+  expect may_add == fills_quota_exactly
 }
