@@ -4,7 +4,7 @@ import ./manifest { Manifest }
 import ./obstacles { is_obstacle }
 import ./planner { Limits }
 import ./slicing { Row, Slicing }
-import ./spans { Span, crossed_rows, crosses_any }
+import ./spans { Span, crossed_edges, crossed_rows, crosses_any }
 import ./strip { Strip }
 
 pub type Plan = held(obstacles: List<Span>) | sliced(slices: Slicing, panel_cuts: Set<Row>)
@@ -17,12 +17,11 @@ pub type Episode {
   pub readonly approved_cuts: Set<Row> = Set(),
   pub readonly is_accepted: Bool = false,
 }
+  // The store runs these on each row that it saves or loads, so they have to be quick.
+  // `keeps_its_promises` says the same plainly.
   claim is_sound(@plan, @strip, @limits, @protected)
-  // An accepted episode isn't held, and has no cut through a panel that wasn't approved.
   claim if @is_accepted {
-    @plan is :sliced(slices, _) and every edge in slices.edges {
-      @approved_cuts.has(edge) or not crosses_any(@strip.panels, edge)
-    }
+    @plan is :sliced(_, panel_cuts) and @approved_cuts.has_all(panel_cuts)
   }
 
 pub Episode is store.Row
@@ -31,11 +30,28 @@ pub Episode is store.Row
 // protected, and the cuts that cross a panel are the ones listed.
 spec fn is_sound(plan: Plan, strip: Strip, limits: Limits, protected: [Span]) -> Bool {
   :sliced(slices, panel_cuts) = plan else return true
+  is_in_panel = crossed_edges(strip.panels, slices)
   slices.height() == strip.height()
     and slices.fits(limits.max_height)
-    and every edge in slices.edges { not crosses_any(strip.balloons, edge) }
-    and every edge in slices.edges { not crosses_any(protected, edge) }
-    and every edge in slices.edges { panel_cuts.has(edge) == crosses_any(strip.panels, edge) }
+    and not crossed_edges(strip.balloons, slices).has(true)
+    and not crossed_edges(protected, slices).has(true)
+    and every i, edge in slices.edges { panel_cuts.has(edge) == is_in_panel[i] }
+}
+
+pub proof fn keeps_its_promises(episode: Episode) {
+  claim if episode.plan is :sliced(slices, _) {
+    slices.height() == episode.strip.height()
+      and slices.fits(episode.limits.max_height)
+      and every edge in slices.edges { not crosses_any(episode.strip.balloons, edge) }
+      and every edge in slices.edges { not crosses_any(episode.protected, edge) }
+  }
+
+  // An accepted episode isn't held, and has no cut through a panel that wasn't approved.
+  claim if episode.is_accepted {
+    episode.plan is :sliced(slices, _) and every edge in slices.edges {
+      episode.approved_cuts.has(edge) or not crosses_any(episode.strip.panels, edge)
+    }
+  }
 }
 
 pub fn Episode.new(take strip: Strip, limits: Limits) -> Episode {

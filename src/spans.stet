@@ -51,3 +51,34 @@ pub fn crossed_rows(spans: [Span], height: Height) -> List<Bool> {
 
   crossed
 }
+
+// Says the same for each of a slicing's edges, without visiting the rows between them.
+pub fn crossed_edges(spans: [Span], slices: Slicing) -> List<Bool> {
+  claim result.size == slices.edges.size
+  claim every i, edge in slices.edges { result[i] == crosses_any(spans, edge) }
+
+  by_top = spans.sorted_by(span => span.top)
+  var crossed = List<Bool>(), begun = 0, reach = 0
+  for i, edge in slices.edges {
+    invariant crossed.size == i
+    invariant every above in 0..i { crossed[above] == crosses_any(spans, slices.edges[above]) }
+    invariant begun <= by_top.size and reaches(by_top[..begun], slices.edges[max(i - 1, 0)], reach)
+
+    while begun < by_top.size and by_top[begun].top < edge {
+      invariant begun <= by_top.size and reaches(by_top[..begun], edge, reach)
+
+      reach = max(reach, by_top[begun].bottom)
+      begun += 1
+    }
+
+    crossed.push(reach > edge)
+  }
+
+  crossed
+}
+
+// The spans all begin above `row`, and `reach` is their lowest bottom.
+spec fn reaches(spans: [Span], row: Int, reach: Int) -> Bool {
+  every span in spans { span.top < row and span.bottom <= reach }
+    and (reach == 0 or any span in spans { span.bottom == reach })
+}

@@ -1,0 +1,111 @@
+#!/usr/bin/env python3
+"""Runs the largest inputs through every route of the built server, and across a kill."""
+import itertools
+import json
+import os
+import subprocess
+import time
+import urllib.request
+
+HEIGHT = 1_000_000
+OLD_HEIGHT = 100
+LIMITS = {"max_height": 100, "min_height": 30}
+
+
+def start():
+    began = time.monotonic()
+    server = subprocess.Popen([os.environ["PROGRAM"]], stdout=subprocess.PIPE)
+    assert server.stdout.readline(), "the server didn't start"
+    print(f"{time.monotonic() - began:6.2f} s  start")
+    return server
+
+
+def call(token, method, path, body=None):
+    data = None if body is None else json.dumps(body, separators=(",", ":")).encode()
+    headers = {"content-type": "application/json"}
+    if token:
+        headers["authorization"] = f"Bearer {token}"
+    began = time.monotonic()
+    request = urllib.request.Request(os.environ["URL"] + path, data, headers, method=method)
+    with urllib.request.urlopen(request, timeout=120) as reply:
+        answer = reply.read()
+    print(f"{time.monotonic() - began:6.2f} s  {method} {path}, {len(data or b'')} bytes")
+    return json.loads(answer) if answer else None
+
+
+def join(name):
+    return call(None, "POST", "/join", {"name": name, "password": "a long password"})["token"]
+
+
+def bands(offset, height):
+    return [{"top": top, "bottom": top + height} for top in range(offset, HEIGHT, 500)]
+
+
+def episode(comment_count):
+    return {
+        "title": "화" * 200,
+        "artist": "mina",
+        "slice_heights": [OLD_HEIGHT] * (HEIGHT // OLD_HEIGHT),
+        "panels": bands(0, 490),
+        "balloons": bands(50, 90),
+        "comments": [
+            {"id": str(i), "slice": i // 5, "x": i % 7, "y": i * 37 % OLD_HEIGHT}
+            for i in range(comment_count)
+        ],
+    }
+
+
+def check_manifest(manifest, sent, protected):
+    heights = [new["height"] for new in manifest["slices"]]
+    edges = [0, *itertools.accumulate(heights)]
+    assert edges[-1] == HEIGHT and max(heights) <= LIMITS["max_height"]
+
+    cuts = set(edges)
+    for span in sent["balloons"] + protected:
+        assert cuts.isdisjoint(range(span["top"] + 1, span["bottom"]))
+
+    rows = []
+    for top, new in zip(edges, manifest["slices"]):
+        for crop in new["crops"]:
+            assert top + crop["target_y"] == len(rows)
+            first = crop["old_slice"] * OLD_HEIGHT + crop["source_y"]
+            rows.extend(range(first, first + crop["height"]))
+    assert rows == list(range(HEIGHT))
+
+    before = [(c["id"], c["x"], c["slice"] * OLD_HEIGHT + c["y"]) for c in sent["comments"]]
+    assert [(c["id"], c["x"], edges[c["slice"]] + c["y"]) for c in manifest["comments"]] == before
+
+
+def main():
+    server = start()
+    try:
+        dev, artist = join("dev"), join("mina")
+
+        # The first episode is at every limit, and the batch comes close to the limit on a body.
+        largest = episode(50_000)
+        rest = [{**episode(0), "slice_heights": [HEIGHT]}] * 99
+        batch = call(dev, "POST", "/batches", {"limits": LIMITS, "episodes": [largest, *rest]})
+        path = "/episodes/" + batch["episodes"][0]["id"]
+        assert len(call(artist, "GET", "/episodes?status=in_review")["episodes"]) == 100
+
+        protected = bands(200, 60)
+        call(artist, "PUT", path + "/protected", {"spans": protected})
+        cuts = [cut["row"] for cut in call(artist, "GET", path + "/review")["cuts"]]
+        call(artist, "POST", path + "/approvals", {"cuts": cuts})
+        manifest = call(dev, "POST", path + "/accept")
+        check_manifest(manifest, largest, protected)
+
+        server.kill()
+        server.wait()
+        server = start()
+        assert call(dev, "GET", path)["status"] == "accepted"
+        assert call(dev, "GET", path + "/manifest") == manifest
+        call(dev, "DELETE", path)
+
+        server.terminate()
+        assert server.wait(30) == 0, "the server didn't stop cleanly"
+    finally:
+        server.kill()
+
+
+main()
