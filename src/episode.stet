@@ -38,6 +38,15 @@ spec fn is_sound(plan: Plan, strip: Strip, limits: Limits, protected: [Span]) ->
     and every i, edge in slices.edges { panel_cuts.has(edge) == is_in_panel[i] }
 }
 
+// By `obstacles.no_way_around`, a strip with a real obstacle can't be sliced in any way.
+spec fn is_held_only_if_stuck(plan: Plan, strip: Strip, limits: Limits, protected: [Span]) -> Bool {
+  :held(found) = plan else return true
+  not found.is_empty() and every obstacle in found {
+    obstacle.bottom <= strip.height()
+      and is_obstacle(obstacle, strip.balloons + protected, limits.max_height)
+  }
+}
+
 pub proof fn keeps_its_promises(episode: Episode) {
   claim if episode.plan is :sliced(slices, _) {
     slices.height() == episode.strip.height()
@@ -57,6 +66,7 @@ pub proof fn keeps_its_promises(episode: Episode) {
 pub fn Episode.new(take strip: Strip, limits: Limits) -> Episode {
   claim result.strip == strip and result.limits == limits
   claim result.approved_cuts.is_empty() and not result.is_accepted
+  claim is_held_only_if_stuck(result.plan, strip, limits, [])
 
   plan = plan_for(strip, limits, protected: [])
   Episode { strip, limits, plan }
@@ -65,14 +75,7 @@ pub fn Episode.new(take strip: Strip, limits: Limits) -> Episode {
 fn plan_for(strip: Strip, limits: Limits, protected: [Span]) -> Plan {
   require every span in protected { span.bottom <= strip.height() }
   claim is_sound(result, strip, limits, protected)
-
-  // By `obstacles.no_way_around`, a held episode then can't be sliced in any way.
-  claim if result is :held(found) {
-    not found.is_empty() and every obstacle in found {
-      obstacle.bottom <= strip.height()
-        and is_obstacle(obstacle, strip.balloons + protected, limits.max_height)
-    }
-  }
+  claim is_held_only_if_stuck(result, strip, limits, protected)
 
   uncuttable = strip.balloons + protected
   found = obstacles.find(strip.height(), uncuttable, limits.max_height)
@@ -123,6 +126,7 @@ pub fn Episode.approve(edit self, cuts: [Row]) {
 // cut that stays where it was needn't be approved again.
 pub fn Episode.protect(edit self, take protected: List<Span>) {
   claim identical(self, Episode { ..old self, protected: @protected, plan: @plan })
+  claim if succeeds { is_held_only_if_stuck(@plan, @strip, @limits, protected) }
   claim if succeeds {
     @protected == protected and not @is_accepted
   } else {
