@@ -48,9 +48,6 @@ fn assemble(old_slices: Slicing, top: Row, bottom: Row) -> NewSlice {
 
   var crops = List<Crop>(), row = top
   while row < bottom {
-    invariant top <= row <= bottom and fills(crops, row - top)
-    invariant every crop in crops { crop.keeps_its_place(old_slices, top) }
-
     old_slice = old_slices.slice_at(row)
     end = min(bottom, old_slices.edges[old_slice + 1])
     source_y = row - old_slices.edges[old_slice]

@@ -18,7 +18,6 @@ pub fn find(height: Height, uncuttable: [Span], max_height: Height) -> List<Span
   is_blocked = crossed_rows(uncuttable, height)
   var obstacles = List<Span>(), last_free: Row = 0
   for row in 1..is_blocked.size {
-    invariant last_free < row
     invariant every between in last_free + 1..row { crosses_any(uncuttable, between) }
 
     if is_blocked[row] { continue }

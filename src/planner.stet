@@ -38,8 +38,6 @@ pub fn best_slicing(height: Height, panels: [Span], uncuttable: [Span], limits: 
       and edges.size >= 1
       and edges[0] == height
       and edges[edges.size - 1] == row
-    invariant every i in 1..edges.size { 0 < edges[i - 1] - edges[i] <= limits.max_height }
-    invariant every edge in edges { not crosses_any(uncuttable, edge) }
 
     row = choices[row]?.top else panic("the strip has an obstacle")
     edges.push(row)

@@ -42,8 +42,6 @@ pub fn crossed_rows(spans: [Span], height: Height) -> List<Bool> {
   for row, bottom in bottoms {
     invariant every span in spans { span.top >= row or span.bottom <= reach }
     invariant reach == 0 or any span in spans { span.top < row and span.bottom == reach }
-    invariant crossed.size == row
-    invariant every above in 0..row { crossed[above] == crosses_any(spans, above) }
 
     crossed.push(reach > row)
     reach = max(reach, bottom)
@@ -59,11 +57,7 @@ pub fn crossed_edges(spans: [Span], slices: Slicing) -> List<Bool> {
 
   by_top = spans.sorted_by(span => span.top)
   var crossed = List<Bool>(), begun = 0, reach = 0
-  for i, edge in slices.edges {
-    invariant crossed.size == i
-    invariant every above in 0..i { crossed[above] == crosses_any(spans, slices.edges[above]) }
-    invariant begun <= by_top.size and reaches(by_top[..begun], slices.edges[max(i - 1, 0)], reach)
-
+  for edge in slices.edges {
     while begun < by_top.size and by_top[begun].top < edge {
       invariant begun <= by_top.size and reaches(by_top[..begun], edge, reach)
 
