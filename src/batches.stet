@@ -13,7 +13,8 @@ import ./strip { Comment, Flaw, Strip }
 import ./views { Summary }
 
 pub fn add_routes(edit router: http.Router<Text>) {
-  router.with(http.Options { max_body: 16 << 20, cpu: 2s }, group => {
+  // The largest batch takes seconds to plan, and may have to wait behind others like it.
+  router.with(http.Options { max_body: 16 << 20, cpu: 2s, time_limit: 2m }, group => {
     group.write("POST /batches", submit)
   })
 }
