@@ -15,5 +15,24 @@
 3. Every comment keeps its exact position in the whole strip.
 4. Following the crop instructions gives the same strip, row for row.
 5. No episode is accepted with a cut through a panel that its artist hasn't approved.
-6. An accepted episode never changes.
+6. An accepted episode never changes, though its developer may delete it.
 7. Only an episode's developer and its artist can see or change it.
+
+## Other rules
+- One invalid episode has its whole batch refused. A held episode is valid, and doesn't hold up the
+  rest.
+- What was submitted can't be edited. To free an episode that its balloons hold, submit it again
+  with a higher limit or corrected balloons, and delete the old one.
+- A title is only a label of 1 to 200 characters, so submitting one twice makes two episodes.
+- The artist has to be a member before the batch is submitted.
+- `panels`, `balloons` and `comments` have to be sent, even if they're empty.
+- Panels and balloons may overlap and come in any order, and a balloon needn't be in a panel. A cut
+  through several panels at once counts as one.
+- A comment's id has 1 to 64 bytes, and is unique in its episode. Its `x` is passed through, and
+  isn't checked against a width.
+- Among equally good plans, the taller slices tend to come first.
+- Setting the protected rows replaces the earlier ones, and can hold or free the episode.
+- An approval is of a row, and outlasts replanning. To take one back, protect the rows around it.
+- A developer may store 10,000,000 items. Each old or new slice, panel, balloon, comment, obstacle,
+  protected span and approval is one, and each episode is 100 more. A batch that would go past that
+  gets 409, but reviews go on.
