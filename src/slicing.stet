@@ -28,6 +28,7 @@ pub fn Slicing.of_heights(heights: [Height]) -> Slicing? {
   claim (result is not none) == (1 <= heights.sum() <= max_strip_height)
   claim if result is some(slicing) {
     slicing.count() == heights.size
+      and slicing.height() == heights.sum()
       and every i, height in heights { slicing.edges[i + 1] - slicing.edges[i] == height }
   }
 
