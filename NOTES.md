@@ -33,6 +33,7 @@
 - Among equally good plans, the taller slices tend to come first.
 - Setting the protected rows replaces the earlier ones, and can hold or free the episode.
 - An approval is of a row, and outlasts replanning. To take one back, protect the rows around it.
+  If those are released and the cut returns, it has to be approved again.
 - A developer may store 10,000,000 items. Each old or new slice, panel, balloon, comment, obstacle,
   protected span and approval is one, and each episode is 100 more. A batch that would go past that
   gets 409, but reviews go on.

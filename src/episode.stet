@@ -123,9 +123,24 @@ pub fn Episode.approve(edit self, cuts: [Row]) {
 }
 
 // Replaces the protected spans, and plans again. Approvals are of rows, which don't change, so a
-// cut that stays where it was needn't be approved again.
+// cut that stays where it was needn't be approved again. One inside a protected span is taken back.
 pub fn Episode.protect(edit self, take protected: List<Span>) {
-  claim identical(self, Episode { ..old self, protected: @protected, plan: @plan })
+  claim identical(self, Episode {
+    ..old self,
+    protected: @protected,
+    plan: @plan,
+    approved_cuts: @approved_cuts,
+  })
+
+  claim if succeeds {
+    every cut: Row {
+      @approved_cuts.has(cut)
+        == ((old @approved_cuts).has(cut)
+          and not crosses_any(protected, cut)
+          and not crosses_any(old @protected, cut))
+    }
+  }
+
   claim if succeeds { is_held_only_if_stuck(@plan, @strip, @limits, protected) }
   claim if succeeds {
     @protected == protected and not @is_accepted
@@ -138,6 +153,9 @@ pub fn Episode.protect(edit self, take protected: List<Span>) {
     fail Refusal.span_off_strip(i)
   }
 
+  // The spans being replaced count too, since an earlier release saved approvals inside them.
+  is_protected = crossed_rows(@protected + protected, @strip.height())
+  @approved_cuts.retain(cut => not is_protected[cut])
   @plan = plan_for(@strip, @limits, protected)
   @protected = protected
 }

@@ -73,3 +73,27 @@ test "protected rows can hold an episode, until they're released" {
   episode.protect([])
   expect episode.status() == :ready
 }
+
+test "protecting rows takes back the approvals inside them, and no others" {
+  for (protected, kept) in [
+    (span(2199, 2201), Set<Row>.of([1100])),
+    (span(2100, 2200), Set<Row>.of([1100, 2200])),
+    (span(2200, 2300), Set<Row>.of([1100, 2200])),
+    (span(0, 3000), Set<Row>()),  // This one holds the episode.
+  ] {
+    var episode = planned([span(0, 3000)])
+    episode.approve([1100, 2200])
+    episode.protect([protected])
+    expect episode.approved_cuts == kept
+    episode.protect([])
+    expect episode.approved_cuts == kept
+  }
+}
+
+test "an approval that an earlier release left inside protected rows doesn't return" {
+  var episode = planned([span(0, 3000)])
+  episode.protect([span(2100, 2300)])
+  episode = Episode { ..episode, approved_cuts: Set<Row>.of([1100, 2200]) }
+  episode.protect([])
+  expect episode.approved_cuts == Set<Row>.of([1100])
+}

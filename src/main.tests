@@ -188,6 +188,18 @@ test "the artist objects to a cut by protecting its rows" with scenarios {
   })
 }
 
+test "an approval that was taken back doesn't return with its cut" with scenarios {
+  with_team((dev, artist) => {
+    episode = submitted(dev)
+    expect artist.post("{episode}/approvals", `{"cuts":[1800]}`).status() == 200
+    expect artist.put("{episode}/protected", face).status() == 200
+
+    review = artist.put("{episode}/protected", `{"spans":[{"top":10,"bottom":20}]}`)
+    expect review.json_at("cuts") == `[{"row":1800,"is_approved":false}]`
+    expect dev.post("{episode}/accept", "").text_at("error") == "in_review"
+  })
+}
+
 test "when the artist objects as the developer accepts, just one of them succeeds" with scenarios {
   with_team((dev, artist) => {
     episode = submitted(dev)
