@@ -34,6 +34,8 @@
 - Setting the protected rows replaces the earlier ones, and can hold or free the episode.
 - An approval is of a row, and outlasts replanning. To take one back, protect the rows around it.
   If those are released and the cut returns, it has to be approved again.
+- Repeating an acceptance, with or without an `Idempotency-Key`, gives the same manifest until the
+  episode is deleted, and then 404.
 - A developer may store 10,000,000 items. Each old or new slice, panel, balloon, comment, obstacle,
   protected span and approval is one, and each episode is 100 more. A batch that would go past that
   gets 409, but reviews go on.

@@ -78,11 +78,15 @@ fn protect(caller: SignedIn<Text>, request: Request, id: Str, protection: Protec
   })
 }
 
-fn accept(caller: SignedIn<Text>, request: Request, id: Str) -> Response {
-  change_episode(caller, request, id, :developer, episode => {
+fn accept(caller: SignedIn<Text>, request: Request, id: Str) -> Manifest {
+  _ = change_episode(caller, request, id, :developer, episode => {
     episode.accept() catch refusal { fail error_for(refusal) }
-    http.json_of(200, manifest_of(episode))
+    http.empty(204)
   })
+
+  // A repeat under an idempotency key skips the change, and a manifest can be too large to be kept
+  // for it. So it's read afresh each time, which is safe since an accepted episode never changes.
+  show_manifest(caller, request, id)
 }
 
 fn show_manifest(caller: SignedIn<Text>, request: Request, id: Str) -> Manifest {

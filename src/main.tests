@@ -151,6 +151,29 @@ test "once its cuts are approved, the developer accepts an episode and gets its 
   })
 }
 
+test "accepting can be repeated under one idempotency key, however large the manifest"
+    with scenarios {
+  with_team((dev, artist) => {
+    more_comments =
+      List.filled_by(12_000, i => `{"id":"` + i.zero_pad(64) + `","slice":0,"x":0,"y":0},`)
+    episode = submitted(
+      dev,
+      sample_episode.replace(`"comments":[`, `"comments":[` + more_comments.join("")),
+    )
+    expect artist.post("{episode}/approvals", `{"cuts":[1800]}`).status() == 200
+
+    keyed = dev.with_header("idempotency-key", "k")
+    first = keyed.post("{episode}/accept", "")
+    expect first.status() == 200 and first.body.size > http.Config {}.max_kept_response
+    repeat = keyed.post("{episode}/accept", "")
+    expect repeat.status() == 200 and repeat.body == first.body
+
+    expect keyed.post("{submitted(dev)}/accept", "").text_at("error") == "key_reused"
+    expect dev.delete(episode).status() == 204
+    expect keyed.post("{episode}/accept", "").status() == 404
+  })
+}
+
 test "a held episode can't be accepted" with scenarios {
   with_team((dev, _) => {
     refused = dev.post("{submitted(dev, held_episode)}/accept", "")

@@ -20,11 +20,13 @@ def start():
     return server
 
 
-def call(token, method, path, body=None):
+def call(token, method, path, body=None, key=None):
     data = None if body is None else json.dumps(body, separators=(",", ":")).encode()
     headers = {"content-type": "application/json"}
     if token:
         headers["authorization"] = f"Bearer {token}"
+    if key:
+        headers["idempotency-key"] = key
     began = time.monotonic()
     request = urllib.request.Request(os.environ["URL"] + path, data, headers, method=method)
     with urllib.request.urlopen(request, timeout=120) as reply:
@@ -92,14 +94,16 @@ def main():
         call(artist, "PUT", path + "/protected", {"spans": protected})
         cuts = [cut["row"] for cut in call(artist, "GET", path + "/review")["cuts"]]
         call(artist, "POST", path + "/approvals", {"cuts": cuts})
-        manifest = call(dev, "POST", path + "/accept")
+        manifest = call(dev, "POST", path + "/accept", key="accept")
         check_manifest(manifest, largest, protected)
+        assert call(dev, "POST", path + "/accept", key="accept") == manifest
 
         server.kill()
         server.wait()
         server = start()
         assert call(dev, "GET", path)["status"] == "accepted"
         assert call(dev, "GET", path + "/manifest") == manifest
+        assert call(dev, "POST", path + "/accept", key="accept") == manifest
         call(dev, "DELETE", path)
 
         server.terminate()
