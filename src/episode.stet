@@ -1,7 +1,7 @@
 // An episode and its plan. The claims on Episode hold for every one that's ever stored.
 import server/store
 import ./manifest { Manifest }
-import ./obstacles { is_obstacle }
+import ./obstacles { covers_every_obstacle, is_obstacle }
 import ./planner { Limits }
 import ./slicing { Row, Slicing }
 import ./spans { Span, crossed_edges, crossed_rows, crosses_any }
@@ -41,10 +41,12 @@ spec fn is_sound(plan: Plan, strip: Strip, limits: Limits, protected: [Span]) ->
 // By `obstacles.no_way_around`, a strip with a real obstacle can't be sliced in any way.
 spec fn is_held_only_if_stuck(plan: Plan, strip: Strip, limits: Limits, protected: [Span]) -> Bool {
   :held(found) = plan else return true
-  not found.is_empty() and every obstacle in found {
-    obstacle.bottom <= strip.height()
-      and is_obstacle(obstacle, strip.balloons + protected, limits.max_height)
-  }
+  not found.is_empty()
+    and covers_every_obstacle(found, strip.height(), strip.balloons + protected, limits.max_height)
+    and every obstacle in found {
+      obstacle.bottom <= strip.height()
+        and is_obstacle(obstacle, strip.balloons + protected, limits.max_height)
+    }
 }
 
 pub proof fn keeps_its_promises(episode: Episode) {
@@ -64,8 +66,11 @@ pub proof fn keeps_its_promises(episode: Episode) {
 }
 
 pub fn Episode.new(take strip: Strip, limits: Limits) -> Episode {
+  // A panic here would fail the whole batch.
+  claim never panics
+  claim terminates
   claim result.strip == strip and result.limits == limits
-  claim result.approved_cuts.is_empty() and not result.is_accepted
+  claim result.protected.is_empty() and result.approved_cuts.is_empty() and not result.is_accepted
   claim is_held_only_if_stuck(result.plan, strip, limits, [])
 
   plan = plan_for(strip, limits, protected: [])

@@ -8,6 +8,27 @@ pub spec fn is_obstacle(stretch: Span, uncuttable: [Span], max_height: Int) -> B
     and every row in stretch.top + 1..stretch.bottom { crosses_any(uncuttable, row) }
 }
 
+// No obstacle is left out of `listed`, or is there only in part.
+pub spec fn covers_every_obstacle(
+  listed: [Span],
+  height: Int,
+  uncuttable: [Span],
+  max_height: Int,
+) -> Bool {
+  every stretch: Span {
+    if stretch.bottom <= height and is_obstacle(stretch, uncuttable, max_height) {
+      any found in listed { found.top <= stretch.top and stretch.bottom <= found.bottom }
+    }
+  }
+}
+
+// Above every row, there's somewhere to cut within the height of one slice.
+pub spec fn has_room_to_cut(height: Int, uncuttable: [Span], max_height: Int) -> Bool {
+  every row in 1..height + 1 {
+    any top in 0..row { row - top <= max_height and not crosses_any(uncuttable, top) }
+  }
+}
+
 // Returns the obstacles from the top down. Each is one tall span, or a chain of overlapping ones.
 pub fn find(height: Height, uncuttable: [Span], max_height: Height) -> List<Span> {
   require every span in uncuttable { span.bottom <= height }
@@ -15,10 +36,20 @@ pub fn find(height: Height, uncuttable: [Span], max_height: Height) -> List<Span
     found.bottom <= height and is_obstacle(found, uncuttable, max_height)
   }
 
+  claim covers_every_obstacle(result, height, uncuttable, max_height)
+  claim if result.is_empty() { has_room_to_cut(height, uncuttable, max_height) }
+
   is_blocked = crossed_rows(uncuttable, height)
   var obstacles = List<Span>(), last_free: Row = 0
   for row in 1..is_blocked.size {
     invariant every between in last_free + 1..row { crosses_any(uncuttable, between) }
+    invariant last_free < row and not crosses_any(uncuttable, last_free)
+    invariant if obstacles.is_empty() { has_room_to_cut(last_free, uncuttable, max_height) }
+    invariant every stretch: Span {
+      if stretch.top < last_free and is_obstacle(stretch, uncuttable, max_height) {
+        any found in obstacles { found.top <= stretch.top and stretch.bottom <= found.bottom }
+      }
+    }
 
     if is_blocked[row] { continue }
     if row - last_free > max_height { obstacles.push(Span { top: last_free, bottom: row }) }

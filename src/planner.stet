@@ -3,6 +3,7 @@
 // Going down the strip, it works out the cheapest way to slice everything above each row. Taking
 // the lowest blank row each time would be simpler, but can force a tiny slice further down.
 import json { Json }
+import ./obstacles { has_room_to_cut }
 import ./slicing { Height, Row, Slicing }
 import ./spans { Span, crossed_rows, crosses_any }
 
@@ -23,10 +24,12 @@ Cost is Ordered
 // A way to slice everything above some row, whose last slice starts at `top`.
 data Choice { top: Row, cost: Cost }
 
-// The strip must have no obstacles.
 pub fn best_slicing(height: Height, panels: [Span], uncuttable: [Span], limits: Limits) -> Slicing {
   require every span in panels { span.bottom <= height }
   require every span in uncuttable { span.bottom <= height }
+  proved require has_room_to_cut(height, uncuttable, limits.max_height)
+  claim never panics
+  claim terminates
   claim result.height() == height and result.fits(limits.max_height)
   claim every edge in result.edges { not crosses_any(uncuttable, edge) }
 
@@ -38,6 +41,7 @@ pub fn best_slicing(height: Height, panels: [Span], uncuttable: [Span], limits: 
       and edges.size >= 1
       and edges[0] == height
       and edges[edges.size - 1] == row
+    invariant choices[row] is not none
 
     row = choices[row]?.top else panic("the strip has an obstacle")
     edges.push(row)
@@ -51,8 +55,13 @@ pub fn best_slicing(height: Height, panels: [Span], uncuttable: [Span], limits: 
 fn best_choices(is_in_panel: [Bool], is_blocked: [Bool], limits: Limits) -> List<Choice?> {
   require 1 <= is_blocked.size <= slicing.max_strip_height + 1
   require is_in_panel.size == is_blocked.size and not is_blocked[0]
+  proved require every row in 1..is_blocked.size {
+    any top in 0..row { row - top <= limits.max_height and not is_blocked[top] }
+  }
+
   claim result.size == is_blocked.size
   claim every row, choice in result { is_allowed(choice, row, is_blocked, limits) }
+  claim every row, choice in result { is_blocked[row] or choice is not none }
 
   var choices: List<Choice?> = [Choice { top: 0, cost: Cost {} }]
 
@@ -63,6 +72,23 @@ fn best_choices(is_in_panel: [Bool], is_blocked: [Bool], limits: Limits) -> List
     invariant every above, choice in choices { is_allowed(choice, above, is_blocked, limits) }
     invariant every start in full_starts.starts { start.top < row and not is_blocked[start.top] }
     invariant every start in tiny_starts.starts { start.top < row and not is_blocked[start.top] }
+    invariant every above, choice in choices { is_blocked[above] or choice is not none }
+    invariant every top in 0..row - 1 {
+      if not is_blocked[top] and row - top <= limits.max_height {
+        if row - top > limits.min_height {
+          full_starts.reaches(top)
+        } else {
+          tiny_starts.reaches(top) or row - top == limits.min_height
+        }
+      }
+    }
+
+    invariant every above, choice in choices {
+      if choice is some(c) { c.cost.is_within(2 * above) }
+    }
+
+    invariant every start in full_starts.starts { start.cost.is_within(2 * start.top + 1) }
+    invariant every start in tiny_starts.starts { start.cost.is_within(2 * start.top + 1) }
 
     last_full_start = row - limits.min_height
     if last_full_start >= 0 and choices[last_full_start] is some(above) {
@@ -99,6 +125,15 @@ spec fn is_allowed(choice: Choice?, row: Int, is_blocked: [Bool], limits: Limits
     and not is_blocked[row]
 }
 
+// A row takes two steps, and neither moves a field by more than the tallest strip's height.
+spec fn Cost.is_within(self, steps: Int) -> Bool {
+  most = steps * slicing.max_strip_height
+  @panel_cuts <= most
+    and @tiny_slices <= most
+    and @slices <= most
+    and -most <= @missing_rows <= most
+}
+
 fn Cost.with_slice(self) -> Cost { Cost { ..self, slices: @slices + 1 } }
 
 fn Cost.with_tiny_slice(self, missing_rows: Int) -> Cost {
@@ -120,8 +155,11 @@ fn cheaper(first: Choice?, second: Choice?) -> Choice? {
 // The minimum of a sliding window. From front to back, the starts go down the strip and get dearer.
 type Window { starts: Deque<Choice> = Deque() }
 
+spec fn Window.reaches(self, top: Int) -> Bool { @starts.last() is some(last) and last.top >= top }
+
 // The lower of two starts wins a tie, which leaves the taller slices at the top of the strip.
 fn Window.add(edit self, start: Choice) {
+  claim @starts.last() == start
   claim every kept in @starts {
     kept == start or any earlier in old @starts { earlier == kept }
   }
@@ -137,6 +175,9 @@ fn Window.cheapest_from(edit self, top: Int) -> Choice? {
   }
 
   claim if result is some(start) { start.top >= top and @starts.first() == start }
+  claim if (old self).reaches(top) {
+    result is not none and @starts.last() == (old @starts).last()
+  }
 
   while @starts.first() is some(first) and first.top < top { _ = @starts.pop_front() }
   @starts.first()
