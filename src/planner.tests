@@ -61,10 +61,39 @@ fn every_slicing(height: Height) -> List<List<Row>> {
   slicings
 }
 
-fn random_spans(edit rng: random.Rng, height: Height) -> List<Span> {
-  List.filled_by(rng.below(4), _ => {
+// The least cost of any slicing, found by trying every start for the slice that ends at each row.
+fn model_least_cost(
+  height: Height,
+  panels: [Span],
+  balloons: [Span],
+  limits: Limits,
+) -> (Int, Int, Int, Int)? {
+  var least: List<(Int, Int, Int, Int)?> = [(0, 0, 0, 0)]
+  for bottom in 1..=height {
+    least.push(none)
+    if model_crosses(balloons, bottom) { continue }
+
+    panel_cuts = if model_crosses(panels, bottom) { 1 } else { 0 }
+    for top in max(bottom - limits.max_height, 0)..bottom {
+      above = least[top] else continue
+      missing = max(limits.min_height - (bottom - top), 0)
+      cost = (above.0 + panel_cuts, above.1 + min(missing, 1), above.2 + missing, above.3 + 1)
+      if cost <= (least[bottom] else cost) { least[bottom] = cost }
+    }
+  }
+
+  least[height]
+}
+
+fn random_spans(
+  edit rng: random.Rng,
+  height: Height,
+  most: Int = 3,
+  tallest: Int = 6,
+) -> List<Span> {
+  List.filled_by(rng.below(most + 1), _ => {
     top = rng.below(height)
-    span(top, top + 1 + rng.below(min(height - top, 6)))
+    span(top, top + 1 + rng.below(min(height - top, tallest)))
   })
 }
 
@@ -78,10 +107,47 @@ test "no slicing of a small strip is better, and it has an obstacle only if none
     limits = Limits { max_height, min_height: 1 + rng.below(max_height) }
 
     least = slicings.filter_map(edges => model_cost(edges, panels, balloons, limits)).min()
+    expect model_least_cost(height, panels, balloons, limits) == least
     expect obstacles.find(height, balloons, max_height).is_empty() == (least is not none)
     if least is not none {
       chosen = best_slicing(height, panels, balloons, limits)
       expect model_cost(chosen.edges, panels, balloons, limits) == least
     }
   }
+}
+
+// Panels one below another, with narrow gutters or none, so that good cuts are scarce.
+fn random_panels(edit rng: random.Rng, height: Height, tallest: Int) -> List<Span> {
+  var panels = List<Span>(), top = 0
+  while top < height {
+    bottom = min(top + 1 + rng.below(tallest), height)
+    panels.push(span(top, bottom))
+    top = bottom + rng.below(2) * rng.below(tallest / 4)
+  }
+
+  panels
+}
+
+test "no slicing is better at the service's own heights and limits" {
+  set_time_limit(120s)
+  (tallest_strip, least_limit, tries) =
+    each((1_500, 100, 300), (20_000, 1_000, 20), (100_000, 2_000, 2), (200_000, 100, 2))
+  var rng = random.new(1), sliced = 0
+  for _ in 0..tries {
+    height = tallest_strip - rng.below(tallest_strip / 2)
+    max_height = least_limit + rng.below(least_limit)
+    limits = Limits { max_height, min_height: 1 + rng.below(max_height) }
+    panels = random_panels(edit rng, height, max_height * 3 / 2)
+    balloons = random_spans(edit rng, height, most: 20, tallest: max_height * 2 / 3)
+
+    least = model_least_cost(height, panels, balloons, limits)
+    expect obstacles.find(height, balloons, max_height).is_empty() == (least is not none)
+    if least is not none {
+      chosen = best_slicing(height, panels, balloons, limits)
+      expect model_cost(chosen.edges, panels, balloons, limits) == least
+      sliced += 1
+    }
+  }
+
+  expect sliced * 2 >= tries  // A held strip has no plan to compare.
 }
