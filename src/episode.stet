@@ -49,6 +49,12 @@ spec fn is_held_only_if_stuck(plan: Plan, strip: Strip, limits: Limits, protecte
     }
 }
 
+// The plan has the best slicing there is, or else there's none.
+pub spec fn is_best_plan(plan: Plan, strip: Strip, limits: Limits, protected: [Span]) -> Bool {
+  :sliced(slices, _) = plan else return is_held_only_if_stuck(plan, strip, limits, protected)
+  planner.is_best(slices, strip.panels, strip.balloons + protected, limits)
+}
+
 pub proof fn keeps_its_promises(episode: Episode) {
   claim if episode.plan is :sliced(slices, _) {
     slices.height() == episode.strip.height()
@@ -71,7 +77,7 @@ pub fn Episode.new(take strip: Strip, limits: Limits) -> Episode {
   claim terminates
   claim result.strip == strip and result.limits == limits
   claim result.protected.is_empty() and result.approved_cuts.is_empty() and not result.is_accepted
-  claim is_held_only_if_stuck(result.plan, strip, limits, [])
+  claim is_best_plan(result.plan, strip, limits, [])
 
   plan = plan_for(strip, limits, protected: [])
   Episode { strip, limits, plan }
@@ -80,7 +86,7 @@ pub fn Episode.new(take strip: Strip, limits: Limits) -> Episode {
 fn plan_for(strip: Strip, limits: Limits, protected: [Span]) -> Plan {
   require every span in protected { span.bottom <= strip.height() }
   claim is_sound(result, strip, limits, protected)
-  claim is_held_only_if_stuck(result, strip, limits, protected)
+  claim is_best_plan(result, strip, limits, protected)
 
   uncuttable = strip.balloons + protected
   found = obstacles.find(strip.height(), uncuttable, limits.max_height)
@@ -146,7 +152,7 @@ pub fn Episode.protect(edit self, take protected: List<Span>) {
     }
   }
 
-  claim if succeeds { is_held_only_if_stuck(@plan, @strip, @limits, protected) }
+  claim if succeeds { is_best_plan(@plan, @strip, @limits, protected) }
   claim if succeeds {
     @protected == protected and not @is_accepted
   } else {

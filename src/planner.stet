@@ -2,6 +2,8 @@
 //
 // Going down the strip, it works out the cheapest way to slice everything above each row. Taking
 // the lowest blank row each time would be simpler, but can force a tiny slice further down.
+part proofs/planner
+
 import json { Json }
 import ./obstacles { has_room_to_cut }
 import ./slicing { Height, Row, Slicing }
@@ -24,6 +26,32 @@ Cost is Ordered
 // A way to slice everything above some row, whose last slice starts at `top`.
 data Choice { top: Row, cost: Cost }
 
+// How bad the slicing with these edges is, as one number.
+pub spec fn penalty(edges: [Row], panels: [Span], limits: Limits) -> Int {
+  if edges.size < 2 { return 0 }
+  slice_penalty(edges[1] - edges[0], crosses_any(panels, edges[1]), limits)
+    + penalty(edges[1..], panels, limits)
+}
+
+// The weights are so far apart that one fault outweighs all the lesser ones that a strip can have.
+spec fn slice_penalty(height: Int, ends_in_panel: Bool, limits: Limits) -> Int {
+  missing_rows = limits.min_height - height
+  for_panel_cut = if ends_in_panel { 1 << 192 } else { 0 }
+  for_being_tiny = if missing_rows > 0 { (1 << 128) + missing_rows * (1 << 64) } else { 0 }
+  for_panel_cut + for_being_tiny + 1
+}
+
+// No slicing that keeps the rules has a lower penalty.
+pub spec fn is_best(slices: Slicing, panels: [Span], uncuttable: [Span], limits: Limits) -> Bool {
+  every other: Slicing {
+    if other.height() == slices.height()
+        and other.fits(limits.max_height)
+        and every edge in other.edges { not crosses_any(uncuttable, edge) } {
+      penalty(slices.edges, panels, limits) <= penalty(other.edges, panels, limits)
+    }
+  }
+}
+
 pub fn best_slicing(height: Height, panels: [Span], uncuttable: [Span], limits: Limits) -> Slicing {
   require every span in panels { span.bottom <= height }
   require every span in uncuttable { span.bottom <= height }
@@ -32,8 +60,19 @@ pub fn best_slicing(height: Height, panels: [Span], uncuttable: [Span], limits: 
   claim terminates
   claim result.height() == height and result.fits(limits.max_height)
   claim every edge in result.edges { not crosses_any(uncuttable, edge) }
+  claim is_best(result, panels, uncuttable, limits)
 
-  choices = best_choices(crossed_rows(panels, height), crossed_rows(uncuttable, height), limits)
+  (is_in_panel, is_blocked) = (crossed_rows(panels, height), crossed_rows(uncuttable, height))
+  choices = best_choices(is_in_panel, is_blocked, limits)
+  prove every other: Slicing {
+    if other.height() == height
+        and other.fits(limits.max_height)
+        and every edge in other.edges { not crosses_any(uncuttable, edge) } {
+      weight_at(choices, height) <= penalty(other.edges, panels, limits)
+    }
+  } by {
+    nothing_is_cheaper(other, 0, choices, panels, is_in_panel, is_blocked, limits)
+  }
 
   var edges: List<Row> = [height], row: Row = height
   while row > 0 {
@@ -42,9 +81,13 @@ pub fn best_slicing(height: Height, panels: [Span], uncuttable: [Span], limits: 
       and edges[0] == height
       and edges[edges.size - 1] == row
     invariant choices[row] is not none
+    invariant weight_at(choices, row) + penalty(edges.reversed(), panels, limits)
+      == weight_at(choices, height)
 
     row = choices[row]?.top else panic("the strip has an obstacle")
+    spec below = edges.reversed()
     edges.push(row)
+    prove edges.reversed()[1..] == below
   }
 
   edges.reverse()
@@ -62,6 +105,7 @@ fn best_choices(is_in_panel: [Bool], is_blocked: [Bool], limits: Limits) -> List
   claim result.size == is_blocked.size
   claim every row, choice in result { is_allowed(choice, row, is_blocked, limits) }
   claim every row, choice in result { is_blocked[row] or choice is not none }
+  claim are_cheapest(result, is_in_panel, is_blocked, limits)
 
   var choices: List<Choice?> = [Choice { top: 0, cost: Cost {} }]
 
@@ -73,16 +117,14 @@ fn best_choices(is_in_panel: [Bool], is_blocked: [Bool], limits: Limits) -> List
     invariant every start in full_starts.starts { start.top < row and not is_blocked[start.top] }
     invariant every start in tiny_starts.starts { start.top < row and not is_blocked[start.top] }
     invariant every above, choice in choices { is_blocked[above] or choice is not none }
-    invariant every top in 0..row - 1 {
-      if not is_blocked[top] and row - top <= limits.max_height {
-        if row - top > limits.min_height {
-          full_starts.reaches(top)
-        } else {
-          tiny_starts.reaches(top) or row - top == limits.min_height
-        }
-      }
-    }
-
+    invariant are_cheapest(choices, is_in_panel, is_blocked, limits)
+    invariant full_starts.stands_for(
+      choices,
+      row - limits.max_height,
+      row - limits.min_height,
+      false,
+    )
+    invariant tiny_starts.stands_for(choices, row - limits.min_height + 1, row - 1, true)
     invariant every above, choice in choices {
       if choice is some(c) { c.cost.is_within(2 * above) }
     }
@@ -104,12 +146,22 @@ fn best_choices(is_in_panel: [Bool], is_blocked: [Bool], limits: Limits) -> List
       })
     }
 
+    prove full_starts.stands_for(choices, row - limits.max_height, last_full_start + 1, false)
+    prove tiny_starts.stands_for(choices, last_full_start + 1, row, true)
     full = full_starts.cheapest_from(row - limits.max_height)
     var tiny = tiny_starts.cheapest_from(last_full_start + 1)
+    prove is_cheapest_start(full, choices, row - limits.max_height, last_full_start + 1, false)
+    prove is_cheapest_start(tiny, choices, last_full_start + 1, row, true)
+    prove full_starts.stands_for(choices, row - limits.max_height, last_full_start + 1, false)
+    prove tiny_starts.stands_for(choices, last_full_start + 1, row, true)
+    prove if full is some(start) { start.cost.is_within(2 * row - 1) }
+    prove if tiny is some(start) { start.cost.is_within(2 * row - 1) }
     if edit tiny is some(choice) { choice.cost.missing_rows -= last_full_start }
 
     var best = if is_blocked[row] { none } else { cheaper(full, tiny) }
     if is_in_panel[row] and edit best is some(choice) { choice.cost.panel_cuts += 1 }
+    prove is_cheapest(best, row, choices, is_in_panel[row], is_blocked, limits)
+    prove if best is some(choice) { choice.cost.is_within(2 * row) }
     choices.push(best)
   }
 
@@ -123,15 +175,6 @@ spec fn is_allowed(choice: Choice?, row: Int, is_blocked: [Bool], limits: Limits
     and row - top <= limits.max_height
     and not is_blocked[top]
     and not is_blocked[row]
-}
-
-// A row takes two steps, and neither moves a field by more than the tallest strip's height.
-spec fn Cost.is_within(self, steps: Int) -> Bool {
-  most = steps * slicing.max_strip_height
-  @panel_cuts <= most
-    and @tiny_slices <= most
-    and @slices <= most
-    and -most <= @missing_rows <= most
 }
 
 fn Cost.with_slice(self) -> Cost { Cost { ..self, slices: @slices + 1 } }
@@ -154,14 +197,14 @@ fn cheaper(first: Choice?, second: Choice?) -> Choice? {
 
 // The minimum of a sliding window. From front to back, the starts go down the strip and get dearer.
 type Window { starts: Deque<Choice> = Deque() }
-
-spec fn Window.reaches(self, top: Int) -> Bool { @starts.last() is some(last) and last.top >= top }
+  claim get_dearer(@starts.items())
 
 // The lower of two starts wins a tie, which leaves the taller slices at the top of the strip.
 fn Window.add(edit self, start: Choice) {
-  claim @starts.last() == start
-  claim every kept in @starts {
-    kept == start or any earlier in old @starts { earlier == kept }
+  claim @holds(start)
+  claim every kept in @starts { kept == start or (old self).holds(kept) }
+  claim every earlier in old @starts {
+    @holds(earlier) or start.cost.weight() <= earlier.cost.weight()
   }
 
   while @starts.last() is some(last) and last.cost >= start.cost { _ = @starts.pop_back() }
@@ -170,15 +213,21 @@ fn Window.add(edit self, start: Choice) {
 
 // Drops the starts above `top` for good, and returns the cheapest of the rest.
 fn Window.cheapest_from(edit self, top: Int) -> Choice? {
-  claim every kept in @starts {
-    any earlier in old @starts { earlier == kept }
+  claim every kept in @starts { (old self).holds(kept) }
+  claim if result is some(start) { start.top >= top and @holds(start) }
+  claim every earlier in old @starts {
+    if earlier.top >= top {
+      @holds(earlier) and result is some(start) and start.cost.weight() <= earlier.cost.weight()
+    }
   }
 
-  claim if result is some(start) { start.top >= top and @starts.first() == start }
-  claim if (old self).reaches(top) {
-    result is not none and @starts.last() == (old @starts).last()
+  while @starts.first() is some(first) and first.top < top {
+    invariant get_dearer(@starts.items())
+    invariant every kept in @starts { (old self).holds(kept) }
+    invariant every earlier in old @starts { earlier.top < top or @holds(earlier) }
+
+    _ = @starts.pop_front()
   }
 
-  while @starts.first() is some(first) and first.top < top { _ = @starts.pop_front() }
   @starts.first()
 }

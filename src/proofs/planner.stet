@@ -1,0 +1,138 @@
+// Why the planner's slicing is the best. The weight of each row's choice is the least penalty of
+// any way to slice what's above that row.
+part of planner
+
+// Orders costs as `<` does, on the scale of `penalty`.
+spec fn Cost.weight(self) -> Int {
+  @panel_cuts * (1 << 192) + @tiny_slices * (1 << 128) + @missing_rows * (1 << 64) + @slices
+}
+
+// A row takes two steps, and neither moves a field by more than the tallest strip's height.
+spec fn Cost.is_within(self, steps: Int) -> Bool {
+  most = steps * slicing.max_strip_height
+  @panel_cuts <= most
+    and @tiny_slices <= most
+    and @slices <= most
+    and -most <= @missing_rows <= most
+}
+
+spec fn weight_at(choices: [Choice?], row: Int) -> Int {
+  if 0 <= row < choices.size and choices[row] is some(choice) { choice.cost.weight() } else { 0 }
+}
+
+spec fn are_cheapest(
+  choices: [Choice?],
+  is_in_panel: [Bool],
+  is_blocked: [Bool],
+  limits: Limits,
+) -> Bool {
+  choices.size <= is_in_panel.size
+    and choices.size <= is_blocked.size
+    and weight_at(choices, 0) == 0
+    and every row in 1..choices.size {
+      is_cheapest(choices[row], row, choices, is_in_panel[row], is_blocked, limits)
+    }
+}
+
+// The choice weighs what its last slice adds to the choice above it, and no other last slice would
+// make it lighter.
+spec fn is_cheapest(
+  best: Choice?,
+  row: Int,
+  choices: [Choice?],
+  is_in_panel: Bool,
+  is_blocked: [Bool],
+  limits: Limits,
+) -> Bool {
+  choice = best else return true
+  choice.top < row
+    and choice.cost.weight()
+      == weight_at(choices, choice.top) + slice_penalty(row - choice.top, is_in_panel, limits)
+    and every top in 0..is_blocked.size {
+      if row - limits.max_height <= top < row and not is_blocked[top] {
+        choice.cost.weight()
+          <= weight_at(choices, top) + slice_penalty(row - top, is_in_panel, limits)
+      }
+    }
+}
+
+// Of the rows from `first` up to `end` at which a slice could start, `found` has the lowest rank.
+spec fn is_cheapest_start(
+  found: Choice?,
+  choices: [Choice?],
+  first: Int,
+  end: Int,
+  is_tiny: Bool,
+) -> Bool {
+  is_one_of_them = match found {
+    some(start) =>
+      first <= start.top < end and start.cost.weight() == rank(choices, start.top, is_tiny)
+    none => true
+  }
+
+  is_one_of_them and every top, choice in choices {
+    if first <= top < end and choice is not none {
+      found is some(start) and start.cost.weight() <= rank(choices, top, is_tiny)
+    }
+  }
+}
+
+spec fn get_dearer(starts: [Choice]) -> Bool {
+  every j in 0..starts.size {
+    every i in 0..j { starts[i].cost.weight() <= starts[j].cost.weight() }
+  }
+}
+
+spec fn Window.holds(self, start: Choice) -> Bool {
+  any kept in @starts { kept == start }
+}
+
+// What a window ranks the start at `top` by.
+spec fn rank(choices: [Choice?], top: Int, is_tiny: Bool) -> Int {
+  weight_at(choices, top) + 1 + if is_tiny { (1 << 128) + top * (1 << 64) } else { 0 }
+}
+
+// The window's starts are all above `end`. For each row from `first` up to there at which a slice
+// could start, it has one that's as cheap and will stay as long.
+spec fn Window.stands_for(self, choices: [Choice?], first: Int, end: Int, is_tiny: Bool) -> Bool {
+  every start in @starts {
+    start.top < end and start.cost.weight() == rank(choices, start.top, is_tiny)
+  }
+    and every top, choice in choices {
+      if first <= top < end and choice is not none {
+        any kept in @starts {
+          kept.top >= top and kept.cost.weight() <= rank(choices, top, is_tiny)
+        }
+      }
+    }
+}
+
+// From its edge `i` on, no slicing gets to the bottom more cheaply than the choices do.
+proof fn nothing_is_cheaper(
+  other: Slicing,
+  i: Int,
+  choices: [Choice?],
+  panels: [Span],
+  is_in_panel: [Bool],
+  is_blocked: [Bool],
+  limits: Limits,
+) {
+  require 0 <= i < other.edges.size and choices.size == other.height() + 1
+  require are_cheapest(choices, is_in_panel, is_blocked, limits)
+  require every row, choice in choices { is_blocked[row] or choice is not none }
+  require every row in 0..choices.size { is_in_panel[row] == crosses_any(panels, row) }
+  require other.fits(limits.max_height)
+    and every edge in other.edges { edge < choices.size and not is_blocked[edge] }
+  claim weight_at(choices, other.height())
+    <= weight_at(choices, other.edges[i]) + penalty(other.edges[i..], panels, limits)
+  decreases other.edges.size - i
+
+  if i + 1 < other.edges.size {
+    (top, bottom) = (other.edges[i], other.edges[i + 1])
+    prove other.edges[i..][1..] == other.edges[i + 1..]
+    prove is_cheapest(choices[bottom], bottom, choices, is_in_panel[bottom], is_blocked, limits)
+    prove weight_at(choices, bottom)
+      <= weight_at(choices, top) + slice_penalty(bottom - top, is_in_panel[bottom], limits)
+    nothing_is_cheaper(other, i + 1, choices, panels, is_in_panel, is_blocked, limits)
+  }
+}
