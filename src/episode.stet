@@ -20,6 +20,9 @@ pub type Episode {
   // The store runs these on each row that it saves or loads, so they have to be quick.
   // `keeps_its_promises` says the same plainly.
   claim is_sound(@plan, @strip, @limits, @protected)
+  claim lists_only_its_own_cuts(@plan)
+  claim every span in @protected { span.bottom <= @strip.height() }
+  claim every cut in @approved_cuts { cut <= @strip.height() }
   claim if @is_accepted {
     @plan is :sliced(_, panel_cuts) and @approved_cuts.has_all(panel_cuts)
   }
@@ -36,6 +39,11 @@ spec fn is_sound(plan: Plan, strip: Strip, limits: Limits, protected: [Span]) ->
     and not crossed_edges(strip.balloons, slices).has(true)
     and not crossed_edges(protected, slices).has(true)
     and every i, edge in slices.edges { panel_cuts.has(edge) == is_in_panel[i] }
+}
+
+spec fn lists_only_its_own_cuts(plan: Plan) -> Bool {
+  :sliced(slices, panel_cuts) = plan else return true
+  every cut in panel_cuts { slices.has_edge(cut) }
 }
 
 // By `obstacles.no_way_around`, a strip with a real obstacle can't be sliced in any way.
@@ -85,7 +93,7 @@ pub fn Episode.new(take strip: Strip, limits: Limits) -> Episode {
 
 fn plan_for(strip: Strip, limits: Limits, protected: [Span]) -> Plan {
   require every span in protected { span.bottom <= strip.height() }
-  claim is_sound(result, strip, limits, protected)
+  claim is_sound(result, strip, limits, protected) and lists_only_its_own_cuts(result)
   claim is_best_plan(result, strip, limits, protected)
 
   uncuttable = strip.balloons + protected
@@ -100,7 +108,20 @@ fn plan_for(strip: Strip, limits: Limits, protected: [Span]) -> Plan {
 
 pub type Status = held | in_review | ready | accepted
 
+// Whether the plan cuts through a panel at this row. It looks at the panels, and not `panel_cuts`.
+pub spec fn Episode.cuts_a_panel_at(self, row: Row) -> Bool {
+  @plan is :sliced(slices, _) and slices.edges.has(row) and crosses_any(@strip.panels, row)
+}
+
+spec fn Episode.awaits_approval(self) -> Bool {
+  any row: Row { @cuts_a_panel_at(row) and not @approved_cuts.has(row) }
+}
+
 pub fn Episode.status(self) -> Status {
+  claim (result == :accepted) == @is_accepted
+  claim (result == :held) == (@plan is :held(_))
+  claim (result == :in_review) == @awaits_approval()
+
   if @is_accepted { return :accepted }
 
   match @plan {
@@ -119,6 +140,13 @@ pub type Refusal =
 
 // Records that the artist is content with these cuts. If one is refused, none is approved.
 pub fn Episode.approve(edit self, cuts: [Row]) {
+  claim never panics
+  claim match old @status() {
+    :accepted => fails Refusal.accepted
+    :held => fails Refusal.held
+    :in_review | :ready => succeeds == every cut in cuts { @cuts_a_panel_at(cut) }
+  }
+
   claim identical(self, Episode { ..old self, approved_cuts: @approved_cuts })
   claim every cut: Row {
     @approved_cuts.has(cut) == ((old @approved_cuts).has(cut) or (succeeds and cuts.has(cut)))
@@ -136,6 +164,13 @@ pub fn Episode.approve(edit self, cuts: [Row]) {
 // Replaces the protected spans, and plans again. Approvals are of rows, which don't change, so a
 // cut that stays where it was needn't be approved again. One inside a protected span is taken back.
 pub fn Episode.protect(edit self, take protected: List<Span>) {
+  claim never panics
+  claim if @is_accepted {
+    fails Refusal.accepted
+  } else {
+    succeeds == every span in protected { span.bottom <= @strip.height() }
+  }
+
   claim identical(self, Episode {
     ..old self,
     protected: @protected,
@@ -173,6 +208,13 @@ pub fn Episode.protect(edit self, take protected: List<Span>) {
 
 // Makes the plan final. Accepting it again does nothing, so a lost reply can be asked for again.
 pub fn Episode.accept(edit self) {
+  claim never panics
+  claim match old @status() {
+    :held => fails Refusal.held
+    :in_review => fails Refusal.in_review
+    :ready | :accepted => succeeds
+  }
+
   claim identical(self, Episode { ..old self, is_accepted: @is_accepted })
   claim succeeds == @is_accepted
 
@@ -184,6 +226,7 @@ pub fn Episode.accept(edit self) {
 }
 
 pub fn Episode.manifest(self) -> Manifest {
+  claim never panics
   claim succeeds == @is_accepted
   claim if succeeds { @plan is :sliced(slices, _) and result.moves(@strip, slices) }
 

@@ -59,3 +59,9 @@ pub fn Slicing.slice_at(self, row: Row) -> Size {
 
   @edges.partition_point(edge => edge <= row) - 1
 }
+
+pub fn Slicing.has_edge(self, row: Row) -> Bool {
+  claim result == @edges.has(row)
+
+  if row >= @height() { row == @height() } else { @edges[@slice_at(row)] == row }
+}
