@@ -46,7 +46,11 @@ pub fn Slicing.count(self) -> Size { @edges.size - 1 }
 pub fn Slicing.height(self) -> Height { @edges[@edges.size - 1] }
 
 // The edges between slices, without the top and the bottom of the strip.
-pub fn Slicing.cuts(self) -> [Row] { @edges[1..@count()] }
+pub fn Slicing.cuts(self) -> [Row] {
+  claim [Row(0)] + result + [Row(@height())] == @edges
+
+  @edges[1..@count()]
+}
 
 pub spec fn Slicing.fits(self, max_height: Int) -> Bool {
   every i in 1..@edges.size { @edges[i] - @edges[i - 1] <= max_height }

@@ -16,6 +16,7 @@ pub spec fn crosses_any(spans: [Span], cut: Int) -> Bool {
 
 pub fn Span.is_cut_by(self, slices: Slicing) -> Bool {
   require @bottom <= slices.height()
+  claim result == any edge in slices.edges { @top < edge < @bottom }
 
   slices.slice_at(@top) != slices.slice_at(@bottom - 1)
 }

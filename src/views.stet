@@ -27,6 +27,12 @@ pub data Details {
 pub Details is Json
 
 pub fn details(id: Str, submission: Submission) -> Details {
+  claim match submission.episode.plan {
+    :held(obstacles) => result.obstacles == obstacles and result.cuts is none
+    :sliced(slices, _) =>
+      result.cuts is some(cuts) and cuts == slices.cuts() and result.obstacles is none
+  }
+
   episode = submission.episode
   common = Details {
     summary: format.Flat(summary(id, submission)),
@@ -50,6 +56,27 @@ pub data Review { status: Status, cuts: List<PanelCut> = [], panels: List<CutPan
 pub Review is Json
 
 pub fn review(episode: Episode) -> Review {
+  claim never panics
+  claim result.status == episode.status()
+
+  // It shows every cut through a panel and no other, each with whether it's approved.
+  claim every row: Row {
+    episode.cuts_a_panel_at(row) == any cut in result.cuts { cut.row == row }
+  }
+
+  claim every cut in result.cuts { cut.is_approved == episode.approved_cuts.has(cut.row) }
+
+  // It shows every panel that's cut and no other, as it was submitted.
+  claim every index, panel in episode.strip.panels {
+    is_cut(panel, episode) == any shown in result.panels { shown.index == index }
+  }
+
+  claim every shown in result.panels {
+    episode.strip.panels.get(shown.index) is some(panel)
+      and shown.top == panel.top
+      and shown.bottom == panel.bottom
+  }
+
   status = episode.status()
   :sliced(slices, panel_cuts) = episode.plan else return Review { status }
 
@@ -62,4 +89,9 @@ pub fn review(episode: Episode) -> Review {
 
   cuts = panel_cuts.map(row => PanelCut { row, is_approved: episode.approved_cuts.has(row) })
   Review { status, cuts, panels }
+}
+
+spec fn is_cut(panel: Span, episode: Episode) -> Bool {
+  episode.plan is :sliced(slices, _)
+    and any edge in slices.edges { panel.top < edge < panel.bottom }
 }
