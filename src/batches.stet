@@ -3,13 +3,14 @@ import error
 import json { Json }
 import server/http { Created, Reply, Request, Response, SignedIn }
 import server/private_rows { Private }
+import server/saved_state { Tx }
 import server/verbs { Verbs }
-import ./episode { Episode }
+import ./episode { Episode, is_best_plan }
 import ./planner { Limits }
 import ./slicing { Height, Slicing }
 import ./spans { Spans }
-import ./state { database, EpisodeRow, Label, Submission, Title }
-import ./strip { Comment, Flaw, Strip }
+import ./state { database, EpisodeRow, Label, State, Submission, Title }
+import ./strip { Comment, Flaw, Strip, have_unique_ids }
 import ./views { Summary }
 
 pub fn add_routes(edit router: http.Router<Text>) {
@@ -51,31 +52,97 @@ fn submit(caller: SignedIn<Text>, request: Request, new: NewBatch) -> Response {
 
   // Planning comes before the change, since other writers wait for that.
   planned = request.compute(() => new.plan())
-  database.write(request, caller, (state, tx) => {
-    developer = tx.members.get(tx.user_id) else panic("the caller isn't a member")
-    batch = tx.new_id()
-    var episodes = List<Summary>()
-    for index, sent in new.episodes {
-      artist = tx.members.by_name(sent.artist) else fail invalid(index, "artist", "isn't a member")
-      id = tx.new_id()
-      label = Label { batch, title: sent.title, developer: developer.name, artist: artist.name }
-      submission = Submission { label, episode: planned[index] }
-      episodes.push(views.summary(id, submission))
-      row = EpisodeRow { artist_id: artist.id, submission: Private(tx.user_id, submission) }
-      state.episodes.insert(id, row)
-    }
-
-    Created(BatchResponse { id: batch, episodes }).respond()
-  })
+  database.write(
+    request,
+    caller,
+    (state, tx) => Created(new.save(planned, edit state, edit tx)).respond(),
+  )
 }
 
 fn NewBatch.plan(self) -> List<Episode> {
+  claim never panics
+  claim succeeds == every sent in @episodes { sent.is_valid() }
+  claim if succeeds { @is_planned_as(result) }
+
   strips = List.filled_by(@episodes.size, index => @episodes[index].to_strip(index))
-  strips.map(strip => Episode(strip, @limits))
+  var planned = List<Episode>()
+  for strip in strips { planned.push(Episode(strip, @limits)) }
+
+  planned
+}
+
+// Each id in the reply leads to the episode that was sent at that place in the batch.
+fn NewBatch.save(self, planned: [Episode], edit state: State, edit tx: Tx) -> BatchResponse {
+  proved require @is_planned_as(planned)
+  claim succeeds == every sent in @episodes { tx.members.by_name(sent.artist) is not none }
+  claim if succeeds {
+    result.episodes.size == @episodes.size and every index, listed in result.episodes {
+      state.episodes.row(listed.id) is some(row)
+        and @episodes[index].is_saved_as(row, planned[index], old tx)
+    }
+  }
+
+  developer = tx.members.get(tx.user_id) else panic("the caller isn't a member")
+  batch = tx.new_id()
+  var episodes = List<Summary>()
+  for index, sent in @episodes {
+    invariant tx.user_id == old tx.user_id and identical(tx.members, old tx.members)
+    invariant episodes.size == index and every done, listed in episodes {
+      state.episodes.row(listed.id) is some(saved)
+        and @episodes[done].is_saved_as(saved, planned[done], old tx)
+    }
+
+    artist = tx.members.by_name(sent.artist) else fail invalid(index, "artist", "isn't a member")
+    id = tx.new_id()
+    label = Label { batch, title: sent.title, developer: developer.name, artist: artist.name }
+    submission = Submission { label, episode: planned[index] }
+    episodes.push(views.summary(id, submission))
+    row = EpisodeRow { artist_id: artist.id, submission: Private(tx.user_id, submission) }
+    prove sent.is_saved_as(row, planned[index], old tx)
+    state.episodes.insert(id, row)
+  }
+
+  BatchResponse { id: batch, episodes }
+}
+
+spec fn NewBatch.is_planned_as(self, planned: [Episode]) -> Bool {
+  planned.size == @episodes.size and every index, episode in planned {
+    @episodes[index].describes(episode.strip)
+      and episode.limits == @limits
+      and is_best_plan(episode.plan, episode.strip, @limits, [])
+  }
+}
+
+// The strip has everything that was sent, and nothing else.
+spec fn NewEpisode.describes(self, strip: Strip) -> Bool {
+  edges = strip.old_slices.edges
+  strip.panels == @panels
+    and strip.balloons == @balloons
+    and strip.comments == @comments
+    and edges.size == @slice_heights.size + 1
+    and every i, height in @slice_heights { edges[i + 1] - edges[i] == height }
+}
+
+spec fn NewEpisode.is_saved_as(self, row: EpisodeRow, episode: Episode, tx: Tx) -> Bool {
+  opaque
+  artist = tx.members.by_name(@artist) else return false
+  row.submission.owner == tx.user_id and row.artist_id == artist.id and row.holds(@title, episode)
+}
+
+spec fn NewEpisode.is_valid(self) -> Bool {
+  height = @slice_heights.sum()
+  height <= slicing.max_strip_height
+    and every panel in @panels { panel.bottom <= height }
+    and every balloon in @balloons { balloon.bottom <= height }
+    and every comment in @comments { comment.y < (@slice_heights.get(comment.slice) else 0) }
+    and have_unique_ids(@comments)
 }
 
 // `index` is the episode's place in its batch, by which an error names it.
 fn NewEpisode.to_strip(self, index: Size) -> Strip {
+  claim succeeds == @is_valid()
+  claim if succeeds { @describes(result) }
+
   old_slices = Slicing.of_heights(@slice_heights)
     else fail invalid(index, "slice_heights", "must add up to at most {slicing.max_strip_height}")
 

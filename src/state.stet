@@ -129,3 +129,7 @@ fn all_edits(before: State, after: State, rule: fn(EpisodeRow, EpisodeRow) -> Bo
 fn EpisodeRow.for_rules(self) -> read Submission {
   @submission.read(private_rows.read_as(@developer_id())) else panic("an owner can read their row")
 }
+
+pub spec fn EpisodeRow.holds(self, title: Str, episode: Episode) -> Bool {
+  @for_rules().label.title == title and identical(@for_rules().episode, episode)
+}

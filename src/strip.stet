@@ -14,6 +14,12 @@ pub fn Comment.is_on(self, slices: Slicing) -> Bool {
   @slice < slices.count() and slices.edges[@slice] + @y < slices.edges[@slice + 1]
 }
 
+pub spec fn have_unique_ids(comments: [Comment]) -> Bool {
+  every i, comment in comments {
+    every j in 0..i { comments[j].id != comment.id }
+  }
+}
+
 pub type Strip {
   pub readonly old_slices: Slicing,
   pub readonly panels: List<Span>,
@@ -39,6 +45,12 @@ pub fn Strip.new(
   take balloons: List<Span> = [],
   take comments: List<Comment> = [],
 ) -> Strip {
+  claim succeeds
+    == (every panel in panels { panel.bottom <= old_slices.height() }
+      and every balloon in balloons { balloon.bottom <= old_slices.height() }
+      and every comment in comments { comment.is_on(old_slices) }
+      and have_unique_ids(comments))
+
   claim if succeeds {
     result.old_slices == old_slices
       and result.panels == panels
@@ -54,6 +66,10 @@ pub fn Strip.new(
 
   var ids = Set<Text>()
   for i, comment in comments {
+    invariant every id in ids {
+      any j in 0..i { comments[j].id == id }
+    }
+
     if not comment.is_on(old_slices) { fail Flaw.comment_off_slice(i) }
     if ids.has(comment.id) { fail Flaw.comment_id_repeated(i) }
     ids.add(comment.id)
