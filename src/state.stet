@@ -78,6 +78,15 @@ pub State is saved_state.Stored {
 
     tx.guard_rule("only its developer can add or remove an episode", by_developer)
 
+    // Otherwise a developer could supply their artist's approvals along with the episode.
+    starts_unreviewed = episodes.all_changes(before.episodes, (_, was, now) => {
+      (none, some(row)) = (was, now) else return true
+      added = row.for_rules().episode
+      added.approved_cuts.is_empty() and added.protected.is_empty() and not added.is_accepted
+    })
+
+    tx.guard_rule("a new episode hasn't been reviewed", starts_unreviewed)
+
     is_as_submitted = all_edits(before, after, (was, now) => {
       (a, b) = (was.for_rules(), now.for_rules())
       was.developer_id() == now.developer_id()
@@ -92,7 +101,7 @@ pub State is saved_state.Stored {
     by_artist = all_edits(before, after, (was, now) => {
       (a, b) = (was.for_rules().episode, now.for_rules().episode)
       tx.user_id == was.artist_id
-        or (a.approved_cuts == b.approved_cuts and a.protected == b.protected)
+        or (a.approved_cuts == b.approved_cuts and a.protected == b.protected and a.plan == b.plan)
     })
 
     tx.guard_rule("only its artist can review an episode", by_artist)

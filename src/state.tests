@@ -22,10 +22,11 @@ fn in_review() -> Episode {
   Episode(Strip(stacked([100]), [span(0, 100)]), Limits { max_height: 60, min_height: 10 })
 }
 
-fn row_of(episode: Episode) -> EpisodeRow {
-  label = Label { batch: "batch", title: "1화", developer: "Dev", artist: "Mina" }
+const usual_label = Label { batch: "batch", title: "1화", developer: "Dev", artist: "Mina" }
+
+fn row_of(episode: Episode, label: Label = usual_label, developer_id: Str = "dev") -> EpisodeRow {
   submission = Submission { label, episode }
-  EpisodeRow { artist_id: "artist", submission: Private("dev", submission) }
+  EpisodeRow { artist_id: "artist", submission: Private(developer_id, submission) }
 }
 
 fn may_edit(user_id: Str, make_edit: fn(edit Episode)) -> Bool {
@@ -46,6 +47,45 @@ test "nobody can swap an episode's strip or its artist" {
 
   reassigned = EpisodeRow { ..row_of(in_review()), artist_id: "dev" }
   expect not is_allowed(user, state => state.episodes.put("first", reassigned))
+}
+
+test "nobody can change an episode's limits, even if its plan would be the same" {
+  user = each("dev", "artist")
+  strip = Strip(stacked([50]))
+  changed =
+    each(Limits { max_height: 61, min_height: 10 }, Limits { max_height: 60, min_height: 9 })
+  (was, now) = (Episode(strip, Limits { max_height: 60, min_height: 10 }), Episode(strip, changed))
+  expect now.plan == was.plan
+  expect not is_allowed(user, state => state.episodes.put("first", row_of(now)), was)
+}
+
+test "nobody can change any part of an episode's label" {
+  user = each("dev", "artist")
+  label = each(
+    usual_label,
+    Label { ..usual_label, batch: "other" },
+    Label { ..usual_label, title: "other" },
+    Label { ..usual_label, developer: "other" },
+    Label { ..usual_label, artist: "other" },
+  )
+
+  relabeled = row_of(in_review(), label)
+  expect is_allowed(user, state => state.episodes.put("first", relabeled)) == (label == usual_label)
+}
+
+test "nobody can give an episode to another developer, or take it" {
+  user = each("dev", "artist", "stranger")
+  moved = row_of(in_review(), developer_id: each("artist", "stranger"))
+  expect not is_allowed(user, state => state.episodes.put("first", moved))
+}
+
+test "a developer can't add an episode that has been reviewed or accepted already" {
+  var approved = in_review(), protected = in_review()
+  approved.approve([60])
+  protected.protect([span(50, 70)])
+  for episode in [approved, protected, accepted()] {
+    expect not is_allowed("dev", state => state.episodes.put("second", row_of(episode)))
+  }
 }
 
 test "only its artist can approve a cut or protect rows" {
