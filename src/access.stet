@@ -2,6 +2,7 @@
 import error
 import server/http
 import server/private_rows
+import server/saved_state { Tx }
 import ./state { EpisodeRow, State, Submission }
 
 // Who is asking.
@@ -11,6 +12,13 @@ pub fn viewer_for(caller: http.SignedIn<Text>) -> Viewer {
   claim result.id == caller.id
 
   Viewer { id: caller.id }
+}
+
+// The same inside a change, whose rules are about `tx.user_id`.
+pub fn writer_for(tx: Tx) -> Viewer {
+  claim result.id == tx.user_id
+
+  Viewer { id: tx.user_id }
 }
 
 // A member's part in one episode. They may have both.

@@ -109,6 +109,7 @@ spec fn NewBatch.is_planned_as(self, planned: [Episode]) -> Bool {
   planned.size == @episodes.size and every index, episode in planned {
     @episodes[index].describes(episode.strip)
       and episode.limits == @limits
+      and episode.is_unreviewed()
       and is_best_plan(episode.plan, episode.strip, @limits, [])
   }
 }

@@ -91,6 +91,10 @@ pub fn Episode.new(take strip: Strip, limits: Limits) -> Episode {
   Episode { strip, limits, plan }
 }
 
+pub fn Episode.is_unreviewed(self) -> Bool {
+  @approved_cuts.is_empty() and @protected.is_empty() and not @is_accepted
+}
+
 fn plan_for(strip: Strip, limits: Limits, protected: [Span]) -> Plan {
   require every span in protected { span.bottom <= strip.height() }
   claim is_sound(result, strip, limits, protected) and lists_only_its_own_cuts(result)

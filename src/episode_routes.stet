@@ -3,13 +3,14 @@ import error
 import json { Json }
 import server/http { Request, Response, SignedIn }
 import server/private_rows { Private }
+import server/saved_state { Tx }
 import server/verbs { Verbs }
 import ./access { Role }
 import ./episode { Episode, Refusal, Status }
 import ./manifest { Manifest }
 import ./slicing { Row }
 import ./spans { Spans }
-import ./state { database, list_key }
+import ./state { database, list_key, State }
 import ./views
 
 pub fn add_routes(edit router: http.Router<Text>) {
@@ -49,8 +50,8 @@ fn show(caller: SignedIn<Text>, request: Request, id: Str) -> views.Details {
 }
 
 fn delete(caller: SignedIn<Text>, request: Request, id: Str) -> Response {
-  database.write(request, caller, (state, _) => {
-    _ = access.viewer_for(caller).row_as(:developer, state, id)
+  database.write(request, caller, (state, tx) => {
+    _ = access.writer_for(tx).row_as(:developer, state, id)
     state.episodes.remove(id)
     http.empty(204)
   })
@@ -63,25 +64,31 @@ fn show_review(caller: SignedIn<Text>, request: Request, id: Str) -> views.Revie
 data Approval is Json { cuts: List<Row> }
 
 fn approve(caller: SignedIn<Text>, request: Request, id: Str, approval: Approval) -> Response {
-  change_episode(caller, request, id, :artist, episode => {
-    episode.approve(approval.cuts) catch refusal { fail error_for(refusal) }
-    http.json_of(200, views.review(episode))
+  database.write(request, caller, (state, tx) => {
+    change_episode(edit state, tx, id, :artist, episode => {
+      episode.approve(approval.cuts) catch refusal { fail error_for(refusal) }
+      http.json_of(200, views.review(episode))
+    })
   })
 }
 
 data Protection is Json { spans: Spans }
 
 fn protect(caller: SignedIn<Text>, request: Request, id: Str, protection: Protection) -> Response {
-  change_episode(caller, request, id, :artist, episode => {
-    episode.protect(protection.spans) catch refusal { fail error_for(refusal) }
-    http.json_of(200, views.review(episode))
+  database.write(request, caller, (state, tx) => {
+    change_episode(edit state, tx, id, :artist, episode => {
+      episode.protect(protection.spans) catch refusal { fail error_for(refusal) }
+      http.json_of(200, views.review(episode))
+    })
   })
 }
 
 fn accept(caller: SignedIn<Text>, request: Request, id: Str) -> Manifest {
-  _ = change_episode(caller, request, id, :developer, episode => {
-    episode.accept() catch refusal { fail error_for(refusal) }
-    http.empty(204)
+  _ = database.write(request, caller, (state, tx) => {
+    change_episode(edit state, tx, id, :developer, episode => {
+      episode.accept() catch refusal { fail error_for(refusal) }
+      http.empty(204)
+    })
   })
 
   // A repeat under an idempotency key skips the change, and a manifest can be too large to be kept
@@ -97,23 +104,22 @@ fn manifest_of(episode: Episode) -> Manifest {
   episode.manifest() catch refusal { fail error_for(refusal) }
 }
 
-// Checks the caller's role, edits the episode and saves it, all in one change.
+// Checks the caller's role, edits the episode and saves it. Each handler starts the change itself,
+// so that the proofs of `State.rules` see which role goes with which edit.
 fn change_episode(
-  caller: SignedIn<Text>,
-  request: Request,
+  edit state: State,
+  tx: Tx,
   id: Str,
   role: Role,
   change: pure fn(edit Episode) -> Response fails error.Error,
 ) -> Response {
-  database.write(request, caller, (state, _) => {
-    viewer = access.viewer_for(caller)
-    var row = viewer.row_as(role, state, id)
-    var submission = copy error.found(viewer.open(row))
-    response = change(edit submission.episode)
-    row.submission = Private(row.developer_id(), submission)
-    state.episodes.put(id, row)
-    response
-  })
+  viewer = access.writer_for(tx)
+  var row = viewer.row_as(role, state, id)
+  var submission = copy error.found(viewer.open(row))
+  response = change(edit submission.episode)
+  row.submission = Private(row.developer_id(), submission)
+  state.episodes.put(id, row)
+  response
 }
 
 fn error_for(refusal: Refusal) -> error.Error {

@@ -76,16 +76,18 @@ pub State is saved_state.Stored {
       else => true
     })
 
-    tx.guard_rule("only its developer can add or remove an episode", by_developer)
+    kept_by_developer =
+      tx.keeps_rule("only its developer can add or remove an episode", by_developer)
+    proved require kept_by_developer
 
     // Otherwise a developer could supply their artist's approvals along with the episode.
     starts_unreviewed = episodes.all_changes(before.episodes, (_, was, now) => {
       (none, some(row)) = (was, now) else return true
-      added = row.for_rules().episode
-      added.approved_cuts.is_empty() and added.protected.is_empty() and not added.is_accepted
+      row.for_rules().episode.is_unreviewed()
     })
 
-    tx.guard_rule("a new episode hasn't been reviewed", starts_unreviewed)
+    kept_starts_unreviewed = tx.keeps_rule("a new episode hasn't been reviewed", starts_unreviewed)
+    proved require kept_starts_unreviewed
 
     is_as_submitted = all_edits(before, after, (was, now) => {
       (a, b) = (was.for_rules(), now.for_rules())
@@ -96,7 +98,8 @@ pub State is saved_state.Stored {
         and a.episode.limits == b.episode.limits
     })
 
-    tx.guard_rule("what was submitted never changes", is_as_submitted)
+    kept_is_as_submitted = tx.keeps_rule("what was submitted never changes", is_as_submitted)
+    proved require kept_is_as_submitted
 
     by_artist = all_edits(before, after, (was, now) => {
       (a, b) = (was.for_rules().episode, now.for_rules().episode)
@@ -104,17 +107,21 @@ pub State is saved_state.Stored {
         or (a.approved_cuts == b.approved_cuts and a.protected == b.protected and a.plan == b.plan)
     })
 
-    tx.guard_rule("only its artist can review an episode", by_artist)
+    kept_by_artist = tx.keeps_rule("only its artist can review an episode", by_artist)
+    proved require kept_by_artist
 
     accepted_by_developer = all_edits(before, after, (was, now) => {
       tx.user_id == was.developer_id() or not now.for_rules().episode.is_accepted
     })
 
-    tx.guard_rule("only its developer can accept an episode", accepted_by_developer)
+    kept_accepted_by_developer =
+      tx.keeps_rule("only its developer can accept an episode", accepted_by_developer)
+    proved require kept_accepted_by_developer
 
     is_final =
       all_edits(before, after, (was, now) => not was.for_rules().episode.is_accepted or now == was)
-    tx.guard_rule("an accepted episode never changes", is_final)
+    kept_is_final = tx.keeps_rule("an accepted episode never changes", is_final)
+    proved require kept_is_final
 
     // Only new episodes are refused, so that a full account can still finish its reviews.
     is_within_quota = episodes.size() <= before.episodes.size()
