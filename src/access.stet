@@ -47,6 +47,10 @@ pub fn Viewer.find(self, state: State, id: Str) -> Submission {
 
 // Returns the row of an episode in which the viewer has this role.
 pub fn Viewer.row_as(self, role: Role, state: State, id: Str) -> EpisodeRow {
+  claim succeeds
+    == (state.episodes.row(id) is some(saved)
+      and @id == if role is :artist { saved.artist_id } else { saved.submission.owner })
+
   row = error.found(state.episodes.get(id))
   if @open(row) is none { fail error.not_found() }
   if not @has_role(role, row) {
@@ -54,4 +58,45 @@ pub fn Viewer.row_as(self, role: Role, state: State, id: Str) -> EpisodeRow {
   }
 
   row
+}
+
+// Adding, changing or removing someone else's episode makes no difference to what a viewer gets for
+// any id, even in a refusal. Nothing calls this, since it's here to be proved.
+pub fn hides_other_episodes(
+  edit state: State,
+  viewer: Viewer,
+  role: Role,
+  asked_id: Str,
+  id: Str,
+  replacement: EpisodeRow?,
+) -> ProofOnly<Bool> fails nothing {
+  claim result
+
+  if state.episodes.get(id) is some(row) and viewer.is_named_in(row) { return proof_only(true) }
+  if replacement is some(row) and viewer.is_named_in(row) { return proof_only(true) }
+
+  before = viewer.outcomes(role, state, asked_id)
+  if replacement is some(row) { state.episodes.put(id, row) } else { state.episodes.remove(id) }
+  after = viewer.outcomes(role, state, asked_id)
+  proof_only(identical(before, after))
+}
+
+// This doesn't call `has_role`, or a mistake there would change the rule along with the code.
+fn Viewer.is_named_in(self, row: EpisodeRow) -> Bool {
+  @id == row.submission.owner or @id == row.artist_id
+}
+
+type Outcome<T> = found(T) | refused(error.Error)
+
+fn Viewer.outcomes(
+  self,
+  role: Role,
+  state: State,
+  id: Str,
+) -> (Outcome<Submission>, Outcome<EpisodeRow>) {
+  (outcome_of(() => @find(state, id)), outcome_of(() => @row_as(role, state, id)))
+}
+
+fn outcome_of<T>(look_up: fn() -> T fails error.Error) -> Outcome<T> {
+  :found(look_up() catch refusal { return :refused(refusal) })
 }

@@ -1,9 +1,9 @@
 // These tests run the real server on a simulated network, disk and clock.
 import tasks
-import tasks
 import server/access_test { Customer }
 import server/request_search
 import server/scenarios { Reply, TestClient, anonymous, as_user, kill, start }
+import server/two_worlds
 
 fn with_server(scenario: fn()) { scenarios.run(main, scenario) }
 
@@ -290,6 +290,21 @@ test "only its developer can delete an episode" with scenarios {
     expect dev.delete(episode).status() == 204
     expect dev.get(episode).status() == 404
     expect statuses_in(artist.get("/episodes")).is_empty()
+  })
+}
+
+test "nobody else can tell that an episode exists" with scenarios {
+  two_worlds.run(with_server, worlds => {
+    (dev, _, stranger) = (sign_up("dev"), sign_up("mina"), sign_up("stranger"))
+    _ = submitted(stranger)
+    batch = worlds.secretly(owner: dev, outsiders: [stranger, anonymous()], () => submit(dev, [
+      sample_episode,
+    ]))
+    hidden = "/episodes/" + batch.text_at("episodes.0.id")
+    expect stranger.post("{hidden}/accept", "").status() == 404
+
+    id = batch.text_at("id")
+    worlds.also_get(["/episodes?limit=1", "/episodes?status=in_review", "/episodes?batch={id}"])
   })
 }
 
