@@ -247,6 +247,84 @@ test "when the artist objects as the developer accepts, just one of them succeed
   })
 }
 
+// What the artist can protect in the sample, and where its second panel is cut then. With `panel`
+// protected, it's held.
+table Protected | top: Int | bottom: Int | cut: Int? {
+  elsewhere     | 10       | 20          | 1800
+  face          | 1700     | 1850        | 1700
+  panel         | 900      | 2400        | none
+}
+
+type Step = approve_1700 | approve_1800 | protect(Protected) | accept | crash
+type Steps = List<Step> where it.size <= 12
+
+// The sample episode's review, from the words of README.md and NOTES.md.
+data Model {
+  protected: Protected = :elsewhere,
+  approved: List<Int> = [],
+  is_accepted: Bool = false,
+}
+
+fn Model.status(self) -> Text {
+  if @is_accepted { return "accepted" }
+  cut = @protected.cut else return "held"
+  if @approved.has(cut) { "ready" } else { "in_review" }
+}
+
+test "a review agrees with a plain model, whatever its steps" (steps: Steps) with scenarios {
+  with_team((dev, artist) => {
+    episode = submitted(dev)
+    var model = Model {}
+    for step in steps {
+      match step {
+        :approve_1700 | :approve_1800 => {
+          row = if step is :approve_1700 { 1700 } else { 1800 }
+          is_allowed = not model.is_accepted and model.protected.cut == row
+          reply = artist.post("{episode}/approvals", `{"cuts":[` + "{row}" + `]}`)
+          expect reply.status() == if is_allowed { 200 } else { 409 }
+          if is_allowed { model.approved.push(row) }
+        }
+        :protect(rows) => {
+          body = `{"spans":[{"top":` + "{rows.top}" + `,"bottom":` + "{rows.bottom}" + `}]}`
+          reply = artist.put("{episode}/protected", body)
+          expect reply.status() == if model.is_accepted { 409 } else { 200 }
+          if not model.is_accepted {
+            model.protected = rows
+            model.approved.retain(row => row <= rows.top or row >= rows.bottom)
+          }
+        }
+        :accept => {
+          if model.status() == "ready" { model.is_accepted = true }
+          expect dev.post("{episode}/accept", "").status()
+            == if model.is_accepted { 200 } else { 409 }
+        }
+        :crash => {
+          kill()
+          start([])
+        }
+      }
+
+      shown = dev.get(episode)
+      expect shown.text_at("status") == model.status()
+      if model.protected.cut is some(cut) { expect shown.json_at("cuts") == "[900,{cut}]" }
+      expect statuses_in(artist.get("/episodes?status={model.status()}")) == [model.status()]
+    }
+  })
+}
+
+test "a late repeat of an approval doesn't undo taking it back" with scenarios {
+  with_team((dev, artist) => {
+    episode = submitted(dev)
+    keyed = artist.with_header("idempotency-key", "k")
+    expect keyed.post("{episode}/approvals", `{"cuts":[1800]}`).status() == 200
+    expect artist.put("{episode}/protected", face).status() == 200
+    expect artist.put("{episode}/protected", `{"spans":[]}`).status() == 200
+
+    expect keyed.post("{episode}/approvals", `{"cuts":[1800]}`).status() == 200
+    expect dev.get(episode).text_at("status") == "in_review"
+  })
+}
+
 fn statuses_in(listing: Reply) -> List<Text> {
   List.filled_by(listing.int_at("episodes.size"), i => listing.text_at("episodes.{i}.status"))
 }
