@@ -106,6 +106,18 @@ test "a batch with an invalid episode is refused whole, with the field that's wr
   })
 }
 
+test "an episode that leaves out its panels, balloons or comments is refused" with scenarios {
+  with_team((dev, _) => {
+    blank =
+      `{"title":"1화","artist":"mina","slice_heights":[9],"panels":[],"balloons":[],"comments":[]}`
+    expect submit(dev, [blank]).status() == 201
+    for list in ["panels", "balloons", "comments"] {
+      reply = submit(dev, [blank.replace(",\"{list}\":[]", "")])
+      expect reply.status() == 400 and reply.text_at("field") == "episodes[0].{list}"
+    }
+  })
+}
+
 test "the artist inspects the cuts through panels, and nobody else can approve them"
     with scenarios {
   with_team((dev, artist) => {

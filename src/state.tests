@@ -3,12 +3,16 @@
 import ./planner { Limits }
 import ./samples { span, stacked }
 import ./slicing { Height }
-import ./strip { Strip }
+import ./strip { Comment, Strip }
 
 // Returns whether the rules let `user_id` make this edit, to a State in which Dev has one episode.
 fn is_allowed(user_id: Str, make_edit: fn(edit State), first: Episode = in_review()) -> Bool {
   var before = State {}
   before.episodes.put("first", row_of(first))
+  is_allowed_from(before, user_id, make_edit)
+}
+
+fn is_allowed_from(before: State, user_id: Str, make_edit: fn(edit State)) -> Bool {
   var after = copy before, tx = saved_state.fake_tx(user_id, Moment.epoch())
   make_edit(edit after)
   saved_state.run_rules(before, after, edit tx)
@@ -116,10 +120,14 @@ test "an accepted episode never changes" {
   expect not is_allowed(user, state => state.episodes.put("first", row_of(ready())), accepted())
 }
 
-test "a developer can add episodes up to their quota" {
-  // This counts as a million items: 100 for itself, its old slices and one new slice.
+// This counts as a million items: 100 for itself, its old slices and one new slice.
+fn large_row() -> EpisodeRow {
   strip = Strip(stacked(List.filled(999_899, Height(1))))
-  large = row_of(Episode(strip, Limits { max_height: 1_000_000, min_height: 1 }))
+  row_of(Episode(strip, Limits { max_height: 1_000_000, min_height: 1 }))
+}
+
+test "a developer can add episodes up to their quota" {
+  large = large_row()
   fills_quota_exactly = each(true, false)
   may_add = is_allowed("dev", state => {
     if fills_quota_exactly { state.episodes.remove("first") }
@@ -127,4 +135,28 @@ test "a developer can add episodes up to their quota" {
   })
 
   expect may_add == fills_quota_exactly
+}
+
+test "reviews go on in an account that's over its quota" {
+  large = large_row()
+  var full = State {}, approved = in_review()
+  add_episode(edit full, "first")
+  for i in 0..10 { full.episodes.insert("{i}", large) }
+
+  approved.approve([60])
+  expect is_allowed_from(full, "artist", state => state.episodes.put("first", row_of(approved)))
+  expect not is_allowed_from(full, "dev", state => add_episode(edit state, "second"))
+}
+
+test "each part of an episode counts toward the quota" {
+  comment = Comment { id: "a", slice: 0, x: 0, y: 0 }
+  strip = Strip(stacked([100]), [span(0, 100)], [span(0, 10)], [comment])
+  var episode = Episode(strip, Limits { max_height: 60, min_height: 10 })
+  expect items_in(episode) == 100 + 4 + 2  // It has two new slices.
+
+  episode.approve([60])
+  expect items_in(episode) == 100 + 4 + 2 + 1
+
+  episode.protect([span(0, 50), span(40, 80), span(70, 90)])
+  expect items_in(episode) == 100 + 4 + 3 + 1  // Those make one obstacle.
 }
