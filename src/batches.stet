@@ -86,7 +86,6 @@ fn NewBatch.save(self, planned: [Episode], edit state: State, edit tx: Tx) -> Ba
   batch = tx.new_id()
   var episodes = List<Summary>()
   for index, sent in @episodes {
-    invariant tx.user_id == old tx.user_id and identical(tx.members, old tx.members)
     invariant episodes.size == index and every done, listed in episodes {
       state.episodes.row(listed.id) is some(saved)
         and @episodes[done].is_saved_as(saved, planned[done], old tx)

@@ -80,7 +80,7 @@ pub fn best_slicing(height: Height, panels: [Span], uncuttable: [Span], limits: 
       and edges.size >= 1
       and edges[0] == height
       and edges[edges.size - 1] == row
-    invariant choices[row] is not none
+    invariant choices[row] is not none  // So the panic below is never reached.
     invariant weight_at(choices, row) + penalty(edges.reversed(), panels, limits)
       == weight_at(choices, height)
 
@@ -125,6 +125,8 @@ fn best_choices(is_in_panel: [Bool], is_blocked: [Bool], limits: Limits) -> List
       false,
     )
     invariant tiny_starts.stands_for(choices, row - limits.min_height + 1, row - 1, true)
+
+    // No cost overflows.
     invariant every above, choice in choices {
       if choice is some(c) { c.cost.is_within(2 * above) }
     }
@@ -161,7 +163,6 @@ fn best_choices(is_in_panel: [Bool], is_blocked: [Bool], limits: Limits) -> List
     var best = if is_blocked[row] { none } else { cheaper(full, tiny) }
     if is_in_panel[row] and edit best is some(choice) { choice.cost.panel_cuts += 1 }
     prove is_cheapest(best, row, choices, is_in_panel[row], is_blocked, limits)
-    prove if best is some(choice) { choice.cost.is_within(2 * row) }
     choices.push(best)
   }
 
@@ -223,8 +224,6 @@ fn Window.cheapest_from(edit self, top: Int) -> Choice? {
 
   while @starts.first() is some(first) and first.top < top {
     invariant get_dearer(@starts.items())
-    invariant every kept in @starts { (old self).holds(kept) }
-    invariant every earlier in old @starts { earlier.top < top or @holds(earlier) }
 
     _ = @starts.pop_front()
   }

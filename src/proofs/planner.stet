@@ -128,11 +128,6 @@ proof fn nothing_is_cheaper(
   decreases other.edges.size - i
 
   if i + 1 < other.edges.size {
-    (top, bottom) = (other.edges[i], other.edges[i + 1])
-    prove other.edges[i..][1..] == other.edges[i + 1..]
-    prove is_cheapest(choices[bottom], bottom, choices, is_in_panel[bottom], is_blocked, limits)
-    prove weight_at(choices, bottom)
-      <= weight_at(choices, top) + slice_penalty(bottom - top, is_in_panel[bottom], limits)
     nothing_is_cheaper(other, i + 1, choices, panels, is_in_panel, is_blocked, limits)
   }
 }
