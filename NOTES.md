@@ -16,13 +16,15 @@
 4. Following the crop instructions gives the same strip, row for row.
 5. No episode is accepted with a cut through a panel that its artist hasn't approved.
 6. An accepted episode never changes, though its developer may delete it.
-7. Only an episode's developer and its artist can see or change it.
+7. Only an episode's developer and its artist can see or change it. The developer adds, accepts and
+   deletes it, and the artist approves its cuts and protects its rows.
+8. An episode is saved as it was submitted, and that part of it never changes.
 
 ## Other rules
 - One invalid episode has its whole batch refused. A held episode is valid, and doesn't hold up the
   rest.
-- What was submitted can't be edited. To free an episode that its balloons hold, submit it again
-  with a higher limit or corrected balloons, and delete the old one.
+- To free an episode that its balloons hold, submit it again with a higher limit or corrected
+  balloons, and delete the old one.
 - A title is only a label of 1 to 200 characters, so submitting one twice makes two episodes.
 - The artist has to be a member before the batch is submitted.
 - `panels`, `balloons` and `comments` have to be sent, even if they're empty.

@@ -94,28 +94,58 @@ spans. A hundred episodes of 100,000 rows take about half a second, and the larg
 
 ## What's proved, and what isn't
 
-Proved for every input, whenever planning or a manifest gives an answer:
+The proofs cover every input. They trust signing in and the store, and say nothing about running out
+of time or memory.
 
+**Submitting.** A batch is planned if and only if all of its episodes are valid. Each is saved under
+the id in the reply, with its developer and with exactly the title, artist, limits, old slices,
+panels, balloons and comments that were sent. This starts once the JSON has been read.
+
+**Planning.**
+
+- It always ends, without a panic, with the episode either sliced or held.
 - The new slices cover every row exactly once, and none is over the height limit.
 - No cut crosses a balloon or protected rows.
-- An episode is held only if every slicing within the limit would cross one of those.
+- An episode is held if and only if every slicing within the limit would cross one of those. Its
+  obstacles are real, and none is left out.
+- No allowed slicing is better, in the order under "How cuts are chosen".
+
+**Reviewing.**
+
+- An episode's status means what the table above says.
+- A review shows exactly the cuts through panels, whether each is approved, and the panels they cut.
+- Until it's accepted, an episode's cuts through panels can be approved, and no others. Any rows on
+  its strip can be protected, which removes the approvals inside them. Protecting never adds one.
+- An episode can be accepted if and only if it isn't held and its cuts through panels are approved.
+
+**The manifest.** Every accepted episode has one, and no other does.
+
 - The crops fill each new slice exactly once, stay inside their old slices, and put every row back
   at its own place in the strip.
-- A manifest has every comment, with its id, its `x` and its exact row in the whole strip.
-- Only an accepted episode has a manifest. It isn't held, and its cuts through panels were all
-  approved.
-- Routes can read a saved episode only through one function, which opens it only for a viewer who
-  is its developer or its artist. Signing in is trusted.
+- It has every comment, with its id, its `x` and its exact row in the whole strip.
 
-Checked at run time, on every change to the data: only its artist changes an episode's approvals and
-protected rows, only its developer accepts or deletes it, and neither what was submitted nor an
-accepted episode is ever edited.
+**Changes.** These are proved for every route, and are also checked at run time on every change.
+
+- Only its developer adds, accepts or deletes an episode, and it starts with no approvals.
+- Only its artist changes its approvals, its protected rows and its plan.
+- Neither what was submitted nor an accepted episode is ever edited.
+
+**Privacy.** Routes can read a saved episode only through one function, which opens it only for its
+developer or its artist. Looking up an id gives the same answer or refusal whatever episodes other
+people have. That a route reads as its real caller, and that lists give nothing away, is only
+tested. Nothing checks timing.
+
+Only checked at run time: the quota, on every change.
 
 Only tested:
 
-- That planning always gives an answer, and that it's the best one. It's compared with every possible
-  slicing of 3,600 small strips.
-- The HTTP side: reading requests, writing replies, lists, the panels shown for review, and the quota.
+- The HTTP side: reading requests and their limits, that each route takes its step with what was
+  sent and saves the result, writing replies, and lists. A review's steps are compared with a model.
+- Which of two equally good plans is chosen, and the order of a review's lists.
+- That batches, approvals and acceptances are safe to repeat under an `Idempotency-Key`.
 - That acknowledged work survives crashes and disk faults, and that an objection and an acceptance
   that race don't both succeed.
 - The largest inputs, on the built server (test/largest.py).
+
+As a check on the proof's own idea of "better", plans are also compared with every slicing of 3,600
+small strips, and with a plain search on 324 strips of up to 200,000 rows, at limits from 100 up.
