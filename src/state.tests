@@ -148,6 +148,20 @@ test "reviews go on in an account that's over its quota" {
   expect not is_allowed_from(full, "dev", state => add_episode(edit state, "second"))
 }
 
+test "protecting rows can't go on growing an account that's far over its quota" {
+  large = large_row()
+  var full = State {}, protected = in_review()
+  add_episode(edit full, "first")
+  for i in 0..20 { full.episodes.insert("{i}", large) }
+
+  protected.protect(List.filled(2_000, span(0, 1)))
+  expect not is_allowed_from(
+    full,
+    "artist",
+    state => state.episodes.put("first", row_of(protected)),
+  )
+}
+
 test "each part of an episode counts toward the quota" {
   comment = Comment { id: "a", slice: 0, x: 0, y: 0 }
   strip = Strip(stacked([100]), [span(0, 100)], [span(0, 10)], [comment])
