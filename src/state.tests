@@ -120,9 +120,9 @@ test "an accepted episode never changes" {
   expect not is_allowed(user, state => state.episodes.put("first", row_of(ready())), accepted())
 }
 
-// This counts as a million items: 100 for itself, its old slices and one new slice.
-fn large_row() -> EpisodeRow {
-  strip = Strip(stacked(List.filled(999_899, Height(1))))
+// It counts 100 items for itself and one for its new slice, and the rest are its old slices.
+fn large_row(items: Size = 1_000_000) -> EpisodeRow {
+  strip = Strip(stacked(List.filled(items - 101, Height(1))))
   row_of(Episode(strip, Limits { max_height: 1_000_000, min_height: 1 }))
 }
 
@@ -160,6 +160,33 @@ test "protecting rows can't go on growing an account that's far over its quota" 
     "artist",
     state => state.episodes.put("first", row_of(protected)),
   )
+}
+
+// One episode, at stages of its review that differ in each part that counts toward the quota.
+fn review_stages() -> List<Episode> {
+  var approved = in_review(), protected = in_review(), held = in_review()
+  approved.approve([60])
+  protected.protect([span(50, 70)])
+  held.protect([span(0, 100)])
+  [in_review(), approved, protected, held]
+}
+
+test "a review is refused just when it would grow its developer's account past twice the quota" {
+  set_time_limit(120s)
+  others = 20_000_000 - items_in(in_review()) + each(-1, 0, 1)
+  large = large_row()
+  var full = State {}
+  for i in 0..19 { full.episodes.insert("{i}", large) }
+  full.episodes.insert("rest", large_row(others - 19_000_000))
+
+  for was in review_stages() {
+    full.episodes.put("first", row_of(was))
+    for now in review_stages() {
+      has_room = others + items_in(now) <= 20_000_000 or items_in(now) <= items_in(was)
+      expect is_allowed_from(full, "artist", state => state.episodes.put("first", row_of(now)))
+        == has_room
+    }
+  }
 }
 
 test "each part of an episode counts toward the quota" {
