@@ -40,4 +40,4 @@
   episode is deleted, and then 404.
 - A developer may store 10,000,000 items. Each old or new slice, panel, balloon, comment, obstacle,
   protected span and approval is one, and each episode is 100 more. A batch that would go past that
-  gets 409, but reviews go on.
+  gets 409. Reviews go on up to 20,000,000, and then a step that would add items gets 409 too.

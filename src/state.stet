@@ -27,6 +27,9 @@ pub fn list_key(member_id: Str, batch: Str?, status: Status?) -> ListKey {
 const max_items_per_developer = 10_000_000
 const items_per_bare_episode = 100
 
+// A full account can still finish its reviews, since approving every cut less than doubles it.
+const max_items_with_reviews = 2 * max_items_per_developer
+
 fn items_in(episode: Episode) -> Size {
   strip = episode.strip
   planned = match episode.plan {
@@ -123,15 +126,32 @@ pub State is saved_state.Stored {
     kept_is_final = tx.keeps_rule("an accepted episode never changes", is_final)
     proved require kept_is_final
 
-    // Only new episodes are refused, so that a full account can still finish its reviews.
-    is_within_quota = episodes.size() <= before.episodes.size()
-      or episodes.sum_by(it => it.items_by_developer, tx.user_id) <= max_items_per_developer
+    adds_within_quota = episodes.all_changes(before.episodes, (_, was, now) => {
+      (none, some(row)) = (was, now) else return true
+      after.items_of(row.developer_id()) <= max_items_per_developer
+    })
+
     tx.guard_rule(
       "a developer stays within their quota",
-      is_within_quota,
+      adds_within_quota,
       message: "Your account is full. Delete the episodes that you've finished with.",
     )
+
+    edits_within_ceiling = all_edits(before, after, (_, row) => {
+      developer_id = row.developer_id()
+      after.items_of(developer_id) <= max(max_items_with_reviews, before.items_of(developer_id))
+    })
+
+    tx.guard_rule(
+      "reviews don't grow an account past its ceiling",
+      edits_within_ceiling,
+      message: "The developer's account is full. Ask them to delete some episodes.",
+    )
   }
+}
+
+fn State.items_of(self, developer_id: Str) -> Size {
+  @episodes.sum_by(it => it.items_by_developer, developer_id)
 }
 
 // Tests each row that a change has edited, as it was and as it is now.

@@ -2,7 +2,7 @@
 // would notice if a rule were weakened or removed.
 import ./planner { Limits }
 import ./samples { span, stacked }
-import ./slicing { Height }
+import ./slicing { Height, Row }
 import ./strip { Comment, Strip }
 
 // Returns whether the rules let `user_id` make this edit, to a State in which Dev has one episode.
@@ -146,6 +146,18 @@ test "reviews go on in an account that's over its quota" {
   approved.approve([60])
   expect is_allowed_from(full, "artist", state => state.episodes.put("first", row_of(approved)))
   expect not is_allowed_from(full, "dev", state => add_episode(edit state, "second"))
+  expect not is_allowed_from(full, "dev", state => {
+    state.episodes.remove("first")
+    add_episode(edit state, "second")
+  })
+}
+
+test "a full account has room for its approvals, even if every cut is through a panel" {
+  strip = Strip(stacked([1_000_000]), [span(0, 1_000_000)])
+  var episode = Episode(strip, Limits { max_height: 100, min_height: 1 })
+  most_episodes = max_items_per_developer / items_in(episode)
+  episode.approve(List.filled_by(9_999, i => Row(100 * (i + 1))))
+  expect episode.status() == :ready and most_episodes * items_in(episode) <= max_items_with_reviews
 }
 
 test "protecting rows can't go on growing an account that's far over its quota" {
