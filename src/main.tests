@@ -337,6 +337,26 @@ test "a late repeat of an approval doesn't undo taking it back" with scenarios {
   })
 }
 
+fn stored_size() -> Int { scenarios.stored_rows().sum(row => row.value.size) }
+
+test "a review's idempotency key stores little, and its repeat shows the review as it is now"
+    with scenarios {
+  (method, route, body) =
+    each(("POST", "approvals", `{"cuts":[]}`), ("PUT", "protected", `{"spans":[]}`))
+  with_team((dev, artist) => {
+    episode = submitted(dev, sample_episode.replace("900]", "198500]").replace("2400", "200000"))
+    step = artist.with_header("idempotency-key", "k").new_request(method, "{episode}/{route}", body)
+    size_before = stored_size()
+    expect step.send().int_at("cuts.size") == 199
+    expect stored_size() - size_before < 1_000
+
+    expect artist.post("{episode}/approvals", `{"cuts":[1000]}`).status() == 200
+    expect step.send().body == artist.get("{episode}/review").body
+    expect dev.delete(episode).status() == 204
+    expect step.send().status() == 404
+  })
+}
+
 fn statuses_in(listing: Reply) -> List<Text> {
   List.filled_by(listing.int_at("episodes.size"), i => listing.text_at("episodes.{i}.status"))
 }
