@@ -113,6 +113,9 @@ fn change_episode(
   role: Role,
   change: pure fn(edit Episode) -> Response fails error.Error,
 ) -> Response {
+  // An idempotency key keeps this response for a day, outside any quota, so it has no body.
+  claim if succeeds { result.status == 204 }
+
   viewer = access.writer_for(tx)
   var row = viewer.row_as(role, state, id)
   var submission = copy error.found(viewer.open(row))
