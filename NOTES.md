@@ -38,6 +38,8 @@
   If those are released and the cut returns, it has to be approved again.
 - Repeating an acceptance, with or without an `Idempotency-Key`, gives the same manifest until the
   episode is deleted, and then 404.
+- Repeating an approval or a protection under its `Idempotency-Key` changes nothing, and shows the
+  review as it is now, or 404 once the episode is deleted.
 - A developer may store 10,000,000 items. Each old or new slice, panel, balloon, comment, obstacle,
   protected span and approval is one, and each episode is 100 more. A batch that would go past that
   gets 409. Reviews go on up to 20,000,000, and then a step that would add items gets 409 too.

@@ -63,36 +63,34 @@ fn show_review(caller: SignedIn<Text>, request: Request, id: Str) -> views.Revie
 
 data Approval is Json { cuts: List<Row> }
 
-fn approve(caller: SignedIn<Text>, request: Request, id: Str, approval: Approval) -> Response {
-  database.write(request, caller, (state, tx) => {
-    change_episode(edit state, tx, id, :artist, episode => {
-      episode.approve(approval.cuts) catch refusal { fail error_for(refusal) }
-      http.json_of(200, views.review(episode))
-    })
+fn approve(caller: SignedIn<Text>, request: Request, id: Str, approval: Approval) -> views.Review {
+  _ = database.write(request, caller, (state, tx) => {
+    change_episode(edit state, tx, id, :artist, episode => episode.approve(approval.cuts))
   })
+
+  show_review(caller, request, id)
 }
 
 data Protection is Json { spans: Spans }
 
-fn protect(caller: SignedIn<Text>, request: Request, id: Str, protection: Protection) -> Response {
-  database.write(request, caller, (state, tx) => {
-    change_episode(edit state, tx, id, :artist, episode => {
-      episode.protect(protection.spans) catch refusal { fail error_for(refusal) }
-      http.json_of(200, views.review(episode))
-    })
+fn protect(
+  caller: SignedIn<Text>,
+  request: Request,
+  id: Str,
+  protection: Protection,
+) -> views.Review {
+  _ = database.write(request, caller, (state, tx) => {
+    change_episode(edit state, tx, id, :artist, episode => episode.protect(protection.spans))
   })
+
+  show_review(caller, request, id)
 }
 
 fn accept(caller: SignedIn<Text>, request: Request, id: Str) -> Manifest {
   _ = database.write(request, caller, (state, tx) => {
-    change_episode(edit state, tx, id, :developer, episode => {
-      episode.accept() catch refusal { fail error_for(refusal) }
-      http.empty(204)
-    })
+    change_episode(edit state, tx, id, :developer, episode => episode.accept())
   })
 
-  // A repeat under an idempotency key skips the change, and a manifest can be too large to be kept
-  // for it. So it's read afresh each time, which is safe since an accepted episode never changes.
   show_manifest(caller, request, id)
 }
 
@@ -111,18 +109,19 @@ fn change_episode(
   tx: Tx,
   id: Str,
   role: Role,
-  change: pure fn(edit Episode) -> Response fails error.Error,
+  change: pure fn(edit Episode) fails Refusal,
 ) -> Response {
-  // An idempotency key keeps this response for a day, outside any quota, so it has no body.
+  // An idempotency key keeps this response for a day, outside any quota, so it has no body. The
+  // handlers read their replies afterward, and so a repeat shows the episode as it is by then.
   claim if succeeds { result.status == 204 }
 
   viewer = access.writer_for(tx)
   var row = viewer.row_as(role, state, id)
   var submission = copy error.found(viewer.open(row))
-  response = change(edit submission.episode)
+  change(edit submission.episode) catch refusal { fail error_for(refusal) }
   row.submission = Private(row.developer_id(), submission)
   state.episodes.put(id, row)
-  response
+  http.empty(204)
 }
 
 fn error_for(refusal: Refusal) -> error.Error {
