@@ -5,6 +5,7 @@ import json
 import os
 import subprocess
 import time
+import urllib.error
 import urllib.request
 
 HEIGHT = 1_000_000
@@ -78,6 +79,28 @@ def check_manifest(manifest, sent, protected):
     assert [(c["id"], c["x"], edges[c["slice"]] + c["y"]) for c in manifest["comments"]] == before
 
 
+def check_flood(method, route, body):
+    """Each step saves the whole episode, so a member has to wait after 128 MB and 2 MB a second."""
+    name = "flooder_" + route
+    member = join(name)
+    comments = [{"id": f"{i:064}", "slice": 0, "x": 0, "y": 0} for i in range(50_000)]
+    sent = {**episode(0), "artist": name, "panels": [], "comments": comments}
+    batch = call(member, "POST", "/batches", {"limits": LIMITS, "episodes": [sent]})
+    path = f"/episodes/{batch['episodes'][0]['id']}/{route}"
+
+    began, saved = time.monotonic(), 0
+    for _ in range(100):
+        try:
+            call(member, method, path, body)
+        except urllib.error.HTTPError as refusal:
+            assert refusal.code == 429
+            time.sleep(int(refusal.headers["retry-after"]))
+            call(member, method, path, body)
+            return
+        saved += 64 * len(comments)
+        assert saved <= 128e6 + 2e6 * (time.monotonic() - began), f"{route} saved {saved} bytes"
+
+
 def main():
     server = start()
     try:
@@ -105,6 +128,10 @@ def main():
         assert call(dev, "GET", path + "/manifest") == manifest
         assert call(dev, "POST", path + "/accept", key="accept") == manifest
         call(dev, "DELETE", path)
+
+        check_flood("POST", "approvals", {"cuts": []})
+        check_flood("PUT", "protected", {"spans": []})
+        check_flood("POST", "accept", None)
 
         server.terminate()
         assert server.wait(30) == 0, "the server didn't stop cleanly"
