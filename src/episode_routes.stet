@@ -6,6 +6,7 @@ import server/private_rows { Private }
 import server/saved_state { Tx }
 import server/verbs { Verbs }
 import ./access { Role }
+import ./allowance { Permit }
 import ./episode { Episode, Refusal, Status }
 import ./manifest { Manifest }
 import ./slicing { Row }
@@ -107,7 +108,7 @@ fn manifest_of(episode: Episode) -> Manifest {
 fn change_episode(
   edit state: State,
   tx: Tx,
-  id: Str,
+  permit: Permit,
   role: Role,
   change: pure fn(edit Episode) fails Refusal,
 ) -> Response {
@@ -116,11 +117,11 @@ fn change_episode(
   claim if succeeds { result.status == 204 }
 
   viewer = access.writer_for(tx)
-  var row = viewer.row_as(role, state, id)
+  var row = viewer.row_as(role, state, permit.episode_id)
   var submission = copy error.found(viewer.open(row))
   change(edit submission.episode) catch refusal { fail error_for(refusal) }
   row.submission = Private(row.developer_id(), submission)
-  state.episodes.put(id, row)
+  state.episodes.put(permit.episode_id, row)
   http.empty(204)
 }
 
