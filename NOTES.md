@@ -40,6 +40,9 @@
   episode is deleted, and then 404.
 - Repeating an approval or a protection under its `Idempotency-Key` changes nothing, and shows the
   review as it is now, or 404 once the episode is deleted.
+- Each approval, protection or acceptance, even a repeated or refused one, spends its episode's size
+  from the member's allowance: 8 bytes for each item (see below), plus the comments' ids. That holds
+  128 MB and refills at 2 MB a second. Past it, they get 429 with a `Retry-After`.
 - A developer may store 10,000,000 items. Each old or new slice, panel, balloon, comment, obstacle,
   protected span and approval is one, and each episode is 100 more. A batch that would go past that
   gets 409. Reviews go on up to 20,000,000, and then a step that would add items gets 409 too.

@@ -65,8 +65,9 @@ fn show_review(caller: SignedIn<Text>, request: Request, id: Str) -> views.Revie
 data Approval is Json { cuts: List<Row> }
 
 fn approve(caller: SignedIn<Text>, request: Request, id: Str, approval: Approval) -> views.Review {
+  permit = allowance.spend(caller, request, id)
   _ = database.write(request, caller, (state, tx) => {
-    change_episode(edit state, tx, id, :artist, episode => episode.approve(approval.cuts))
+    change_episode(edit state, tx, permit, :artist, episode => episode.approve(approval.cuts))
   })
 
   show_review(caller, request, id)
@@ -80,16 +81,18 @@ fn protect(
   id: Str,
   protection: Protection,
 ) -> views.Review {
+  permit = allowance.spend(caller, request, id)
   _ = database.write(request, caller, (state, tx) => {
-    change_episode(edit state, tx, id, :artist, episode => episode.protect(protection.spans))
+    change_episode(edit state, tx, permit, :artist, episode => episode.protect(protection.spans))
   })
 
   show_review(caller, request, id)
 }
 
 fn accept(caller: SignedIn<Text>, request: Request, id: Str) -> Manifest {
+  permit = allowance.spend(caller, request, id)
   _ = database.write(request, caller, (state, tx) => {
-    change_episode(edit state, tx, id, :developer, episode => episode.accept())
+    change_episode(edit state, tx, permit, :developer, episode => episode.accept())
   })
 
   show_manifest(caller, request, id)

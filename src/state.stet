@@ -43,6 +43,11 @@ fn items_in(episode: Episode) -> Size {
   items_per_bare_episode + submitted + planned + reviewed
 }
 
+// About how many bytes it takes to save an episode.
+pub fn saved_size(episode: Episode) -> Int {
+  8 * items_in(episode) + episode.strip.comments.sum(comment => comment.id.size)
+}
+
 pub data EpisodeIndexes { lists: store.Index<ListKey>, items_by_developer: store.Index<Text> }
 
 pub EpisodeIndexes is store.Indexes<Text, EpisodeRow> {

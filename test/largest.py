@@ -79,7 +79,13 @@ def check_manifest(manifest, sent, protected):
     assert [(c["id"], c["x"], edges[c["slice"]] + c["y"]) for c in manifest["comments"]] == before
 
 
-def check_flood(method, route, body):
+def review(artist, path, protected):
+    call(artist, "PUT", path + "/protected", {"spans": protected})
+    cuts = [cut["row"] for cut in call(artist, "GET", path + "/review")["cuts"]]
+    call(artist, "POST", path + "/approvals", {"cuts": cuts})
+
+
+def check_flood(method, route, body, others_go_on):
     """Each step saves the whole episode, so a member has to wait after 128 MB and 2 MB a second."""
     name = "flooder_" + route
     member = join(name)
@@ -94,6 +100,7 @@ def check_flood(method, route, body):
             call(member, method, path, body)
         except urllib.error.HTTPError as refusal:
             assert refusal.code == 429
+            others_go_on()
             time.sleep(int(refusal.headers["retry-after"]))
             call(member, method, path, body)
             return
@@ -114,12 +121,15 @@ def main():
         assert len(call(artist, "GET", "/episodes?status=in_review")["episodes"]) == 100
 
         protected = bands(200, 60)
-        call(artist, "PUT", path + "/protected", {"spans": protected})
-        cuts = [cut["row"] for cut in call(artist, "GET", path + "/review")["cuts"]]
-        call(artist, "POST", path + "/approvals", {"cuts": cuts})
+        review(artist, path, protected)
         manifest = call(dev, "POST", path + "/accept", key="accept")
         check_manifest(manifest, largest, protected)
         assert call(dev, "POST", path + "/accept", key="accept") == manifest
+
+        # Nobody has to wait for their allowance in reviewing the rest.
+        for listed in batch["episodes"][1:]:
+            review(artist, f"/episodes/{listed['id']}", protected)
+            call(dev, "POST", f"/episodes/{listed['id']}/accept")
 
         server.kill()
         server.wait()
@@ -127,11 +137,14 @@ def main():
         assert call(dev, "GET", path)["status"] == "accepted"
         assert call(dev, "GET", path + "/manifest") == manifest
         assert call(dev, "POST", path + "/accept", key="accept") == manifest
-        call(dev, "DELETE", path)
 
-        check_flood("POST", "approvals", {"cuts": []})
-        check_flood("PUT", "protected", {"spans": []})
-        check_flood("POST", "accept", None)
+        for step in [
+            ("POST", "approvals", {"cuts": []}),
+            ("PUT", "protected", {"spans": []}),
+            ("POST", "accept", None),
+        ]:
+            check_flood(*step, others_go_on=lambda: call(dev, "POST", path + "/accept"))
+        call(dev, "DELETE", path)
 
         server.terminate()
         assert server.wait(30) == 0, "the server didn't stop cleanly"
