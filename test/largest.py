@@ -1,8 +1,10 @@
 #!/usr/bin/env python3
 """Runs the largest inputs through every route of the built server, and across a kill."""
+import http.client
 import itertools
 import json
 import os
+import statistics
 import subprocess
 import time
 import urllib.error
@@ -85,6 +87,21 @@ def review(artist, path, protected):
     call(artist, "POST", path + "/approvals", {"cuts": cuts})
 
 
+def check_hidden(stranger, method, path):
+    """Refusing someone else's episode takes about as long as refusing one that doesn't exist."""
+    connection = http.client.HTTPConnection(os.environ["URL"].removeprefix("http://"), timeout=120)
+
+    def time_to_refuse(target):
+        began = time.monotonic()
+        connection.request(method, target, headers={"authorization": f"Bearer {stranger}"})
+        reply = connection.getresponse()
+        assert reply.read() and reply.status == 404
+        return time.monotonic() - began
+
+    ratio = statistics.median(time_to_refuse(path) / time_to_refuse(path + "0") for _ in range(200))
+    assert ratio < 2, f"{method} takes {ratio:.1f} times as long"
+
+
 def check_flood(method, route, body, others_go_on):
     """Each step saves the whole episode, so a member has to wait after 128 MB and 2 MB a second."""
     name = "flooder_" + route
@@ -137,6 +154,10 @@ def main():
         assert call(dev, "GET", path)["status"] == "accepted"
         assert call(dev, "GET", path + "/manifest") == manifest
         assert call(dev, "POST", path + "/accept", key="accept") == manifest
+
+        stranger = join("stranger")
+        check_hidden(stranger, "GET", path)
+        check_hidden(stranger, "DELETE", path)
 
         for step in [
             ("POST", "approvals", {"cuts": []}),
