@@ -39,9 +39,17 @@ pub fn Viewer.open(self, row: EpisodeRow) -> read Submission? {
   row.submission.read(private_rows.read_as(row.developer_id()))
 }
 
-// Someone else's episode gets 404, as if it didn't exist.
+// Someone else's episode gets 404, as if it didn't exist. It's refused before it's copied, since
+// the time that takes would give a large one away.
+fn Viewer.find_row(self, state: State, id: Str) -> EpisodeRow {
+  error.found(state.episodes.read(id, row => {
+    if @open(row) is none { fail error.not_found() }
+    row
+  }))
+}
+
 pub fn Viewer.find(self, state: State, id: Str) -> Submission {
-  row = error.found(state.episodes.get(id))
+  row = @find_row(state, id)
   error.found(@open(row))
 }
 
@@ -51,8 +59,7 @@ pub fn Viewer.row_as(self, role: Role, state: State, id: Str) -> EpisodeRow {
     == (state.episodes.row(id) is some(saved)
       and @id == if role is :artist { saved.artist_id } else { saved.submission.owner })
 
-  row = error.found(state.episodes.get(id))
-  if @open(row) is none { fail error.not_found() }
+  row = @find_row(state, id)
   if not @has_role(role, row) {
     fail error.forbidden("only the episode's {role} may do that", code: "wrong_role")
   }
