@@ -49,6 +49,11 @@ fn Viewer.find_row(self, state: State, id: Str) -> EpisodeRow {
 }
 
 pub fn Viewer.find(self, state: State, id: Str) -> Submission {
+  claim succeeds == (state.episodes.row(id) is some(saved) and @is_named_in(saved))
+  claim if succeeds {
+    state.episodes.row(id) is some(saved) and saved.holds(result)
+  }
+
   row = @find_row(state, id)
   error.found(@open(row))
 }

@@ -78,7 +78,7 @@ fn NewBatch.save(self, planned: [Episode], edit state: State, edit tx: Tx) -> Ba
   claim if succeeds {
     result.episodes.size == @episodes.size and every index, listed in result.episodes {
       state.episodes.row(listed.id) is some(row)
-        and @episodes[index].is_saved_as(row, planned[index], old tx)
+        and @episodes[index].is_saved_as(row, result.id, planned[index], old tx)
     }
   }
 
@@ -88,7 +88,7 @@ fn NewBatch.save(self, planned: [Episode], edit state: State, edit tx: Tx) -> Ba
   for index, sent in @episodes {
     invariant episodes.size == index and every done, listed in episodes {
       state.episodes.row(listed.id) is some(saved)
-        and @episodes[done].is_saved_as(saved, planned[done], old tx)
+        and @episodes[done].is_saved_as(saved, batch, planned[done], old tx)
     }
 
     artist = tx.members.by_name(sent.artist) else fail invalid(index, "artist", "isn't a member")
@@ -97,7 +97,7 @@ fn NewBatch.save(self, planned: [Episode], edit state: State, edit tx: Tx) -> Ba
     submission = Submission { label, episode: planned[index] }
     episodes.push(views.summary(id, submission))
     row = EpisodeRow { artist_id: artist.id, submission: Private(tx.user_id, submission) }
-    prove sent.is_saved_as(row, planned[index], old tx)
+    prove sent.is_saved_as(row, batch, planned[index], old tx)
     state.episodes.insert(id, row)
   }
 
@@ -123,10 +123,20 @@ spec fn NewEpisode.describes(self, strip: Strip) -> Bool {
     and every i, height in @slice_heights { edges[i + 1] - edges[i] == height }
 }
 
-spec fn NewEpisode.is_saved_as(self, row: EpisodeRow, episode: Episode, tx: Tx) -> Bool {
+spec fn NewEpisode.is_saved_as(
+  self,
+  row: EpisodeRow,
+  batch: Str,
+  episode: Episode,
+  tx: Tx,
+) -> Bool {
   opaque
   artist = tx.members.by_name(@artist) else return false
-  row.submission.owner == tx.user_id and row.artist_id == artist.id and row.holds(@title, episode)
+  developer = tx.members.get(tx.user_id) else return false
+  label = Label { batch, title: @title, developer: developer.name, artist: artist.name }
+  row.submission.owner == tx.user_id
+    and row.artist_id == artist.id
+    and row.holds(Submission { label, episode })
 }
 
 spec fn NewEpisode.is_valid(self) -> Bool {

@@ -71,6 +71,22 @@ test "an episode is shown to its artist, and hidden from other members" with sce
   })
 }
 
+test "an episode is shown with its batch, its people, its height and its limits" with scenarios {
+  with_team((dev, artist) => {
+    batch = submit(dev, [sample_episode.replace("mina", "MINA")])
+    id = batch.text_at("episodes.0.id")
+    summary = `{"id":"`
+      + id
+      + `","batch":"`
+      + batch.text_at("id")
+      + `","title":"1화","developer":"dev","artist":"mina","status":"in_review"`
+    expect batch.json_at("episodes.0") == summary + `}`
+    expect artist.get("/episodes").json_at("episodes.0") == summary + `}`
+    expect artist.get("/episodes/{id}").body
+      == summary + `,"height":2400,"limits":` + usual_limits + `,"protected":[],"cuts":[900,1800]}`
+  })
+}
+
 test "a batch is saved once for each idempotency key, even across a crash" with scenarios {
   with_team((dev, _) => {
     keyed = dev.with_header("idempotency-key", "k")

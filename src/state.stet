@@ -171,6 +171,6 @@ fn EpisodeRow.for_rules(self) -> read Submission {
   @submission.read(private_rows.read_as(@developer_id())) else panic("an owner can read their row")
 }
 
-pub spec fn EpisodeRow.holds(self, title: Str, episode: Episode) -> Bool {
-  @for_rules().label.title == title and identical(@for_rules().episode, episode)
+pub spec fn EpisodeRow.holds(self, submission: Submission) -> Bool {
+  identical(@for_rules(), submission)
 }

@@ -27,6 +27,9 @@ pub data Details {
 pub Details is Json
 
 pub fn details(id: Str, submission: Submission) -> Details {
+  claim result.height == submission.episode.strip.height()
+    and result.limits == submission.episode.limits
+    and result.protected == submission.episode.protected
   claim match submission.episode.plan {
     :held(obstacles) => result.obstacles == obstacles and result.cuts is none
     :sliced(slices, _) =>
