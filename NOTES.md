@@ -6,7 +6,14 @@
 - **Must an artist agree, or only look?** Here they must approve each cut through a panel, and then
   the developer accepts the episode. An episode with no such cut doesn't wait for its artist.
 - **Whose panels are they?** An episode has one artist, whom the developer names. Anyone may sign up
-  and submit, and is trusted to name the right member, who may be themselves.
+  and submit, and is trusted to name the right member, who may be themselves. So a stranger can fill
+  an artist's list, and the artist can't remove those episodes. Artists could choose their
+  developers instead.
+- **Should sign-up be open?** Here it is, but the quota and the allowance below are for each member,
+  and a quota that's all comments takes 1.2 GB of memory. So someone with many accounts can still
+  fill the server. The platform could issue the accounts instead.
+- **Is the seam between two touching panels blank space?** Here it's as good as a gutter, since both
+  panels stay whole, and the artist isn't asked. The planner could prefer a gutter instead.
 
 ## Rules that must always hold
 1. The new slices cover every pixel row exactly once, and none is taller than the height limit.
@@ -19,6 +26,7 @@
 7. Only an episode's developer and its artist can see or change it. The developer adds, accepts and
    deletes it, and the artist approves its cuts and protects its rows.
 8. An episode is saved as it was submitted, and that part of it never changes.
+9. Reviews can't grow an account, or write to the disk, without limit.
 
 ## Other rules
 - One invalid episode has its whole batch refused. A held episode is valid, and doesn't hold up the

@@ -85,7 +85,8 @@ protected. If that's impossible, the episode is held. Otherwise the plan has, in
 | `GET /healthz` | anyone | Says that the server is up |
 
 An error is `{"error": code, "message": …}`, with the `field` if one is invalid. Someone else's
-episode gets 404, the wrong role 403, and a step out of turn 409. To retry a batch safely, send an
+episode gets 404, the wrong role 403, and a step out of turn 409. A full account also gets 409, and
+a flood of review steps 429 (NOTES.md has those limits). To retry a write safely, send an
 `Idempotency-Key` header.
 
 A batch may have 100 episodes in 16 MiB, and its `max_height` is at least 100. An episode may have
@@ -98,8 +99,9 @@ The proofs cover every input. They trust signing in and the store, and say nothi
 of time or memory.
 
 **Submitting.** A batch is planned if and only if all of its episodes are valid. Each is saved under
-the id in the reply, with its developer and with exactly the title, artist, limits, old slices,
-panels, balloons and comments that were sent. This starts once the JSON has been read.
+the id in the reply, with its batch and its developer, and with exactly the title, artist, limits,
+old slices, panels, balloons and comments that were sent. This starts once the JSON has been read
+and `max_height` has been checked, and the quota may still refuse the batch.
 
 **Planning.**
 
@@ -110,7 +112,7 @@ panels, balloons and comments that were sent. This starts once the JSON has been
   obstacles are real, and none is left out.
 - No allowed slicing is better, in the order under "How cuts are chosen".
 
-**Reviewing.**
+**Reviewing.** A step that these allow may still be refused for a full account, or have to wait.
 
 - An episode's status means what the table above says.
 - A review shows exactly the cuts through panels, whether each is approved, and the panels they cut.
@@ -130,19 +132,23 @@ panels, balloons and comments that were sent. This starts once the JSON has been
 - Only its artist changes its approvals, its protected rows and its plan.
 - Neither what was submitted nor an accepted episode is ever edited.
 
-**Privacy.** Routes can read a saved episode only through one function, which opens it only for its
-developer or its artist. Looking up an id gives the same answer or refusal whatever episodes other
-people have. That a route reads as its real caller, and that lists give nothing away, is only
-tested. Nothing checks timing.
+**Privacy.** Routes can open a saved episode only through one function, which does that only for its
+developer or its artist. Looking up an id gives them that very episode, and gives anyone the same
+answer or refusal whatever episodes other people have. The proofs don't cover the indexes, from which
+a route could learn an episode's people, batch, status and size. That none does, that a route reads
+as its real caller, and that lists give nothing away, is only tested.
 
-Only checked at run time: the quota, on every change.
+Only checked at run time: the quota and the ceiling on reviews, on every change.
 
 Only tested:
 
 - The HTTP side: reading requests and their limits, that each route takes its step with what was
   sent and saves the result, writing replies, and lists. A review's steps are compared with a model.
 - Which of two equally good plans is chosen, and the order of a review's lists.
-- That batches, approvals and acceptances are safe to repeat under an `Idempotency-Key`.
+- That batches and a review's steps are safe to repeat under an `Idempotency-Key`.
+- That a flood of review steps has to wait, and a review of a whole large batch doesn't.
+- That a stranger's 404 takes under twice as long for the largest episode as for a missing one.
+  Nothing checks timing more finely.
 - That acknowledged work survives crashes and disk faults, and that an objection and an acceptance
   that race don't both succeed.
 - The largest inputs, on the built server (test/largest.py).
