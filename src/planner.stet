@@ -222,11 +222,7 @@ fn Window.cheapest_from(edit self, top: Int) -> Choice? {
     }
   }
 
-  while @starts.first() is some(first) and first.top < top {
-    invariant get_dearer(@starts.items())
-
-    _ = @starts.pop_front()
-  }
+  while @starts.first() is some(first) and first.top < top { _ = @starts.pop_front() }
 
   @starts.first()
 }
