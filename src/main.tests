@@ -12,13 +12,16 @@ fn with_team(scenario: fn(TestClient, TestClient)) {
   with_server(() => scenario(sign_up("dev"), sign_up("mina")))
 }
 
+fn send_login(client: TestClient, path: Str, name: Str) -> Reply {
+  client.post(path, "name={name}&password={name}+password", :form)
+}
+
 fn sign_up(name: Str) -> TestClient {
-  as_user(name).with_login(anonymous().post("/join", "name={name}&password={name}+password", :form))
+  as_user(name).with_login(send_login(anonymous(), "/join", name))
 }
 
 fn log_in(name: Str) -> TestClient {
-  as_user(name)
-    .with_login(anonymous().post("/login", "name={name}&password={name}+password", :form))
+  as_user(name).with_login(send_login(anonymous(), "/login", name))
 }
 
 // The second panel is taller than a new slice, and has a balloon on it.
@@ -459,4 +462,44 @@ test "each route keeps customers apart" with scenarios {
 // This fails if a generated request breaks a rule in state.stet, causes a panic or gets a 500.
 test "no sequence of requests breaks a rule" (seed: request_search.Seed) with scenarios {
   request_search.run(with_server, seed, set_up_customer)
+}
+
+const platform_code = "platform-code-2027"
+
+fn with_join_code(scenario: fn()) {
+  scenarios.run(main, settings: ["JOIN_CODE={platform_code}"], scenario)
+}
+
+fn try_to_join(name: Str, code: Str?) -> Reply {
+  client = if code is some(sent) { anonymous().with_header("Join-Code", sent) } else { anonymous() }
+  send_login(client, "/join", name)
+}
+
+test "joining needs exactly the platform's code, and a refusal doesn't say if the name is taken"
+    with scenarios {
+  wrong: Str? = each(none, "", "platform-code-202", "platform-code-20277", "PLATFORM-CODE-2027")
+  with_join_code(() => {
+    refused = try_to_join("mina", wrong)
+    expect refused.status() == 403 and refused.text_at("error") == "bad_join_code"
+    expect send_login(anonymous(), "/login", "mina").status() == 401
+
+    mina = as_user("mina").with_login(try_to_join("mina", platform_code))
+    expect mina.get("/episodes").status() == 200
+
+    again = try_to_join("mina", wrong)
+    expect again.status() == 403 and again.body == refused.body
+  })
+}
+
+test "a new join code shuts out the old one, and no member" with scenarios {
+  with_join_code(() => {
+    mina = as_user("mina").with_login(try_to_join("mina", platform_code))
+    start(["JOIN_CODE=another-code-for-2028"])
+    expect mina.get("/episodes").status() == 200
+    expect log_in("mina").get("/episodes").status() == 200
+
+    expect try_to_join("joon", platform_code).status() == 403
+    joon = as_user("joon").with_login(try_to_join("joon", "another-code-for-2028"))
+    expect joon.get("/episodes").status() == 200
+  })
 }
