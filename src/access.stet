@@ -1,9 +1,28 @@
 // Who may do what. Handlers look inside rows only through these functions.
 import error
+import settings
 import server/http
 import server/private_rows
 import server/saved_state { Tx }
+import ./join_code { JoinCode }
 import ./state { EpisodeRow, State, Submission }
+
+// Fails unless the request has the join code, or none is set.
+pub fn check_may_join(request: http.Request) {
+  claim succeeds == any settings.Given<JoinCode?>.get() returned given {
+    if given is some(code) {
+      any http.Request.header_bytes(_, _) returned some(sent) { code.is_exactly(sent) }
+    }
+  }
+
+  code = settings.Given<JoinCode?>.get() else return
+
+  // A header that can't be read, as when it's sent twice, is as wrong as any other.
+  header = request.header_bytes("join-code") catch _ { none }
+  if not (header is some(sent) and code.matches(sent)) {
+    fail error.forbidden("joining needs the platform's code", code: "bad_join_code")
+  }
+}
 
 // Who is asking.
 pub check Viewer { id: Text }

@@ -19,6 +19,12 @@ import ./state { database }
 // A saved episode can only be read by the rules, and through `open`, whose claim says who by.
 claim never uses private_rows.read_as except [access.Viewer.open, state.State.rules]
 
+// Nobody becomes a member until their request has passed the check of its join code. The limits in
+// package.stet rule out the library's other ways to add one.
+claim before members.sign_up_by_name(request, _) inside accounts.join {
+  access.check_may_join(request) returned _
+}
+
 fn add_routes(edit router: http.Router<Text>) {
   accounts.add_routes(edit router)
   batches.add_routes(edit router)
