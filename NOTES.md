@@ -27,8 +27,12 @@
    deletes it, and the artist approves its cuts and protects its rows.
 8. An episode is saved as it was submitted, and that part of it never changes.
 9. Reviews can't grow an account, or write to the disk, without limit.
+10. While a join code is set, nobody becomes a member without it.
+11. The join code is never in a reply, a message, the log or the saved data.
 
 ## Other rules
+- The join code is checked before the name and the password are read. A `Join-Code` header that's
+  sent twice is wrong, whatever it holds. Wrong guesses aren't limited.
 - One invalid episode has its whole batch refused. A held episode is valid, and doesn't hold up the
   rest.
 - To free an episode that its balloons hold, submit it again with a higher limit or corrected

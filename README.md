@@ -8,9 +8,15 @@ where each comment now sits. The service handles only measurements, never images
 ## Running it
 
     stet build
+    export JOIN_CODE=$(python3 -c "import secrets; print(secrets.token_urlsafe())")
     tmp/main
 
 It listens on `HOST` and `PORT` (127.0.0.1:8080), and saves to the folder `DATA` (data/).
+
+Give `JOIN_CODE` to the platform's own developers and artists, who need it to sign up. It has 16 to
+200 printable ASCII characters, with no spaces, and with any other value, even an empty one, the
+server won't start. Changing it doesn't affect those who have joined. **With no `JOIN_CODE`, anyone
+can sign up, which is only for trying the server out.**
 
 ## An example
 
@@ -19,8 +25,9 @@ Sign up a developer and an artist, and submit an episode whose second panel is t
 ```sh
 field() { python3 -c "import json, sys; print(json.load(sys.stdin)$1)"; }
 api=127.0.0.1:8080
-dev=$(curl -s $api/join --json '{"name": "dev", "password": "a long password"}' | field '["token"]')
-mina=$(curl -s $api/join --json '{"name": "mina", "password": "another long one"}' | field '["token"]')
+join() { curl -s $api/join -H "Join-Code: $JOIN_CODE" --json "$1" | field '["token"]'; }
+dev=$(join '{"name": "dev", "password": "a long password"}')
+mina=$(join '{"name": "mina", "password": "another long one"}')
 
 id=$(curl -s $api/batches --oauth2-bearer $dev --json '{
   "limits": {"max_height": 1000, "min_height": 300},
@@ -71,7 +78,8 @@ protected. If that's impossible, the episode is held. Otherwise the plan has, in
 
 | Route | Who | What it does |
 |-|-|-|
-| `POST /join`, `POST /login` | anyone | Takes a `name` and a `password`, and returns a bearer `token` |
+| `POST /join` | anyone with the code | Takes a `name` and a `password`, and returns a bearer `token`. Without the code in a `Join-Code` header, it gets 403 `bad_join_code` |
+| `POST /login` | any member | Takes their `name` and `password`, and returns a new `token` |
 | `POST /logout` | any member | Ends the session |
 | `POST /batches` | any member | Plans and saves a batch. The caller is its developer |
 | `GET /episodes` | any member | Lists those that they submitted or drew, oldest first. Narrow it by `?batch=` and `?status=`. For pages, use `?limit=` (100, or up to 200) and pass `next` as `?from=` |
