@@ -2,7 +2,10 @@
 import tasks
 import server/access_test { Customer }
 import server/request_search
-import server/scenarios { Reply, TestClient, anonymous, as_user, kill, start }
+import server/scenarios {
+  Reply, TestClient, anonymous, as_user, checkpoint, count_writes_containing, kill, send_sigterm,
+  start,
+}
 import server/two_worlds
 
 fn with_server(scenario: fn()) { scenarios.run(main, scenario) }
@@ -501,5 +504,51 @@ test "a new join code shuts out the old one, and no member" with scenarios {
     expect try_to_join("joon", platform_code).status() == 403
     joon = as_user("joon").with_login(try_to_join("joon", "another-code-for-2028"))
     expect joon.get("/episodes").status() == 200
+  })
+}
+
+test "without the code, nothing else about a request to join changes its refusal" with scenarios {
+  with_join_code(() => {
+    keyed = anonymous().with_header("idempotency-key", "k")
+    expect send_login(keyed.with_header("Join-Code", platform_code), "/join", "mina").status()
+      == 200
+
+    refused = try_to_join("joon", none)
+    for reply in [
+      send_login(keyed, "/join", "mina"),
+      send_login(log_in("mina"), "/join", "joon"),
+      anonymous().post("/join", "not JSON"),
+      anonymous().post("/join", `{"name":"joon","password":"short"}`),
+    ] {
+      expect reply.status() == 403 and reply.body == refused.body
+    }
+  })
+}
+
+test "with no join code, the header is ignored" with scenarios {
+  with_server(() => expect try_to_join("mina", "whatever").status() == 200)
+}
+
+test "a join code may have 16 to 200 of any printable characters" with scenarios {
+  printable = List.filled_by(94, i => "{Char(u8(33 + i))}").join("")
+  code = each("x".repeat(16), "x".repeat(200), printable)
+  scenarios.run(main, settings: ["JOIN_CODE={code}"], () => {
+    expect try_to_join("mina", code.first_bytes(code.size - 1)).status() == 403
+    expect try_to_join("mina", code).status() == 200
+  })
+}
+
+test "the join code is never in a reply, the log or the saved data" with scenarios {
+  scenarios.run(main, autostart: false, () => {
+    since = checkpoint()
+    start(["JOIN_CODE={platform_code}"])
+    for sent in [none, "{platform_code}7", platform_code, platform_code] {
+      expect not try_to_join("mina", sent).contains(platform_code)
+    }
+
+    send_sigterm()
+    expect since.was_logged("/join") and since.places_reached(platform_code).is_empty()
+    expect not since.output().contains(platform_code)
+    expect count_writes_containing("mina") > 0 and count_writes_containing(platform_code) == 0
   })
 }

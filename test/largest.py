@@ -13,11 +13,13 @@ import urllib.request
 HEIGHT = 1_000_000
 OLD_HEIGHT = 100
 LIMITS = {"max_height": 100, "min_height": 30}
+JOIN_CODE = "c" * 200
 
 
 def start():
     began = time.monotonic()
-    server = subprocess.Popen([os.environ["PROGRAM"]], stdout=subprocess.PIPE)
+    env = {**os.environ, "JOIN_CODE": JOIN_CODE}
+    server = subprocess.Popen([os.environ["PROGRAM"]], env=env, stdout=subprocess.PIPE)
     assert server.stdout.readline(), "the server didn't start"
     print(f"{time.monotonic() - began:6.2f} s  start")
     return server
@@ -28,6 +30,8 @@ def call(token, method, path, body=None, key=None):
     headers = {"content-type": "application/json"}
     if token:
         headers["authorization"] = f"Bearer {token}"
+    if path == "/join":
+        headers["join-code"] = JOIN_CODE
     if key:
         headers["idempotency-key"] = key
     began = time.monotonic()
