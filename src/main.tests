@@ -552,3 +552,49 @@ test "the join code is never in a reply, the log or the saved data" with scenari
     expect count_writes_containing("mina") > 0 and count_writes_containing(platform_code) == 0
   })
 }
+
+// An episode with one old slice, these panels and no balloons.
+fn episode_with(height: Int, panels: [(Int, Int)]) -> Text {
+  spans = panels.map(((top, bottom)) => "\{\"top\":{top},\"bottom\":{bottom}}").join(",")
+  `{"title":"1화","artist":"mina","balloons":[],"comments":[],`
+    + "\"slice_heights\":[{height}],\"panels\":[{spans}]}"
+}
+
+fn is_cut_in(shown: Reply, gutters: [(Int, Int)]) -> Bool {
+  cuts = List.filled_by(shown.int_at("cuts.size"), i => shown.int_at("cuts.{i}"))
+  cuts.size == gutters.size and every i, cut in cuts { gutters[i].0 <= cut <= gutters[i].1 }
+}
+
+test "a gutter is cut in place of a seam, unless the artist protects it" with scenarios {
+  with_team((dev, artist) => {
+    episode = submitted(dev, episode_with(1500, [(0, 550), (650, 900), (900, 1500)]))
+    shown = dev.get(episode)
+    expect is_cut_in(shown, [(550, 650)]) and shown.text_at("status") == "ready"
+
+    review = artist.put("{episode}/protected", `{"spans":[{"top":500,"bottom":700}]}`)
+    expect review.body == `{"status":"ready","cuts":[],"panels":[]}`
+    expect dev.get(episode).json_at("cuts") == "[900]"
+
+    expect artist.put("{episode}/protected", `{"spans":[]}`).status() == 200
+    expect is_cut_in(dev.get(episode), [(550, 650)])
+  })
+}
+
+test "a cut on a seam is worse than one more slice" with scenarios {
+  with_team((dev, _) => {
+    sent = episode_with(2000, [(0, 600), (700, 1000), (1000, 1300), (1400, 2000)])
+    expect is_cut_in(dev.get(submitted(dev, sent)), [(600, 700), (1300, 1400)])
+  })
+}
+
+test "a cut on a seam is better than a tiny slice or a cut panel" with scenarios {
+  (sent, cuts) = each(
+    (episode_with(1200, [(0, 100), (200, 600), (600, 1200)]), "[600]"),
+    (episode_with(1800, [(0, 400), (500, 900), (900, 1800)]), "[900]"),
+  )
+
+  with_team((dev, _) => {
+    shown = dev.get(submitted(dev, sent))
+    expect shown.json_at("cuts") == cuts and shown.text_at("status") == "ready"
+  })
+}
