@@ -5,6 +5,7 @@
 part proofs/planner
 
 import json { Json }
+import ./cuts { CutKind }
 import ./obstacles { has_room_to_cut }
 import ./slicing { Height, Row, Slicing }
 import ./spans { Span, crossed_rows, crosses_any }
@@ -29,16 +30,17 @@ data Choice { top: Row, cost: Cost }
 // How bad the slicing with these edges is, as one number.
 pub spec fn penalty(edges: [Row], panels: [Span], limits: Limits) -> Int {
   if edges.size < 2 { return 0 }
-  slice_penalty(edges[1] - edges[0], crosses_any(panels, edges[1]), limits)
+  slice_penalty(edges[1] - edges[0], cuts.kind_at(panels, edges[1]), limits)
     + penalty(edges[1..], panels, limits)
 }
 
 // The weights are so far apart that one fault outweighs all the lesser ones that a strip can have.
-spec fn slice_penalty(height: Int, ends_in_panel: Bool, limits: Limits) -> Int {
+spec fn slice_penalty(height: Int, end: CutKind, limits: Limits) -> Int {
   missing_rows = limits.min_height - height
-  for_panel_cut = if ends_in_panel { 1 << 192 } else { 0 }
-  for_being_tiny = if missing_rows > 0 { (1 << 128) + missing_rows * (1 << 64) } else { 0 }
-  for_panel_cut + for_being_tiny + 1
+  for_panel_cut = if end is :through_panel { 1 << 256 } else { 0 }
+  for_being_tiny = if missing_rows > 0 { (1 << 192) + missing_rows * (1 << 128) } else { 0 }
+  for_seam_cut = if end is :on_seam { 1 << 64 } else { 0 }
+  for_panel_cut + for_being_tiny + for_seam_cut + 1
 }
 
 // No slicing that keeps the rules has a lower penalty.

@@ -33,20 +33,25 @@ fn model_crosses(spans: [Span], cut: Int) -> Bool {
   spans.any(band => band.top <= cut - 1 and cut <= band.bottom - 1)
 }
 
+fn model_is_seam(panels: [Span], cut: Int) -> Bool {
+  panels.any(panel => panel.bottom == cut)
+    and panels.any(panel => panel.top == cut)
+    and not model_crosses(panels, cut)
+}
+
+// Cuts through panels, tiny slices, the rows that those lack, cuts on seams, and slices.
+type ModelCost = (Int, Int, Int, Int, Int)
+
 // Returns none if these edges aren't allowed.
-fn model_cost(
-  edges: [Row],
-  panels: [Span],
-  balloons: [Span],
-  limits: Limits,
-) -> (Int, Int, Int, Int)? {
+fn model_cost(edges: [Row], panels: [Span], balloons: [Span], limits: Limits) -> ModelCost? {
   heights = List.filled_by(edges.size - 1, i => edges[i + 1] - edges[i])
   if heights.any(height => height > limits.max_height) { return none }
   if edges.any(edge => model_crosses(balloons, edge)) { return none }
 
   tiny = heights.filter(height => height < limits.min_height)
   panel_cuts = edges.count(edge => model_crosses(panels, edge))
-  (panel_cuts, tiny.size, tiny.sum(height => limits.min_height - height), heights.size)
+  seam_cuts = edges.count(edge => model_is_seam(panels, edge))
+  (panel_cuts, tiny.size, tiny.sum(height => limits.min_height - height), seam_cuts, heights.size)
 }
 
 fn every_slicing(height: Height) -> List<List<Row>> {
@@ -67,17 +72,24 @@ fn model_least_cost(
   panels: [Span],
   balloons: [Span],
   limits: Limits,
-) -> (Int, Int, Int, Int)? {
-  var least: List<(Int, Int, Int, Int)?> = [(0, 0, 0, 0)]
+) -> ModelCost? {
+  var least: List<ModelCost?> = [(0, 0, 0, 0, 0)]
   for bottom in 1..=height {
     least.push(none)
     if model_crosses(balloons, bottom) { continue }
 
     panel_cuts = if model_crosses(panels, bottom) { 1 } else { 0 }
+    seam_cuts = if model_is_seam(panels, bottom) { 1 } else { 0 }
     for top in max(bottom - limits.max_height, 0)..bottom {
       above = least[top] else continue
       missing = max(limits.min_height - (bottom - top), 0)
-      cost = (above.0 + panel_cuts, above.1 + min(missing, 1), above.2 + missing, above.3 + 1)
+      cost = (
+        above.0 + panel_cuts,
+        above.1 + min(missing, 1),
+        above.2 + missing,
+        above.3 + seam_cuts,
+        above.4 + 1,
+      )
       if cost <= (least[bottom] else cost) { least[bottom] = cost }
     }
   }
@@ -100,9 +112,11 @@ fn random_spans(
 test "no slicing of a small strip is better, and it has an obstacle only if none is allowed" {
   var rng = random.new(1)
   height = each(1..=12)
+  (most_panels, tallest_panel) = each((3, 6), (8, 2))  // Many short panels make many seams.
   slicings = every_slicing(height)
   for _ in 0..300 {
-    (panels, balloons) = (random_spans(edit rng, height), random_spans(edit rng, height))
+    panels = random_spans(edit rng, height, most_panels, tallest_panel)
+    balloons = random_spans(edit rng, height)
     max_height = 1 + rng.below(7)
     limits = Limits { max_height, min_height: 1 + rng.below(max_height) }
 

@@ -4,7 +4,7 @@ part of planner
 
 // Orders costs as `<` does, on the scale of `penalty`.
 spec fn Cost.weight(self) -> Int {
-  @panel_cuts * (1 << 192) + @tiny_slices * (1 << 128) + @missing_rows * (1 << 64) + @slices
+  @panel_cuts * (1 << 256) + @tiny_slices * (1 << 192) + @missing_rows * (1 << 128) + @slices
 }
 
 // A row takes two steps, and neither moves a field by more than the tallest strip's height.
@@ -45,13 +45,13 @@ spec fn is_cheapest(
   limits: Limits,
 ) -> Bool {
   choice = best else return true
+  end: CutKind = if is_in_panel { :through_panel } else { :in_blank }
   choice.top < row
     and choice.cost.weight()
-      == weight_at(choices, choice.top) + slice_penalty(row - choice.top, is_in_panel, limits)
+      == weight_at(choices, choice.top) + slice_penalty(row - choice.top, end, limits)
     and every top in 0..is_blocked.size {
       if row - limits.max_height <= top < row and not is_blocked[top] {
-        choice.cost.weight()
-          <= weight_at(choices, top) + slice_penalty(row - top, is_in_panel, limits)
+        choice.cost.weight() <= weight_at(choices, top) + slice_penalty(row - top, end, limits)
       }
     }
 }
@@ -89,7 +89,7 @@ spec fn Window.holds(self, start: Choice) -> Bool {
 
 // What a window ranks the start at `top` by.
 spec fn rank(choices: [Choice?], top: Int, is_tiny: Bool) -> Int {
-  weight_at(choices, top) + 1 + if is_tiny { (1 << 128) + top * (1 << 64) } else { 0 }
+  weight_at(choices, top) + 1 + if is_tiny { (1 << 192) + top * (1 << 128) } else { 0 }
 }
 
 // The window's starts are all above `end`. For each row from `first` up to there at which a slice
