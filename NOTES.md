@@ -12,8 +12,6 @@
 - **Should sign-up be open?** Here it is, but the quota and the allowance below are for each member,
   and a quota that's all comments takes 1.2 GB of memory. So someone with many accounts can still
   fill the server. The platform could issue the accounts instead.
-- **Is the seam between two touching panels blank space?** Here it's as good as a gutter, since both
-  panels stay whole, and the artist isn't asked. The planner could prefer a gutter instead.
 
 ## Rules that must always hold
 1. The new slices cover every pixel row exactly once, and none is taller than the height limit.
@@ -29,6 +27,7 @@
 9. Reviews can't grow an account, or write to the disk, without limit.
 10. While a join code is set, nobody becomes a member without it.
 11. The join code is never in a reply, a message, the log or the saved data.
+12. No allowed slicing is better than a newly made plan, in the order that README.md gives.
 
 ## Other rules
 - The join code is checked before the name and the password are read. A `Join-Code` header that's

@@ -65,7 +65,11 @@ protected. If that's impossible, the episode is held. Otherwise the plan has, in
 1. the fewest cuts through panels
 2. the fewest tiny slices, which are those shorter than `min_height`
 3. the fewest rows by which the tiny slices fall short, in all
-4. the fewest slices
+4. the fewest cuts on seams
+5. the fewest slices
+
+A *seam* is a row that's one panel's `bottom` and another's `top`, and isn't inside any panel. A cut
+there leaves both panels whole, so it needs no approval and isn't in the review.
 
 | Status | Meaning |
 |-|-|
@@ -161,5 +165,5 @@ Only tested:
   that race don't both succeed.
 - The largest inputs, on the built server (test/largest.py).
 
-As a check on the proof's own idea of "better", plans are also compared with every slicing of 3,600
+As a check on the proof's own idea of "better", plans are also compared with every slicing of 7,200
 small strips, and with a plain search on 324 strips of up to 200,000 rows, at limits from 100 up.

@@ -1,5 +1,6 @@
 // What a cut would run through at each row of a strip.
-import ./spans { Span, crosses_any }
+import ./slicing { Height }
+import ./spans { Span, crossed_rows, crosses_any }
 
 // A seam is where two panels touch, so a cut there leaves both whole but has art on either side.
 pub type CutKind = in_blank | on_seam | through_panel
@@ -9,4 +10,30 @@ pub spec fn kind_at(panels: [Span], row: Int) -> CutKind {
   ends_one = any above in panels { above.bottom == row }
   begins_one = any below in panels { below.top == row }
   if ends_one and begins_one { :on_seam } else { :in_blank }
+}
+
+// Returns the kind of a cut at each row from 0 through `height`.
+pub fn kinds_by_row(panels: [Span], height: Height) -> List<CutKind> {
+  require every panel in panels { panel.bottom <= height }
+  claim result.size == height + 1
+  claim every row in 0..result.size { result[row] == kind_at(panels, row) }
+
+  var kinds = crossed_rows(panels, height)
+    .map(is_in_panel => if is_in_panel { CutKind.through_panel } else { CutKind.in_blank })
+  tops = Set.of(panels.map(panel => panel.top))
+  for i, panel in panels {
+    // Each row is right, except for the seams below the panels that are still to come.
+    invariant every row, kind in kinds {
+      kind == kind_at(panels, row)
+        or (kind is :in_blank
+          and kind_at(panels, row) is :on_seam
+          and every done in panels[..i] { done.bottom != row })
+    }
+
+    if tops.has(panel.bottom) and kinds[panel.bottom] is :in_blank {
+      kinds[panel.bottom] = :on_seam
+    }
+  }
+
+  kinds
 }

@@ -19,6 +19,7 @@ data Cost {
   panel_cuts: Int = 0,
   tiny_slices: Int = 0,
   missing_rows: Int = 0,  // by how much the tiny slices fall short, in all
+  seam_cuts: Int = 0,
   slices: Int = 0,
 }
 
@@ -64,8 +65,8 @@ pub fn best_slicing(height: Height, panels: [Span], uncuttable: [Span], limits: 
   claim every edge in result.edges { not crosses_any(uncuttable, edge) }
   claim is_best(result, panels, uncuttable, limits)
 
-  (is_in_panel, is_blocked) = (crossed_rows(panels, height), crossed_rows(uncuttable, height))
-  choices = best_choices(is_in_panel, is_blocked, limits)
+  (kinds, is_blocked) = (cuts.kinds_by_row(panels, height), crossed_rows(uncuttable, height))
+  choices = best_choices(kinds, is_blocked, limits)
   prove every other: Slicing {
     if other.height() == height
         and other.fits(limits.max_height)
@@ -73,7 +74,7 @@ pub fn best_slicing(height: Height, panels: [Span], uncuttable: [Span], limits: 
       weight_at(choices, height) <= penalty(other.edges, panels, limits)
     }
   } by {
-    nothing_is_cheaper(other, 0, choices, panels, is_in_panel, is_blocked, limits)
+    nothing_is_cheaper(other, 0, choices, panels, kinds, is_blocked, limits)
   }
 
   var edges: List<Row> = [height], row: Row = height
@@ -97,9 +98,9 @@ pub fn best_slicing(height: Height, panels: [Span], uncuttable: [Span], limits: 
 }
 
 // Returns the cheapest choice for each row, or none where no slice can end.
-fn best_choices(is_in_panel: [Bool], is_blocked: [Bool], limits: Limits) -> List<Choice?> {
+fn best_choices(kinds: [CutKind], is_blocked: [Bool], limits: Limits) -> List<Choice?> {
   require 1 <= is_blocked.size <= slicing.max_strip_height + 1
-  require is_in_panel.size == is_blocked.size and not is_blocked[0]
+  require kinds.size == is_blocked.size and not is_blocked[0]
   proved require every row in 1..is_blocked.size {
     any top in 0..row { row - top <= limits.max_height and not is_blocked[top] }
   }
@@ -107,9 +108,10 @@ fn best_choices(is_in_panel: [Bool], is_blocked: [Bool], limits: Limits) -> List
   claim result.size == is_blocked.size
   claim every row, choice in result { is_allowed(choice, row, is_blocked, limits) }
   claim every row, choice in result { is_blocked[row] or choice is not none }
-  claim are_cheapest(result, is_in_panel, is_blocked, limits)
+  claim are_cheapest(result, kinds, is_blocked, limits)
 
   var choices: List<Choice?> = [Choice { top: 0, cost: Cost {} }]
+  choices.reserve(is_blocked.size)
 
   // Where a slice that ends at this row could start, to be of full size or to be tiny.
   var full_starts = Window {}, tiny_starts = Window {}
@@ -119,7 +121,7 @@ fn best_choices(is_in_panel: [Bool], is_blocked: [Bool], limits: Limits) -> List
     invariant every start in full_starts.starts { start.top < row and not is_blocked[start.top] }
     invariant every start in tiny_starts.starts { start.top < row and not is_blocked[start.top] }
     invariant every above, choice in choices { is_blocked[above] or choice is not none }
-    invariant are_cheapest(choices, is_in_panel, is_blocked, limits)
+    invariant are_cheapest(choices, kinds, is_blocked, limits)
     invariant full_starts.stands_for(
       choices,
       row - limits.max_height,
@@ -163,8 +165,8 @@ fn best_choices(is_in_panel: [Bool], is_blocked: [Bool], limits: Limits) -> List
     if edit tiny is some(choice) { choice.cost.missing_rows -= last_full_start }
 
     var best = if is_blocked[row] { none } else { cheaper(full, tiny) }
-    if is_in_panel[row] and edit best is some(choice) { choice.cost.panel_cuts += 1 }
-    prove is_cheapest(best, row, choices, is_in_panel[row], is_blocked, limits)
+    if edit best is some(choice) { choice.cost.add_cut(kinds[row]) }
+    prove is_cheapest(best, row, choices, kinds[row], is_blocked, limits)
     choices.push(best)
   }
 
@@ -187,6 +189,14 @@ fn Cost.with_tiny_slice(self, missing_rows: Int) -> Cost {
     ..@with_slice(),
     tiny_slices: @tiny_slices + 1,
     missing_rows: @missing_rows + missing_rows,
+  }
+}
+
+fn Cost.add_cut(edit self, kind: CutKind) {
+  match kind {
+    :in_blank => {}
+    :on_seam => @seam_cuts += 1
+    :through_panel => @panel_cuts += 1
   }
 }
 

@@ -4,7 +4,11 @@ part of planner
 
 // Orders costs as `<` does, on the scale of `penalty`.
 spec fn Cost.weight(self) -> Int {
-  @panel_cuts * (1 << 256) + @tiny_slices * (1 << 192) + @missing_rows * (1 << 128) + @slices
+  @panel_cuts * (1 << 256)
+    + @tiny_slices * (1 << 192)
+    + @missing_rows * (1 << 128)
+    + @seam_cuts * (1 << 64)
+    + @slices
 }
 
 // A row takes two steps, and neither moves a field by more than the tallest strip's height.
@@ -12,6 +16,7 @@ spec fn Cost.is_within(self, steps: Int) -> Bool {
   most = steps * slicing.max_strip_height
   @panel_cuts <= most
     and @tiny_slices <= most
+    and @seam_cuts <= most
     and @slices <= most
     and -most <= @missing_rows <= most
 }
@@ -22,15 +27,15 @@ spec fn weight_at(choices: [Choice?], row: Int) -> Int {
 
 spec fn are_cheapest(
   choices: [Choice?],
-  is_in_panel: [Bool],
+  kinds: [CutKind],
   is_blocked: [Bool],
   limits: Limits,
 ) -> Bool {
-  choices.size <= is_in_panel.size
+  choices.size <= kinds.size
     and choices.size <= is_blocked.size
     and weight_at(choices, 0) == 0
     and every row in 1..choices.size {
-      is_cheapest(choices[row], row, choices, is_in_panel[row], is_blocked, limits)
+      is_cheapest(choices[row], row, choices, kinds[row], is_blocked, limits)
     }
 }
 
@@ -40,12 +45,11 @@ spec fn is_cheapest(
   best: Choice?,
   row: Int,
   choices: [Choice?],
-  is_in_panel: Bool,
+  end: CutKind,
   is_blocked: [Bool],
   limits: Limits,
 ) -> Bool {
   choice = best else return true
-  end: CutKind = if is_in_panel { :through_panel } else { :in_blank }
   choice.top < row
     and choice.cost.weight()
       == weight_at(choices, choice.top) + slice_penalty(row - choice.top, end, limits)
@@ -113,14 +117,14 @@ proof fn nothing_is_cheaper(
   i: Int,
   choices: [Choice?],
   panels: [Span],
-  is_in_panel: [Bool],
+  kinds: [CutKind],
   is_blocked: [Bool],
   limits: Limits,
 ) {
   require 0 <= i < other.edges.size and choices.size == other.height() + 1
-  require are_cheapest(choices, is_in_panel, is_blocked, limits)
+  require are_cheapest(choices, kinds, is_blocked, limits)
   require every row, choice in choices { is_blocked[row] or choice is not none }
-  require every row in 0..choices.size { is_in_panel[row] == crosses_any(panels, row) }
+  require every row in 0..choices.size { kinds[row] == cuts.kind_at(panels, row) }
   require other.fits(limits.max_height)
     and every edge in other.edges { edge < choices.size and not is_blocked[edge] }
   claim weight_at(choices, other.height())
@@ -128,6 +132,6 @@ proof fn nothing_is_cheaper(
   decreases other.edges.size - i
 
   if i + 1 < other.edges.size {
-    nothing_is_cheaper(other, i + 1, choices, panels, is_in_panel, is_blocked, limits)
+    nothing_is_cheaper(other, i + 1, choices, panels, kinds, is_blocked, limits)
   }
 }
