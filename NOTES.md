@@ -28,6 +28,7 @@
 10. While a join code is set, nobody becomes a member without it.
 11. The join code is never in a reply, a message, the log or the saved data.
 12. No allowed slicing is better than a newly made plan, in the order that README.md gives.
+13. No saved plan or manifest changes just because the program was upgraded.
 
 ## Other rules
 - The join code is checked before the name and the password are read. A `Join-Code` header that's
@@ -45,6 +46,8 @@
   isn't checked against a width.
 - Among equally good plans, the taller slices tend to come first.
 - Setting the protected rows replaces the earlier ones, and can hold or free the episode.
+- An episode that an earlier release saved keeps its plan and its approvals. It gets today's order
+  only when its artist next sets its protected rows, even to the same ones.
 - An approval is of a row, and outlasts replanning. To take one back, protect the rows around it.
   If those are released and the cut returns, it has to be approved again.
 - Repeating an acceptance, with or without an `Idempotency-Key`, gives the same manifest until the

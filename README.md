@@ -163,6 +163,8 @@ Only tested:
   Nothing checks timing more finely.
 - That acknowledged work survives crashes and disk faults, and that an objection and an acceptance
   that race don't both succeed.
+- That plans, approvals and manifests from before seams were counted stay as they were
+  (test/upgrade.py, on data that the earlier release wrote).
 - The largest inputs, on the built server (test/largest.py).
 
 As a check on the proof's own idea of "better", plans are also compared with every slicing of 7,200

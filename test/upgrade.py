@@ -1,0 +1,78 @@
+#!/usr/bin/env python3
+"""Runs the built server on data from the last release that took a seam for blank space.
+
+In old_data/, `dev` has submitted three episodes of `mina`'s, at limits of 1000 and 300. Each has the
+panels 0-550, 650-900 and 900-1500, and the first is accepted. The third also has the panel
+1500-3000, whose cut she has approved. This isn't a scene, since those can't check a real password.
+"""
+import json
+import os
+import pathlib
+import shutil
+import subprocess
+import urllib.request
+
+OLD_CUTS = [[900], [900], [900, 1500, 2500]]
+OLD_MANIFEST = {
+    "slices": [
+        {
+            "top": top,
+            "height": height,
+            "crops": [{"old_slice": 0, "source_y": top, "target_y": 0, "height": height}],
+        }
+        for top, height in [(0, 900), (900, 600)]
+    ],
+    "comments": [],
+}
+
+
+def call(token, method, path, body=None):
+    data = None if body is None else json.dumps(body).encode()
+    headers = {"content-type": "application/json"}
+    if token:
+        headers["authorization"] = f"Bearer {token}"
+    request = urllib.request.Request(os.environ["URL"] + path, data, headers, method=method)
+    with urllib.request.urlopen(request, timeout=60) as reply:
+        return json.load(reply)
+
+
+def log_in(name):
+    return call(None, "POST", "/login", {"name": name, "password": f"{name} password"})["token"]
+
+
+def check_old_episodes(dev, artist):
+    listed = call(dev, "GET", "/episodes")["episodes"]
+    assert [episode["status"] for episode in listed] == ["accepted", "ready", "ready"]
+    accepted, ready, approved = paths = [f"/episodes/{episode['id']}" for episode in listed]
+
+    def cuts():
+        return [call(dev, "GET", path)["cuts"] for path in paths]
+
+    assert cuts() == OLD_CUTS
+    assert call(dev, "GET", accepted + "/manifest") == OLD_MANIFEST
+    assert call(artist, "GET", approved + "/review")["cuts"] == [{"row": 2500, "is_approved": True}]
+
+    # Neither approving nor accepting plans an episode again.
+    call(artist, "POST", approved + "/approvals", {"cuts": [2500]})
+    call(dev, "POST", approved + "/accept")
+    assert call(dev, "POST", accepted + "/accept") == OLD_MANIFEST
+    assert cuts() == OLD_CUTS
+
+    # Setting its protected rows does, even if they're the same as before.
+    call(artist, "PUT", ready + "/protected", {"spans": []})
+    [cut] = call(dev, "GET", ready)["cuts"]
+    assert 550 <= cut <= 650
+
+
+def main():
+    shutil.copytree(pathlib.Path(__file__).with_name("old_data"), "data")
+    env = {**os.environ, "DATA": "data", "JOIN_CODE": "platform-code-2027"}
+    server = subprocess.Popen([os.environ["PROGRAM"]], env=env, stdout=subprocess.PIPE)
+    try:
+        assert server.stdout.readline(), "the server didn't start"
+        check_old_episodes(log_in("dev"), log_in("mina"))
+    finally:
+        server.kill()
+
+
+main()
