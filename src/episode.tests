@@ -7,7 +7,7 @@ fn planned(panels: [Span], balloons: [Span] = []) -> Episode {
   Episode(Strip(stacked([3000]), panels, balloons), Limits { max_height: 1100, min_height: 300 })
 }
 
-test "an episode that's only cut in blank space is ready at once" {
+test "an episode that's only cut on a seam and in blank space is ready at once" {
   expect planned([span(0, 1100), span(1100, 2000)]).status() == :ready
 }
 

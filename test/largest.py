@@ -136,7 +136,9 @@ def main():
 
         # The first episode is at every limit, and the batch comes close to the limit on a body.
         largest = episode(50_000)
-        rest = [{**episode(0), "slice_heights": [HEIGHT]}] * 99
+        with_gutters = {**episode(0), "slice_heights": [HEIGHT]}
+        with_seams = {**with_gutters, "panels": bands(0, 500)}
+        rest = [with_gutters] * 49 + [with_seams] * 50
         batch = call(dev, "POST", "/batches", {"limits": LIMITS, "episodes": [largest, *rest]})
         path = "/episodes/" + batch["episodes"][0]["id"]
         assert len(call(artist, "GET", "/episodes?status=in_review")["episodes"]) == 100
