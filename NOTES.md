@@ -1,17 +1,14 @@
 # Notes
 
 ## Open questions about the spec
-- **Which is worse, a cut through a panel or a tiny slice?** Here a cut through a panel is, since it
-  costs an artist's time. So a plan has a tiny slice if that keeps a panel whole.
-- **Must an artist agree, or only look?** Here they must approve each cut through a panel, and then
-  the developer accepts the episode. An episode with no such cut doesn't wait for its artist.
-- **Whose panels are they?** An episode has one artist, whom the developer names. Anyone may sign up
-  and submit, and is trusted to name the right member, who may be themselves. So a stranger can fill
-  an artist's list, and the artist can't remove those episodes. Artists could choose their
-  developers instead.
-- **Should sign-up be open?** Here it is, but the quota and the allowance below are for each member,
-  and a quota that's all comments takes 1.2 GB of memory. So someone with many accounts can still
-  fill the server. The platform could issue the accounts instead.
+There are none. The owner has decided these:
+- A cut through a panel is worse than a tiny slice, so a plan has a tiny slice if that keeps a panel
+  whole.
+- The artist has to approve each cut through a panel. An episode with no such cut doesn't wait for
+  its artist.
+- An episode has one artist, whom its developer names, and who may be the developer. Any member may
+  submit, since the join code keeps membership to the platform's own people.
+- The ceiling on reviews and the allowance keep their numbers, which are given below.
 
 ## Rules that must always hold
 1. The new slices cover every pixel row exactly once, and none is taller than the height limit.

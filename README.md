@@ -110,6 +110,10 @@ spans. A hundred episodes of 100,000 rows take about half a second, and the larg
 The proofs cover every input. They trust signing in and the store, and say nothing about running out
 of time or memory.
 
+**Joining.** A member is only added for a request that has passed the check of the join code. That
+check passes if and only if the server has no code, or the header that it read is exactly the code.
+Reading `JOIN_CODE`, and that the header is `Join-Code`, are only tested.
+
 **Submitting.** A batch is planned if and only if all of its episodes are valid. Each is saved under
 the id in the reply, with its batch and its developer, and with exactly the title, artist, limits,
 old slices, panels, balloons and comments that were sent. This starts once the JSON has been read
@@ -122,7 +126,7 @@ and `max_height` has been checked, and the quota may still refuse the batch.
 - No cut crosses a balloon or protected rows.
 - An episode is held if and only if every slicing within the limit would cross one of those. Its
   obstacles are real, and none is left out.
-- No allowed slicing is better, in the order under "How cuts are chosen".
+- No allowed slicing is better than a newly made plan, in the order under "How cuts are chosen".
 
 **Reviewing.** A step that these allow may still be refused for a full account, or have to wait.
 
@@ -156,6 +160,9 @@ Only tested:
 
 - The HTTP side: reading requests and their limits, that each route takes its step with what was
   sent and saves the result, writing replies, and lists. A review's steps are compared with a model.
+- That a malformed `JOIN_CODE` stops the start and leaves the data alone, that a refusal to join is
+  the same whether or not the name is taken, and that the code is never in a reply, the log or the
+  saved data. The compiler checks that only src/join_code.stet unwraps the operator's code.
 - Which of two equally good plans is chosen, and the order of a review's lists.
 - That batches and a review's steps are safe to repeat under an `Idempotency-Key`.
 - That a flood of review steps has to wait, and a review of a whole large batch doesn't.
