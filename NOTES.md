@@ -1,7 +1,10 @@
 # Notes
 
 ## Open questions about the spec
-There are none. The owner has decided these:
+- Does a repeated row count toward the 2,000 that a list of pins may have? For now it does, since
+  the limit is on the list as it's sent, like the others. The row still makes only one pin.
+
+The owner has decided these:
 - A cut through a panel is worse than a tiny slice, so a plan has a tiny slice if that keeps a panel
   whole.
 - The artist has to approve each cut through a panel. An episode with no such cut doesn't wait for
@@ -16,16 +19,19 @@ There are none. The owner has decided these:
    sliced.
 3. Every comment keeps its exact position in the whole strip.
 4. Following the crop instructions gives the same strip, row for row.
-5. No episode is accepted with a cut through a panel that its artist hasn't approved.
+5. No episode is accepted with a cut through a panel that its artist hasn't either approved or left
+   pinned.
 6. An accepted episode never changes, though its developer may delete it.
 7. Only an episode's developer and its artist can see or change it. The developer adds, accepts and
-   deletes it, and the artist approves its cuts and protects its rows.
+   deletes it, and the artist approves its cuts, protects its rows and sets its pins.
 8. An episode is saved as it was submitted, and that part of it never changes.
 9. Reviews can't grow an account, or write to the disk, without limit.
 10. While a join code is set, nobody becomes a member without it.
 11. The join code is never in a reply, a message, the log or the saved data.
-12. No allowed slicing is better than a newly made plan, in the order that README.md gives.
+12. No allowed slicing that has every pin is better than a newly made plan, in the order that
+    README.md gives.
 13. No saved plan or manifest changes just because the program was upgraded.
+14. Unless an episode is held, it has a cut at every pin.
 
 ## Other rules
 - The join code is checked before the name and the password are read. A `Join-Code` header that's
@@ -42,18 +48,25 @@ There are none. The owner has decided these:
 - A comment's id has 1 to 64 bytes, and is unique in its episode. Its `x` is passed through, and
   isn't checked against a width.
 - Among equally good plans, the taller slices tend to come first.
-- Setting the protected rows replaces the earlier ones, and can hold or free the episode.
+- Setting the protected rows replaces the earlier ones, and can hold or free the episode. It
+  removes the pins that would cross them, and releasing those rows doesn't bring one back.
+- Pins never hold or free an episode, or change its obstacles. A held episode may be pinned, and its
+  pins take effect when it's freed.
+- A list of pins with a row off the strip gets 400, even if another of its rows can't be cut. Either
+  refusal names one row, and changes nothing.
+- A pin counts as an approval only while it's there. A pinned cut through a panel may also be
+  approved, and that approval outlasts the pin, as does one from before it.
 - An episode that an earlier release saved keeps its plan and its approvals. It gets today's order
-  only when its artist next sets its protected rows, even to the same ones.
+  only when its artist next sets its protected rows or its pins, even to the same ones.
 - An approval is of a row, and outlasts replanning. To take one back, protect the rows around it.
   If those are released and the cut returns, it has to be approved again.
 - Repeating an acceptance, with or without an `Idempotency-Key`, gives the same manifest until the
   episode is deleted, and then 404.
-- Repeating an approval or a protection under its `Idempotency-Key` changes nothing, and shows the
-  review as it is now, or 404 once the episode is deleted.
-- Each approval, protection or acceptance, even a repeated or refused one, spends its episode's size
-  from the member's allowance: 8 bytes for each item (see below), plus the comments' ids. That holds
-  128 MB and refills at 2 MB a second. Past it, they get 429 with a `Retry-After`.
+- Repeating an approval, a protection or a pinning under its `Idempotency-Key` changes nothing, and
+  shows the review as it is now, or 404 once the episode is deleted.
+- Each approval, protection, pinning or acceptance, even a repeated or refused one, spends its
+  episode's size from the member's allowance: 8 bytes for each item (see below), plus the comments'
+  ids. That holds 128 MB and refills at 2 MB a second. Past it, they get 429 with a `Retry-After`.
 - A developer may store 10,000,000 items. Each old or new slice, panel, balloon, comment, obstacle,
-  protected span and approval is one, and each episode is 100 more. A batch that would go past that
-  gets 409. Reviews go on up to 20,000,000, and then a step that would add items gets 409 too.
+  protected span, approval and pin is one, and each episode is 100 more. A batch that would go past
+  that gets 409. Reviews go on up to 20,000,000, and then a step that would add items gets 409 too.
