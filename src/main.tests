@@ -145,7 +145,7 @@ test "the artist inspects the cuts through panels, and nobody else can approve t
   with_team((dev, artist) => {
     episode = submitted(dev)
     review = artist.get("{episode}/review")
-    expect review.json_at("cuts") == `[{"row":1800,"is_approved":false}]`
+    expect review.json_at("cuts") == `[{"row":1800,"is_approved":false,"old_slice":1,"old_y":300}]`
     expect review.json_at("panels") == `[{"index":1,"top":900,"bottom":2400}]`
 
     expect dev.post("{episode}/approvals", `{"cuts":[1800]}`).status() == 403
@@ -155,7 +155,7 @@ test "the artist inspects the cuts through panels, and nobody else can approve t
     expect dev.get(episode).text_at("status") == "in_review"
 
     approved = artist.post("{episode}/approvals", `{"cuts":[1800]}`)
-    expect approved.json_at("cuts") == `[{"row":1800,"is_approved":true}]`
+    expect approved.json_at("cuts") == `[{"row":1800,"is_approved":true,"old_slice":1,"old_y":300}]`
     expect dev.get(episode).text_at("status") == "ready"
   })
 }
@@ -240,7 +240,7 @@ test "the artist objects to a cut by protecting its rows" with scenarios {
     expect off_strip.status() == 400 and off_strip.text_at("field") == "spans[0]"
 
     review = artist.put("{episode}/protected", face)
-    expect review.json_at("cuts") == `[{"row":1700,"is_approved":false}]`
+    expect review.json_at("cuts") == `[{"row":1700,"is_approved":false,"old_slice":1,"old_y":200}]`
     expect dev.get(episode).json_at("protected") == `[{"top":1700,"bottom":1850}]`
   })
 }
@@ -252,7 +252,7 @@ test "an approval that was taken back doesn't return with its cut" with scenario
     expect artist.put("{episode}/protected", face).status() == 200
 
     review = artist.put("{episode}/protected", `{"spans":[{"top":10,"bottom":20}]}`)
-    expect review.json_at("cuts") == `[{"row":1800,"is_approved":false}]`
+    expect review.json_at("cuts") == `[{"row":1800,"is_approved":false,"old_slice":1,"old_y":300}]`
     expect dev.post("{episode}/accept", "").text_at("error") == "in_review"
   })
 }

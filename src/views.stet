@@ -3,7 +3,7 @@ import format
 import json { Json }
 import ./episode { Episode, Status }
 import ./planner { Limits }
-import ./slicing { Row }
+import ./slicing { Row, Slicing }
 import ./spans { Span }
 import ./state { Label, Submission }
 
@@ -50,7 +50,8 @@ pub fn details(id: Str, submission: Submission) -> Details {
   }
 }
 
-pub data PanelCut { row: Row, is_approved: Bool }
+// The row just below the cut is `old_y` rows from the top of `old_slice`.
+pub data PanelCut { row: Row, is_approved: Bool, old_slice: Size, old_y: Row }
 pub data CutPanel { index: Int, top: Row, bottom: Row }
 
 // What an artist has to inspect. The two lists aren't nested, since with overlapping panels that
@@ -68,6 +69,7 @@ pub fn review(episode: Episode) -> Review {
   }
 
   claim every cut in result.cuts { cut.is_approved == episode.approved_cuts.has(cut.row) }
+  claim every cut in result.cuts { cut.is_located_in(episode.strip.old_slices) }
 
   // It shows every panel that's cut and no other, as it was submitted.
   claim every index, panel in episode.strip.panels {
@@ -90,8 +92,24 @@ pub fn review(episode: Episode) -> Review {
     }
   }
 
-  cuts = panel_cuts.map(row => PanelCut { row, is_approved: episode.approved_cuts.has(row) })
-  Review { status, cuts, panels }
+  Review { status, cuts: panel_cuts.map(row => panel_cut(episode, row)), panels }
+}
+
+fn panel_cut(episode: Episode, row: Row) -> PanelCut {
+  old_slices = episode.strip.old_slices
+  old_slice = old_slices.slice_at(row)
+  PanelCut {
+    row,
+    is_approved: episode.approved_cuts.has(row),
+    old_slice,
+    old_y: row - old_slices.edges[old_slice],
+  }
+}
+
+spec fn PanelCut.is_located_in(self, old_slices: Slicing) -> Bool {
+  @old_slice < old_slices.count()
+    and old_slices.edges[@old_slice] + @old_y == @row
+    and @row < old_slices.edges[@old_slice + 1]
 }
 
 spec fn is_cut(panel: Span, episode: Episode) -> Bool {
