@@ -165,3 +165,22 @@ test "no slicing is better at the service's own heights and limits" {
 
   expect sliced * 2 >= tries  // A held strip has no plan to compare.
 }
+
+// The checksum comes from the last release without pins, and covers how ties are broken.
+test "a new episode gets the same cuts as it did before approvals counted" {
+  var rng = random.new(1), checksum = 0
+  for _ in 0..200 {
+    height = 1 + rng.below(5_000)
+    max_height = 100 + rng.below(400)
+    limits = Limits { max_height, min_height: 1 + rng.below(max_height) }
+    panels = random_panels(edit rng, height, max_height * 3 / 2)
+    balloons = random_spans(edit rng, height, most: 10, tallest: max_height / 2)
+    if not obstacles.find(height, balloons, max_height).is_empty() { continue }
+
+    for edge in best_slicing(height, panels, balloons, limits).edges {
+      checksum = (checksum * 5_003 + edge) % 1_000_000_007
+    }
+  }
+
+  expect checksum == 46_322_470
+}
