@@ -5,6 +5,7 @@ import server/http { Created, Reply, Request, Response, SignedIn }
 import server/private_rows { Private }
 import server/saved_state { Tx }
 import server/verbs { Verbs }
+import ./cuts { Marks }
 import ./episode { Episode, is_best_plan }
 import ./planner { Limits }
 import ./slicing { Height, Slicing }
@@ -109,7 +110,7 @@ spec fn NewBatch.is_planned_as(self, planned: [Episode]) -> Bool {
     @episodes[index].describes(episode.strip)
       and episode.limits == @limits
       and episode.is_unreviewed()
-      and is_best_plan(episode.plan, episode.strip, @limits, [])
+      and is_best_plan(episode.plan, episode.strip, @limits, [], Marks {})
   }
 }
 

@@ -1,32 +1,46 @@
 // What a cut would run through at each row of a strip.
-import ./slicing { Height }
+import ./slicing { Height, Row }
 import ./spans { Span, crossed_rows, crosses_any }
 
 // A seam is where two panels touch, so a cut there leaves both whole but has art on either side.
-pub type CutKind = in_blank | on_seam | through_panel
+// The last two are both through a panel.
+pub type CutKind = in_blank | on_seam | approved | awaiting_approval
 
-pub spec fn kind_at(panels: [Span], row: Int) -> CutKind {
-  if crosses_any(panels, row) { return :through_panel }
+// The rows at which an episode's artist has approved a cut.
+pub data Marks { approved: Set<Row> = Set() }
+
+pub fn Marks.are_within(self, height: Int) -> Bool { @approved.all(row => row <= height) }
+
+pub spec fn kind_at(panels: [Span], marks: Marks, row: Row) -> CutKind {
+  if crosses_any(panels, row) {
+    return if marks.approved.has(row) { :approved } else { :awaiting_approval }
+  }
+
   ends_one = any above in panels { above.bottom == row }
   begins_one = any below in panels { below.top == row }
   if ends_one and begins_one { :on_seam } else { :in_blank }
 }
 
 // Returns the kind of a cut at each row from 0 through `height`.
-pub fn kinds_by_row(panels: [Span], height: Height) -> List<CutKind> {
+pub fn kinds_by_row(panels: [Span], marks: Marks, height: Height) -> List<CutKind> {
   require every panel in panels { panel.bottom <= height }
+  require marks.are_within(height)
   claim result.size == height + 1
-  claim every row in 0..result.size { result[row] == kind_at(panels, row) }
+  claim every row in 0..result.size { result[row] == kind_at(panels, marks, row) }
 
   var kinds = crossed_rows(panels, height)
-    .map(is_in_panel => if is_in_panel { CutKind.through_panel } else { CutKind.in_blank })
+    .map(is_in_panel => if is_in_panel { CutKind.awaiting_approval } else { CutKind.in_blank })
+  for row in marks.approved {
+    if kinds[row] is :awaiting_approval { kinds[row] = :approved }
+  }
+
   tops = Set.of(panels.map(panel => panel.top))
   for i, panel in panels {
     // Each row is right, except for the seams below the panels that are still to come.
     invariant every row, kind in kinds {
-      kind == kind_at(panels, row)
+      kind == kind_at(panels, marks, row)
         or (kind is :in_blank
-          and kind_at(panels, row) is :on_seam
+          and kind_at(panels, marks, row) is :on_seam
           and every done in panels[..i] { done.bottom != row })
     }
 

@@ -1,5 +1,6 @@
 // An episode and its plan. The claims on Episode hold for every one that's ever stored.
 import server/store
+import ./cuts { Marks }
 import ./manifest { Manifest }
 import ./obstacles { covers_every_obstacle, is_obstacle }
 import ./planner { Limits }
@@ -58,9 +59,15 @@ spec fn is_held_only_if_stuck(plan: Plan, strip: Strip, limits: Limits, protecte
 }
 
 // The plan has the best slicing there is, or else there's none.
-pub spec fn is_best_plan(plan: Plan, strip: Strip, limits: Limits, protected: [Span]) -> Bool {
+pub spec fn is_best_plan(
+  plan: Plan,
+  strip: Strip,
+  limits: Limits,
+  protected: [Span],
+  marks: Marks,
+) -> Bool {
   :sliced(slices, _) = plan else return is_held_only_if_stuck(plan, strip, limits, protected)
-  planner.is_best(slices, strip.panels, strip.balloons + protected, limits)
+  planner.is_best(slices, strip.panels, strip.balloons + protected, limits, marks)
 }
 
 pub proof fn keeps_its_promises(episode: Episode) {
@@ -85,9 +92,9 @@ pub fn Episode.new(take strip: Strip, limits: Limits) -> Episode {
   claim terminates
   claim result.strip == strip and result.limits == limits
   claim result.protected.is_empty() and result.approved_cuts.is_empty() and not result.is_accepted
-  claim is_best_plan(result.plan, strip, limits, [])
+  claim is_best_plan(result.plan, strip, limits, [], Marks {})
 
-  plan = plan_for(strip, limits, protected: [])
+  plan = plan_for(strip, limits, protected: [], marks: Marks {})
   Episode { strip, limits, plan }
 }
 
@@ -95,16 +102,19 @@ pub fn Episode.is_unreviewed(self) -> Bool {
   @approved_cuts.is_empty() and @protected.is_empty() and not @is_accepted
 }
 
-fn plan_for(strip: Strip, limits: Limits, protected: [Span]) -> Plan {
+spec fn Episode.marks(self) -> Marks { Marks { approved: @approved_cuts } }
+
+fn plan_for(strip: Strip, limits: Limits, protected: [Span], marks: Marks) -> Plan {
   require every span in protected { span.bottom <= strip.height() }
+  require marks.are_within(strip.height())
   claim is_sound(result, strip, limits, protected) and lists_only_its_own_cuts(result)
-  claim is_best_plan(result, strip, limits, protected)
+  claim is_best_plan(result, strip, limits, protected, marks)
 
   uncuttable = strip.balloons + protected
   found = obstacles.find(strip.height(), uncuttable, limits.max_height)
   if not found.is_empty() { return :held(found) }
 
-  slices = planner.best_slicing(strip.height(), strip.panels, uncuttable, limits)
+  slices = planner.best_slicing(strip.height(), strip.panels, uncuttable, limits, marks)
   is_in_panel = crossed_rows(strip.panels, strip.height())
   panel_cuts = Set.of(slices.edges.filter(edge => is_in_panel[edge]))
   :sliced(slices, panel_cuts)
@@ -191,7 +201,7 @@ pub fn Episode.protect(edit self, take protected: List<Span>) {
     }
   }
 
-  claim if succeeds { is_best_plan(@plan, @strip, @limits, protected) }
+  claim if succeeds { is_best_plan(@plan, @strip, @limits, protected, @marks()) }
   claim if succeeds {
     @protected == protected and not @is_accepted
   } else {
@@ -206,7 +216,7 @@ pub fn Episode.protect(edit self, take protected: List<Span>) {
   // The spans being replaced count too, since an earlier release saved approvals inside them.
   is_protected = crossed_rows(@protected + protected, @strip.height())
   @approved_cuts.retain(cut => not is_protected[cut])
-  @plan = plan_for(@strip, @limits, protected)
+  @plan = plan_for(@strip, @limits, protected, Marks { approved: @approved_cuts })
   @protected = protected
 }
 

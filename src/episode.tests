@@ -69,6 +69,15 @@ test "protecting rows moves a cut, which then needs its own approval" {
   expect episode.protect([]) fails :accepted
 }
 
+test "an approved cut stays where it is when the rows that moved it are released" {
+  var episode = planned([span(0, 3000)])
+  episode.protect([span(1000, 1200), span(2000, 2300)])
+  episode.approve([1000, 2000])
+  episode.protect([])
+  expect episode.plan == :sliced(stacked([1000, 1000, 1000]), Set<Row>.of([1000, 2000]))
+  expect episode.status() == :ready
+}
+
 test "protected rows can hold an episode, until they're released" {
   var episode = planned([], balloons: [span(0, 600)])
   episode.protect([span(500, 1200)])

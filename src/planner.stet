@@ -5,7 +5,7 @@
 part proofs/planner
 
 import json { Json }
-import ./cuts { CutKind }
+import ./cuts { CutKind, Marks }
 import ./obstacles { has_room_to_cut }
 import ./slicing { Height, Row, Slicing }
 import ./spans { Span, crossed_rows, crosses_any }
@@ -19,6 +19,7 @@ data Cost {
   panel_cuts: Int = 0,
   tiny_slices: Int = 0,
   missing_rows: Int = 0,  // by how much the tiny slices fall short, in all
+  cuts_to_approve: Int = 0,
   seam_cuts: Int = 0,
   slices: Int = 0,
 }
@@ -29,52 +30,66 @@ Cost is Ordered
 data Choice { top: Row, cost: Cost }
 
 // How bad the slicing with these edges is, as one number.
-pub spec fn penalty(edges: [Row], panels: [Span], limits: Limits) -> Int {
+pub spec fn penalty(edges: [Row], panels: [Span], marks: Marks, limits: Limits) -> Int {
   if edges.size < 2 { return 0 }
-  slice_penalty(edges[1] - edges[0], cuts.kind_at(panels, edges[1]), limits)
-    + penalty(edges[1..], panels, limits)
+  slice_penalty(edges[1] - edges[0], cuts.kind_at(panels, marks, edges[1]), limits)
+    + penalty(edges[1..], panels, marks, limits)
 }
 
 // The weights are so far apart that one fault outweighs all the lesser ones that a strip can have.
 spec fn slice_penalty(height: Int, end: CutKind, limits: Limits) -> Int {
   missing_rows = limits.min_height - height
-  for_panel_cut = if end is :through_panel { 1 << 256 } else { 0 }
-  for_being_tiny = if missing_rows > 0 { (1 << 192) + missing_rows * (1 << 128) } else { 0 }
+  for_panel_cut = if end is :approved | :awaiting_approval { 1 << 320 } else { 0 }
+  for_being_tiny = if missing_rows > 0 { (1 << 256) + missing_rows * (1 << 192) } else { 0 }
+  for_approval = if end is :awaiting_approval { 1 << 128 } else { 0 }
   for_seam_cut = if end is :on_seam { 1 << 64 } else { 0 }
-  for_panel_cut + for_being_tiny + for_seam_cut + 1
+  for_panel_cut + for_being_tiny + for_approval + for_seam_cut + 1
 }
 
 // No slicing that keeps the rules has a lower penalty.
-pub spec fn is_best(slices: Slicing, panels: [Span], uncuttable: [Span], limits: Limits) -> Bool {
+pub spec fn is_best(
+  slices: Slicing,
+  panels: [Span],
+  uncuttable: [Span],
+  limits: Limits,
+  marks: Marks,
+) -> Bool {
   every other: Slicing {
     if other.height() == slices.height()
         and other.fits(limits.max_height)
         and every edge in other.edges { not crosses_any(uncuttable, edge) } {
-      penalty(slices.edges, panels, limits) <= penalty(other.edges, panels, limits)
+      penalty(slices.edges, panels, marks, limits) <= penalty(other.edges, panels, marks, limits)
     }
   }
 }
 
-pub fn best_slicing(height: Height, panels: [Span], uncuttable: [Span], limits: Limits) -> Slicing {
+pub fn best_slicing(
+  height: Height,
+  panels: [Span],
+  uncuttable: [Span],
+  limits: Limits,
+  marks: Marks = Marks {},
+) -> Slicing {
   require every span in panels { span.bottom <= height }
   require every span in uncuttable { span.bottom <= height }
+  require marks.are_within(height)
   proved require has_room_to_cut(height, uncuttable, limits.max_height)
   claim never panics
   claim terminates
   claim result.height() == height and result.fits(limits.max_height)
   claim every edge in result.edges { not crosses_any(uncuttable, edge) }
-  claim is_best(result, panels, uncuttable, limits)
+  claim is_best(result, panels, uncuttable, limits, marks)
 
-  (kinds, is_blocked) = (cuts.kinds_by_row(panels, height), crossed_rows(uncuttable, height))
+  (kinds, is_blocked) = (cuts.kinds_by_row(panels, marks, height), crossed_rows(uncuttable, height))
   choices = best_choices(kinds, is_blocked, limits)
   prove every other: Slicing {
     if other.height() == height
         and other.fits(limits.max_height)
         and every edge in other.edges { not crosses_any(uncuttable, edge) } {
-      weight_at(choices, height) <= penalty(other.edges, panels, limits)
+      weight_at(choices, height) <= penalty(other.edges, panels, marks, limits)
     }
   } by {
-    nothing_is_cheaper(other, 0, choices, panels, kinds, is_blocked, limits)
+    nothing_is_cheaper(other, 0, choices, panels, marks, kinds, is_blocked, limits)
   }
 
   var edges: List<Row> = [height], row: Row = height
@@ -84,7 +99,7 @@ pub fn best_slicing(height: Height, panels: [Span], uncuttable: [Span], limits: 
       and edges[0] == height
       and edges[edges.size - 1] == row
     invariant choices[row] is not none  // So the panic below is never reached.
-    invariant weight_at(choices, row) + penalty(edges.reversed(), panels, limits)
+    invariant weight_at(choices, row) + penalty(edges.reversed(), panels, marks, limits)
       == weight_at(choices, height)
 
     row = choices[row]?.top else panic("the strip has an obstacle")
@@ -196,7 +211,11 @@ fn Cost.add_cut(edit self, kind: CutKind) {
   match kind {
     :in_blank => {}
     :on_seam => @seam_cuts += 1
-    :through_panel => @panel_cuts += 1
+    :approved => @panel_cuts += 1
+    :awaiting_approval => {
+      @panel_cuts += 1
+      @cuts_to_approve += 1
+    }
   }
 }
 

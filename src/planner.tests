@@ -27,6 +27,13 @@ test "a panel that's too tall is cut clear of its balloon" {
   expect best_slicing(1500, [span(0, 1500)], [span(800, 1100)], usual).edges == [0, 800, 1500]
 }
 
+test "an approved cut is kept, but not at the price of a tiny slice or another cut panel" {
+  (approved, edges): (Row, List<Row>) = each((500, [0, 500, 1100]), (200, [0, 800, 1100]))
+  marks = Marks { approved: Set.of([approved]) }
+  expect best_slicing(1100, [span(0, 1100)], [], usual, marks).edges == edges
+  expect best_slicing(1100, [span(0, 700)], [], usual, marks).edges == [0, 800, 1100]
+}
+
 // The model below follows README.md's words, and calls none of the planner's code.
 
 fn model_crosses(spans: [Span], cut: Int) -> Bool {
@@ -39,19 +46,32 @@ fn model_is_seam(panels: [Span], cut: Int) -> Bool {
     and not model_crosses(panels, cut)
 }
 
-// Cuts through panels, tiny slices, the rows that those lack, cuts on seams, and slices.
-type ModelCost = (Int, Int, Int, Int, Int)
+fn model_awaits_approval(panels: [Span], marks: Marks, cut: Row) -> Bool {
+  model_crosses(panels, cut) and not marks.approved.has(cut)
+}
+
+// Cuts through panels, tiny slices, the rows that those lack, cuts that await approval, cuts on
+// seams, and slices.
+type ModelCost = (Int, Int, Int, Int, Int, Int)
 
 // Returns none if these edges aren't allowed.
-fn model_cost(edges: [Row], panels: [Span], balloons: [Span], limits: Limits) -> ModelCost? {
+fn model_cost(
+  edges: [Row],
+  panels: [Span],
+  balloons: [Span],
+  limits: Limits,
+  marks: Marks,
+) -> ModelCost? {
   heights = List.filled_by(edges.size - 1, i => edges[i + 1] - edges[i])
   if heights.any(height => height > limits.max_height) { return none }
   if edges.any(edge => model_crosses(balloons, edge)) { return none }
 
   tiny = heights.filter(height => height < limits.min_height)
   panel_cuts = edges.count(edge => model_crosses(panels, edge))
+  missing = tiny.sum(height => limits.min_height - height)
+  awaiting = edges.count(edge => model_awaits_approval(panels, marks, edge))
   seam_cuts = edges.count(edge => model_is_seam(panels, edge))
-  (panel_cuts, tiny.size, tiny.sum(height => limits.min_height - height), seam_cuts, heights.size)
+  (panel_cuts, tiny.size, missing, awaiting, seam_cuts, heights.size)
 }
 
 fn every_slicing(height: Height) -> List<List<Row>> {
@@ -72,13 +92,15 @@ fn model_least_cost(
   panels: [Span],
   balloons: [Span],
   limits: Limits,
+  marks: Marks,
 ) -> ModelCost? {
-  var least: List<ModelCost?> = [(0, 0, 0, 0, 0)]
+  var least: List<ModelCost?> = [(0, 0, 0, 0, 0, 0)]
   for bottom in 1..=height {
     least.push(none)
     if model_crosses(balloons, bottom) { continue }
 
     panel_cuts = if model_crosses(panels, bottom) { 1 } else { 0 }
+    awaiting = if model_awaits_approval(panels, marks, bottom) { 1 } else { 0 }
     seam_cuts = if model_is_seam(panels, bottom) { 1 } else { 0 }
     for top in max(bottom - limits.max_height, 0)..bottom {
       above = least[top] else continue
@@ -87,8 +109,9 @@ fn model_least_cost(
         above.0 + panel_cuts,
         above.1 + min(missing, 1),
         above.2 + missing,
-        above.3 + seam_cuts,
-        above.4 + 1,
+        above.3 + awaiting,
+        above.4 + seam_cuts,
+        above.5 + 1,
       )
       if cost <= (least[bottom] else cost) { least[bottom] = cost }
     }
@@ -109,6 +132,12 @@ fn random_spans(
   })
 }
 
+// Approves up to `most` rows, or none for half of the strips.
+fn random_marks(edit rng: random.Rng, height: Height, most: Int) -> Marks {
+  if rng.below(2) == 0 { return Marks {} }
+  Marks { approved: Set.of(List.filled_by(rng.below(most + 1), _ => Row(rng.below(height)))) }
+}
+
 test "no slicing of a small strip is better, and it has an obstacle only if none is allowed" {
   var rng = random.new(1)
   height = each(1..=12)
@@ -119,13 +148,14 @@ test "no slicing of a small strip is better, and it has an obstacle only if none
     balloons = random_spans(edit rng, height)
     max_height = 1 + rng.below(7)
     limits = Limits { max_height, min_height: 1 + rng.below(max_height) }
+    marks = random_marks(edit rng, height, most: 6)
 
-    least = slicings.filter_map(edges => model_cost(edges, panels, balloons, limits)).min()
-    expect model_least_cost(height, panels, balloons, limits) == least
+    least = slicings.filter_map(edges => model_cost(edges, panels, balloons, limits, marks)).min()
+    expect model_least_cost(height, panels, balloons, limits, marks) == least
     expect obstacles.find(height, balloons, max_height).is_empty() == (least is not none)
     if least is not none {
-      chosen = best_slicing(height, panels, balloons, limits)
-      expect model_cost(chosen.edges, panels, balloons, limits) == least
+      chosen = best_slicing(height, panels, balloons, limits, marks)
+      expect model_cost(chosen.edges, panels, balloons, limits, marks) == least
     }
   }
 }
@@ -153,12 +183,13 @@ test "no slicing is better at the service's own heights and limits" {
     limits = Limits { max_height, min_height: 1 + rng.below(max_height) }
     panels = random_panels(edit rng, height, max_height * 3 / 2)
     balloons = random_spans(edit rng, height, most: 20, tallest: max_height * 2 / 3)
+    marks = random_marks(edit rng, height, most: height / 30)
 
-    least = model_least_cost(height, panels, balloons, limits)
+    least = model_least_cost(height, panels, balloons, limits, marks)
     expect obstacles.find(height, balloons, max_height).is_empty() == (least is not none)
     if least is not none {
-      chosen = best_slicing(height, panels, balloons, limits)
-      expect model_cost(chosen.edges, panels, balloons, limits) == least
+      chosen = best_slicing(height, panels, balloons, limits, marks)
+      expect model_cost(chosen.edges, panels, balloons, limits, marks) == least
       sliced += 1
     }
   }

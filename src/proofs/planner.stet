@@ -4,9 +4,10 @@ part of planner
 
 // Orders costs as `<` does, on the scale of `penalty`.
 spec fn Cost.weight(self) -> Int {
-  @panel_cuts * (1 << 256)
-    + @tiny_slices * (1 << 192)
-    + @missing_rows * (1 << 128)
+  @panel_cuts * (1 << 320)
+    + @tiny_slices * (1 << 256)
+    + @missing_rows * (1 << 192)
+    + @cuts_to_approve * (1 << 128)
     + @seam_cuts * (1 << 64)
     + @slices
 }
@@ -16,6 +17,7 @@ spec fn Cost.is_within(self, steps: Int) -> Bool {
   most = steps * slicing.max_strip_height
   @panel_cuts <= most
     and @tiny_slices <= most
+    and @cuts_to_approve <= most
     and @seam_cuts <= most
     and @slices <= most
     and -most <= @missing_rows <= most
@@ -93,7 +95,7 @@ spec fn Window.holds(self, start: Choice) -> Bool {
 
 // What a window ranks the start at `top` by.
 spec fn rank(choices: [Choice?], top: Int, is_tiny: Bool) -> Int {
-  weight_at(choices, top) + 1 + if is_tiny { (1 << 192) + top * (1 << 128) } else { 0 }
+  weight_at(choices, top) + 1 + if is_tiny { (1 << 256) + top * (1 << 192) } else { 0 }
 }
 
 // The window's starts are all above `end`. For each row from `first` up to there at which a slice
@@ -117,6 +119,7 @@ proof fn nothing_is_cheaper(
   i: Int,
   choices: [Choice?],
   panels: [Span],
+  marks: Marks,
   kinds: [CutKind],
   is_blocked: [Bool],
   limits: Limits,
@@ -124,14 +127,14 @@ proof fn nothing_is_cheaper(
   require 0 <= i < other.edges.size and choices.size == other.height() + 1
   require are_cheapest(choices, kinds, is_blocked, limits)
   require every row, choice in choices { is_blocked[row] or choice is not none }
-  require every row in 0..choices.size { kinds[row] == cuts.kind_at(panels, row) }
+  require every row in 0..choices.size { kinds[row] == cuts.kind_at(panels, marks, row) }
   require other.fits(limits.max_height)
     and every edge in other.edges { edge < choices.size and not is_blocked[edge] }
   claim weight_at(choices, other.height())
-    <= weight_at(choices, other.edges[i]) + penalty(other.edges[i..], panels, limits)
+    <= weight_at(choices, other.edges[i]) + penalty(other.edges[i..], panels, marks, limits)
   decreases other.edges.size - i
 
   if i + 1 < other.edges.size {
-    nothing_is_cheaper(other, i + 1, choices, panels, kinds, is_blocked, limits)
+    nothing_is_cheaper(other, i + 1, choices, panels, marks, kinds, is_blocked, limits)
   }
 }
