@@ -3,17 +3,23 @@ import ./slicing { Height, Row }
 import ./spans { Span, crossed_rows, crosses_any }
 
 // A seam is where two panels touch, so a cut there leaves both whole but has art on either side.
-// The last two are both through a panel.
+// The last two are both through a panel, where a pin counts as an approval.
 pub type CutKind = in_blank | on_seam | approved | awaiting_approval
 
-// The rows at which an episode's artist has approved a cut.
-pub data Marks { approved: Set<Row> = Set() }
+// The rows at which an episode's artist has approved a cut, and those at which she wants one.
+pub data Marks { approved: Set<Row> = Set(), pinned: Set<Row> = Set() }
 
-pub fn Marks.are_within(self, height: Int) -> Bool { @approved.all(row => row <= height) }
+pub fn Marks.are_within(self, height: Int) -> Bool {
+  @approved.all(row => row <= height) and @pinned.all(row => row <= height)
+}
 
 pub spec fn kind_at(panels: [Span], marks: Marks, row: Row) -> CutKind {
   if crosses_any(panels, row) {
-    return if marks.approved.has(row) { :approved } else { :awaiting_approval }
+    return if marks.approved.has(row) or marks.pinned.has(row) {
+      :approved
+    } else {
+      :awaiting_approval
+    }
   }
 
   ends_one = any above in panels { above.bottom == row }
@@ -30,7 +36,7 @@ pub fn kinds_by_row(panels: [Span], marks: Marks, height: Height) -> List<CutKin
 
   var kinds = crossed_rows(panels, height)
     .map(is_in_panel => if is_in_panel { CutKind.awaiting_approval } else { CutKind.in_blank })
-  for row in marks.approved {
+  for row in marks.approved.union(marks.pinned) {
     if kinds[row] is :awaiting_approval { kinds[row] = :approved }
   }
 

@@ -107,6 +107,10 @@ spec fn Episode.marks(self) -> Marks { Marks { approved: @approved_cuts } }
 fn plan_for(strip: Strip, limits: Limits, protected: [Span], marks: Marks) -> Plan {
   require every span in protected { span.bottom <= strip.height() }
   require marks.are_within(strip.height())
+  proved require every pin in marks.pinned {
+    not crosses_any(strip.balloons, pin) and not crosses_any(protected, pin)
+  }
+
   claim is_sound(result, strip, limits, protected) and lists_only_its_own_cuts(result)
   claim is_best_plan(result, strip, limits, protected, marks)
 

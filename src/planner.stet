@@ -46,7 +46,7 @@ spec fn slice_penalty(height: Int, end: CutKind, limits: Limits) -> Int {
   for_panel_cut + for_being_tiny + for_approval + for_seam_cut + 1
 }
 
-// No slicing that keeps the rules has a lower penalty.
+// No slicing that keeps the rules and has every pin has a lower penalty.
 pub spec fn is_best(
   slices: Slicing,
   panels: [Span],
@@ -57,7 +57,8 @@ pub spec fn is_best(
   every other: Slicing {
     if other.height() == slices.height()
         and other.fits(limits.max_height)
-        and every edge in other.edges { not crosses_any(uncuttable, edge) } {
+        and every edge in other.edges { not crosses_any(uncuttable, edge) }
+        and every pin in marks.pinned { other.edges.has(pin) } {
       penalty(slices.edges, panels, marks, limits) <= penalty(other.edges, panels, marks, limits)
     }
   }
@@ -73,23 +74,27 @@ pub fn best_slicing(
   require every span in panels { span.bottom <= height }
   require every span in uncuttable { span.bottom <= height }
   require marks.are_within(height)
+  proved require every pin in marks.pinned { not crosses_any(uncuttable, pin) }
   proved require has_room_to_cut(height, uncuttable, limits.max_height)
   claim never panics
   claim terminates
   claim result.height() == height and result.fits(limits.max_height)
   claim every edge in result.edges { not crosses_any(uncuttable, edge) }
+  claim every pin in marks.pinned { result.edges.has(pin) }
   claim is_best(result, panels, uncuttable, limits, marks)
 
   (kinds, is_blocked) = (cuts.kinds_by_row(panels, marks, height), crossed_rows(uncuttable, height))
-  choices = best_choices(kinds, is_blocked, limits)
+  is_pinned = pinned_rows(marks.pinned, height)
+  choices = best_choices(kinds, is_blocked, is_pinned, limits)
   prove every other: Slicing {
     if other.height() == height
         and other.fits(limits.max_height)
-        and every edge in other.edges { not crosses_any(uncuttable, edge) } {
+        and every edge in other.edges { not crosses_any(uncuttable, edge) }
+        and every pin in marks.pinned { other.edges.has(pin) } {
       weight_at(choices, height) <= penalty(other.edges, panels, marks, limits)
     }
   } by {
-    nothing_is_cheaper(other, 0, choices, panels, marks, kinds, is_blocked, limits)
+    nothing_is_cheaper(other, 0, choices, panels, marks, kinds, is_blocked, is_pinned, limits)
   }
 
   var edges: List<Row> = [height], row: Row = height
@@ -99,6 +104,7 @@ pub fn best_slicing(
       and edges[0] == height
       and edges[edges.size - 1] == row
     invariant choices[row] is not none  // So the panic below is never reached.
+    invariant every pin in marks.pinned { pin < row or edges.has(pin) }
     invariant weight_at(choices, row) + penalty(edges.reversed(), panels, marks, limits)
       == weight_at(choices, height)
 
@@ -112,38 +118,65 @@ pub fn best_slicing(
   Slicing.of_edges(edges)
 }
 
+// Says for each row from 0 through `height` whether it's one of the pins.
+fn pinned_rows(pins: Set<Row>, height: Height) -> List<Bool> {
+  require every pin in pins { pin <= height }
+  claim result.size == height + 1
+  claim every row in 0..result.size { result[row] == pins.has(row) }
+
+  var is_pinned = List.filled(height + 1, false)
+  for pin in pins { is_pinned[pin] = true }
+
+  is_pinned
+}
+
 // Returns the cheapest choice for each row, or none where no slice can end.
-fn best_choices(kinds: [CutKind], is_blocked: [Bool], limits: Limits) -> List<Choice?> {
+fn best_choices(
+  kinds: [CutKind],
+  is_blocked: [Bool],
+  is_pinned: [Bool],
+  limits: Limits,
+) -> List<Choice?> {
   require 1 <= is_blocked.size <= slicing.max_strip_height + 1
-  require kinds.size == is_blocked.size and not is_blocked[0]
+  require kinds.size == is_blocked.size == is_pinned.size and not is_blocked[0]
+  proved require every row in 0..is_blocked.size { not (is_pinned[row] and is_blocked[row]) }
   proved require every row in 1..is_blocked.size {
     any top in 0..row { row - top <= limits.max_height and not is_blocked[top] }
   }
 
   claim result.size == is_blocked.size
-  claim every row, choice in result { is_allowed(choice, row, is_blocked, limits) }
+  claim every row, choice in result { is_allowed(choice, row, is_blocked, is_pinned, limits) }
   claim every row, choice in result { is_blocked[row] or choice is not none }
-  claim are_cheapest(result, kinds, is_blocked, limits)
+  claim are_cheapest(result, kinds, is_blocked, is_pinned, limits)
 
   var choices: List<Choice?> = [Choice { top: 0, cost: Cost {} }]
   choices.reserve(is_blocked.size)
 
   // Where a slice that ends at this row could start, to be of full size or to be tiny.
   var full_starts = Window {}, tiny_starts = Window {}
+  var last_pin = 0
   for row in 1..is_blocked.size {
-    invariant choices.size == row
-    invariant every above, choice in choices { is_allowed(choice, above, is_blocked, limits) }
+    invariant choices.size == row and last_pin == pin_above(is_pinned, row - 1)
+    invariant every above, choice in choices {
+      is_allowed(choice, above, is_blocked, is_pinned, limits)
+    }
+
     invariant every start in full_starts.starts { start.top < row and not is_blocked[start.top] }
     invariant every start in tiny_starts.starts { start.top < row and not is_blocked[start.top] }
     invariant every above, choice in choices { is_blocked[above] or choice is not none }
-    invariant are_cheapest(choices, kinds, is_blocked, limits)
+    invariant are_cheapest(choices, kinds, is_blocked, is_pinned, limits)
     invariant full_starts.stands_for(
       choices,
-      row - limits.max_height,
+      max(row - limits.max_height, last_pin),
       row - limits.min_height,
       false,
     )
-    invariant tiny_starts.stands_for(choices, row - limits.min_height + 1, row - 1, true)
+    invariant tiny_starts.stands_for(
+      choices,
+      max(row - limits.min_height + 1, last_pin),
+      row - 1,
+      true,
+    )
 
     // No cost overflows.
     invariant every above, choice in choices {
@@ -167,32 +200,44 @@ fn best_choices(kinds: [CutKind], is_blocked: [Bool], limits: Limits) -> List<Ch
       })
     }
 
-    prove full_starts.stands_for(choices, row - limits.max_height, last_full_start + 1, false)
-    prove tiny_starts.stands_for(choices, last_full_start + 1, row, true)
-    full = full_starts.cheapest_from(row - limits.max_height)
-    var tiny = tiny_starts.cheapest_from(last_full_start + 1)
-    prove is_cheapest_start(full, choices, row - limits.max_height, last_full_start + 1, false)
-    prove is_cheapest_start(tiny, choices, last_full_start + 1, row, true)
-    prove full_starts.stands_for(choices, row - limits.max_height, last_full_start + 1, false)
-    prove tiny_starts.stands_for(choices, last_full_start + 1, row, true)
+    // No slice may run past a pin, so every plan has a cut at each.
+    if is_pinned[row - 1] { last_pin = row - 1 }
+    first_full_start = max(row - limits.max_height, last_pin)
+    first_tiny_start = max(last_full_start + 1, last_pin)
+
+    prove full_starts.stands_for(choices, first_full_start, last_full_start + 1, false)
+    prove tiny_starts.stands_for(choices, first_tiny_start, row, true)
+    full = full_starts.cheapest_from(first_full_start)
+    var tiny = tiny_starts.cheapest_from(first_tiny_start)
+    prove is_cheapest_start(full, choices, first_full_start, last_full_start + 1, false)
+    prove is_cheapest_start(tiny, choices, first_tiny_start, row, true)
+    prove full_starts.stands_for(choices, first_full_start, last_full_start + 1, false)
+    prove tiny_starts.stands_for(choices, first_tiny_start, row, true)
     prove if full is some(start) { start.cost.is_within(2 * row - 1) }
     prove if tiny is some(start) { start.cost.is_within(2 * row - 1) }
     if edit tiny is some(choice) { choice.cost.missing_rows -= last_full_start }
 
     var best = if is_blocked[row] { none } else { cheaper(full, tiny) }
     if edit best is some(choice) { choice.cost.add_cut(kinds[row]) }
-    prove is_cheapest(best, row, choices, kinds[row], is_blocked, limits)
+    prove is_cheapest(best, row, choices, kinds[row], is_blocked, is_pinned, limits)
     choices.push(best)
   }
 
   choices
 }
 
-spec fn is_allowed(choice: Choice?, row: Int, is_blocked: [Bool], limits: Limits) -> Bool {
+spec fn is_allowed(
+  choice: Choice?,
+  row: Int,
+  is_blocked: [Bool],
+  is_pinned: [Bool],
+  limits: Limits,
+) -> Bool {
   top = choice?.top else return true
   (top < row or top == row == 0)
     and row < is_blocked.size
     and row - top <= limits.max_height
+    and top >= pin_above(is_pinned, row)
     and not is_blocked[top]
     and not is_blocked[row]
 }

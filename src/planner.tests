@@ -34,6 +34,12 @@ test "an approved cut is kept, but not at the price of a tiny slice or another c
   expect best_slicing(1100, [span(0, 700)], [], usual, marks).edges == [0, 800, 1100]
 }
 
+test "there's a cut at every pin, even if it cuts a panel or makes a tiny slice" {
+  marks = Marks { pinned: Set<Row>.of([1, 2, 1500, 1999]) }
+  expect best_slicing(2000, [span(0, 600), span(700, 2000)], [], usual, marks).edges
+    == [0, 1, 2, 700, 1500, 1999, 2000]
+}
+
 // The model below follows README.md's words, and calls none of the planner's code.
 
 fn model_crosses(spans: [Span], cut: Int) -> Bool {
@@ -47,7 +53,7 @@ fn model_is_seam(panels: [Span], cut: Int) -> Bool {
 }
 
 fn model_awaits_approval(panels: [Span], marks: Marks, cut: Row) -> Bool {
-  model_crosses(panels, cut) and not marks.approved.has(cut)
+  model_crosses(panels, cut) and not marks.approved.has(cut) and not marks.pinned.has(cut)
 }
 
 // Cuts through panels, tiny slices, the rows that those lack, cuts that await approval, cuts on
@@ -65,6 +71,7 @@ fn model_cost(
   heights = List.filled_by(edges.size - 1, i => edges[i + 1] - edges[i])
   if heights.any(height => height > limits.max_height) { return none }
   if edges.any(edge => model_crosses(balloons, edge)) { return none }
+  if marks.pinned.any(pin => not edges.has(pin)) { return none }
 
   tiny = heights.filter(height => height < limits.min_height)
   panel_cuts = edges.count(edge => model_crosses(panels, edge))
@@ -102,7 +109,8 @@ fn model_least_cost(
     panel_cuts = if model_crosses(panels, bottom) { 1 } else { 0 }
     awaiting = if model_awaits_approval(panels, marks, bottom) { 1 } else { 0 }
     seam_cuts = if model_is_seam(panels, bottom) { 1 } else { 0 }
-    for top in max(bottom - limits.max_height, 0)..bottom {
+    pin_above = marks.pinned.filter(pin => pin < bottom).keys().max() else 0
+    for top in max(bottom - limits.max_height, pin_above)..bottom {
       above = least[top] else continue
       missing = max(limits.min_height - (bottom - top), 0)
       cost = (
@@ -132,10 +140,22 @@ fn random_spans(
   })
 }
 
-// Approves up to `most` rows, or none for half of the strips.
-fn random_marks(edit rng: random.Rng, height: Height, most: Int) -> Marks {
-  if rng.below(2) == 0 { return Marks {} }
-  Marks { approved: Set.of(List.filled_by(rng.below(most + 1), _ => Row(rng.below(height)))) }
+// Returns up to `most` rows, or none for half of the strips.
+fn random_rows(edit rng: random.Rng, height: Height, most: Int) -> Set<Row> {
+  if rng.below(2) == 0 { return Set() }
+  Set.of(List.filled_by(rng.below(most + 1), _ => Row(rng.below(height))))
+}
+
+fn random_marks(
+  edit rng: random.Rng,
+  height: Height,
+  balloons: [Span],
+  most_approved: Int,
+  most_pinned: Int,
+) -> Marks {
+  approved = random_rows(edit rng, height, most_approved)
+  pinned = random_rows(edit rng, height, most_pinned)
+  Marks { approved, pinned: pinned.filter(pin => not model_crosses(balloons, pin)) }
 }
 
 test "no slicing of a small strip is better, and it has an obstacle only if none is allowed" {
@@ -148,7 +168,7 @@ test "no slicing of a small strip is better, and it has an obstacle only if none
     balloons = random_spans(edit rng, height)
     max_height = 1 + rng.below(7)
     limits = Limits { max_height, min_height: 1 + rng.below(max_height) }
-    marks = random_marks(edit rng, height, most: 6)
+    marks = random_marks(edit rng, height, balloons, most_approved: 6, most_pinned: 3)
 
     least = slicings.filter_map(edges => model_cost(edges, panels, balloons, limits, marks)).min()
     expect model_least_cost(height, panels, balloons, limits, marks) == least
@@ -183,7 +203,7 @@ test "no slicing is better at the service's own heights and limits" {
     limits = Limits { max_height, min_height: 1 + rng.below(max_height) }
     panels = random_panels(edit rng, height, max_height * 3 / 2)
     balloons = random_spans(edit rng, height, most: 20, tallest: max_height * 2 / 3)
-    marks = random_marks(edit rng, height, most: height / 30)
+    marks = random_marks(edit rng, height, balloons, most_approved: height / 30, most_pinned: 20)
 
     least = model_least_cost(height, panels, balloons, limits, marks)
     expect obstacles.find(height, balloons, max_height).is_empty() == (least is not none)

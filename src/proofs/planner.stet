@@ -27,17 +27,27 @@ spec fn weight_at(choices: [Choice?], row: Int) -> Int {
   if 0 <= row < choices.size and choices[row] is some(choice) { choice.cost.weight() } else { 0 }
 }
 
+// The nearest pin above this row, or else the top of the strip.
+spec fn pin_above(is_pinned: [Bool], row: Int) -> Int {
+  claim result == 0 or (0 < result < min(row, is_pinned.size) and is_pinned[result])
+  claim every between in result + 1..min(row, is_pinned.size) { not is_pinned[between] }
+
+  if row <= 1 { return 0 }
+  if row <= is_pinned.size and is_pinned[row - 1] { row - 1 } else { pin_above(is_pinned, row - 1) }
+}
+
 spec fn are_cheapest(
   choices: [Choice?],
   kinds: [CutKind],
   is_blocked: [Bool],
+  is_pinned: [Bool],
   limits: Limits,
 ) -> Bool {
   choices.size <= kinds.size
     and choices.size <= is_blocked.size
     and weight_at(choices, 0) == 0
     and every row in 1..choices.size {
-      is_cheapest(choices[row], row, choices, kinds[row], is_blocked, limits)
+      is_cheapest(choices[row], row, choices, kinds[row], is_blocked, is_pinned, limits)
     }
 }
 
@@ -49,6 +59,7 @@ spec fn is_cheapest(
   choices: [Choice?],
   end: CutKind,
   is_blocked: [Bool],
+  is_pinned: [Bool],
   limits: Limits,
 ) -> Bool {
   choice = best else return true
@@ -56,7 +67,8 @@ spec fn is_cheapest(
     and choice.cost.weight()
       == weight_at(choices, choice.top) + slice_penalty(row - choice.top, end, limits)
     and every top in 0..is_blocked.size {
-      if row - limits.max_height <= top < row and not is_blocked[top] {
+      if max(row - limits.max_height, pin_above(is_pinned, row)) <= top < row
+          and not is_blocked[top] {
         choice.cost.weight() <= weight_at(choices, top) + slice_penalty(row - top, end, limits)
       }
     }
@@ -122,12 +134,17 @@ proof fn nothing_is_cheaper(
   marks: Marks,
   kinds: [CutKind],
   is_blocked: [Bool],
+  is_pinned: [Bool],
   limits: Limits,
 ) {
   require 0 <= i < other.edges.size and choices.size == other.height() + 1
-  require are_cheapest(choices, kinds, is_blocked, limits)
+  require are_cheapest(choices, kinds, is_blocked, is_pinned, limits)
   require every row, choice in choices { is_blocked[row] or choice is not none }
   require every row in 0..choices.size { kinds[row] == cuts.kind_at(panels, marks, row) }
+  require is_pinned.size == choices.size and every row in 0..choices.size {
+    if is_pinned[row] { other.edges.has(row) }
+  }
+
   require other.fits(limits.max_height)
     and every edge in other.edges { edge < choices.size and not is_blocked[edge] }
   claim weight_at(choices, other.height())
@@ -135,6 +152,6 @@ proof fn nothing_is_cheaper(
   decreases other.edges.size - i
 
   if i + 1 < other.edges.size {
-    nothing_is_cheaper(other, i + 1, choices, panels, marks, kinds, is_blocked, limits)
+    nothing_is_cheaper(other, i + 1, choices, panels, marks, kinds, is_blocked, is_pinned, limits)
   }
 }
