@@ -5,7 +5,7 @@ import ./manifest { Manifest }
 import ./obstacles { covers_every_obstacle, is_obstacle }
 import ./planner { Limits }
 import ./slicing { Row, Slicing }
-import ./spans { Span, crossed_edges, crossed_rows, crosses_any }
+import ./spans { Span, crossed_edges, crossed_rows, crosses_any, stay_whole }
 import ./strip { Strip }
 
 pub type Plan = held(obstacles: List<Span>) | sliced(slices: Slicing, panel_cuts: Set<Row>)
@@ -17,6 +17,7 @@ pub type Episode {
   pub readonly plan: Plan,
   pub readonly approved_cuts: Set<Row> = Set(),
   pub readonly is_accepted: Bool = false,
+  pub readonly pins: Set<Row> = Set(),  // where the artist has asked for a cut
 }
   // The store runs these on each row that it saves or loads, so they have to be quick.
   // `keeps_its_promises` says the same plainly.
@@ -24,8 +25,13 @@ pub type Episode {
   claim lists_only_its_own_cuts(@plan)
   claim every span in @protected { span.bottom <= @strip.height() }
   claim every cut in @approved_cuts { cut <= @strip.height() }
+  claim every pin in @pins { 0 < pin < @strip.height() }
+  // even while it's held
+  claim stay_whole(@strip.balloons, @pins) and stay_whole(@protected, @pins)
+  claim cuts_at_every_pin(@plan, @pins)
   claim if @is_accepted {
-    @plan is :sliced(_, panel_cuts) and @approved_cuts.has_all(panel_cuts)
+    @plan is :sliced(_, panel_cuts)
+      and every cut in panel_cuts { @approved_cuts.has(cut) or @pins.has(cut) }
   }
 
 pub Episode is store.Row
@@ -45,6 +51,11 @@ spec fn is_sound(plan: Plan, strip: Strip, limits: Limits, protected: [Span]) ->
 spec fn lists_only_its_own_cuts(plan: Plan) -> Bool {
   :sliced(slices, panel_cuts) = plan else return true
   every cut in panel_cuts { slices.has_edge(cut) }
+}
+
+spec fn cuts_at_every_pin(plan: Plan, pins: Set<Row>) -> Bool {
+  :sliced(slices, _) = plan else return true
+  every pin in pins { slices.has_edge(pin) }
 }
 
 // By `obstacles.no_way_around`, a strip with a real obstacle can't be sliced in any way.
@@ -76,12 +87,15 @@ pub proof fn keeps_its_promises(episode: Episode) {
       and slices.fits(episode.limits.max_height)
       and every edge in slices.edges { not crosses_any(episode.strip.balloons, edge) }
       and every edge in slices.edges { not crosses_any(episode.protected, edge) }
+      and every pin in episode.pins { slices.edges.has(pin) }
   }
 
-  // An accepted episode isn't held, and has no cut through a panel that wasn't approved.
+  // An accepted episode isn't held, and has no cut through a panel that isn't approved or pinned.
   claim if episode.is_accepted {
     episode.plan is :sliced(slices, _) and every edge in slices.edges {
-      episode.approved_cuts.has(edge) or not crosses_any(episode.strip.panels, edge)
+      episode.approved_cuts.has(edge)
+        or episode.pins.has(edge)
+        or not crosses_any(episode.strip.panels, edge)
     }
   }
 }
@@ -92,6 +106,7 @@ pub fn Episode.new(take strip: Strip, limits: Limits) -> Episode {
   claim terminates
   claim result.strip == strip and result.limits == limits
   claim result.protected.is_empty() and result.approved_cuts.is_empty() and not result.is_accepted
+  claim result.pins.is_empty()
   claim is_best_plan(result.plan, strip, limits, [], Marks {})
 
   plan = plan_for(strip, limits, protected: [], marks: Marks {})
@@ -99,10 +114,10 @@ pub fn Episode.new(take strip: Strip, limits: Limits) -> Episode {
 }
 
 pub fn Episode.is_unreviewed(self) -> Bool {
-  @approved_cuts.is_empty() and @protected.is_empty() and not @is_accepted
+  @approved_cuts.is_empty() and @protected.is_empty() and @pins.is_empty() and not @is_accepted
 }
 
-spec fn Episode.marks(self) -> Marks { Marks { approved: @approved_cuts } }
+spec fn Episode.marks(self) -> Marks { Marks { approved: @approved_cuts, pinned: @pins } }
 
 fn plan_for(strip: Strip, limits: Limits, protected: [Span], marks: Marks) -> Plan {
   require every span in protected { span.bottom <= strip.height() }
@@ -112,6 +127,7 @@ fn plan_for(strip: Strip, limits: Limits, protected: [Span], marks: Marks) -> Pl
   }
 
   claim is_sound(result, strip, limits, protected) and lists_only_its_own_cuts(result)
+  claim cuts_at_every_pin(result, marks.pinned)
   claim is_best_plan(result, strip, limits, protected, marks)
 
   uncuttable = strip.balloons + protected
@@ -132,7 +148,14 @@ pub spec fn Episode.cuts_a_panel_at(self, row: Row) -> Bool {
 }
 
 spec fn Episode.awaits_approval(self) -> Bool {
-  any row: Row { @cuts_a_panel_at(row) and not @approved_cuts.has(row) }
+  any row: Row {
+    @cuts_a_panel_at(row) and not @approved_cuts.has(row) and not @pins.has(row)
+  }
+}
+
+// A pin counts as an approval for as long as it's there, and isn't recorded as one.
+pub fn Episode.counts_as_approved(self, cut: Row) -> Bool {
+  @approved_cuts.has(cut) or @pins.has(cut)
 }
 
 pub fn Episode.status(self) -> Status {
@@ -144,7 +167,11 @@ pub fn Episode.status(self) -> Status {
 
   match @plan {
     :held(_) => :held
-    :sliced(_, panel_cuts) => if @approved_cuts.has_all(panel_cuts) { :ready } else { :in_review }
+    :sliced(_, panel_cuts) => if panel_cuts.all(cut => @counts_as_approved(cut)) {
+      :ready
+    } else {
+      :in_review
+    }
   }
 }
 
@@ -155,6 +182,8 @@ pub type Refusal =
   | not_accepted
   | not_a_panel_cut(Row)
   | span_off_strip(Size)
+  | pin_off_strip(Size)
+  | cannot_cut(Row)
 
 // Records that the artist is content with these cuts. If one is refused, none is approved.
 pub fn Episode.approve(edit self, cuts: [Row]) {
@@ -180,7 +209,8 @@ pub fn Episode.approve(edit self, cuts: [Row]) {
 }
 
 // Replaces the protected spans, and plans again. Approvals are of rows, which don't change, so a
-// cut that stays where it was needn't be approved again. One inside a protected span is taken back.
+// cut that stays where it was needn't be approved again. An approval or a pin inside a protected
+// span is taken back.
 pub fn Episode.protect(edit self, take protected: List<Span>) {
   claim never panics
   claim if @is_accepted {
@@ -194,6 +224,7 @@ pub fn Episode.protect(edit self, take protected: List<Span>) {
     protected: @protected,
     plan: @plan,
     approved_cuts: @approved_cuts,
+    pins: @pins,
   })
 
   claim if succeeds {
@@ -202,6 +233,12 @@ pub fn Episode.protect(edit self, take protected: List<Span>) {
         == ((old @approved_cuts).has(cut)
           and not crosses_any(protected, cut)
           and not crosses_any(old @protected, cut))
+    }
+  }
+
+  claim if succeeds {
+    every pin: Row {
+      @pins.has(pin) == ((old @pins).has(pin) and not crosses_any(protected, pin))
     }
   }
 
@@ -220,8 +257,47 @@ pub fn Episode.protect(edit self, take protected: List<Span>) {
   // The spans being replaced count too, since an earlier release saved approvals inside them.
   is_protected = crossed_rows(@protected + protected, @strip.height())
   @approved_cuts.retain(cut => not is_protected[cut])
-  @plan = plan_for(@strip, @limits, protected, Marks { approved: @approved_cuts })
+  @pins.retain(pin => not is_protected[pin])
+  @plan = plan_for(@strip, @limits, protected, Marks { approved: @approved_cuts, pinned: @pins })
   @protected = protected
+}
+
+// Replaces the pins, and plans again. If one is refused, nothing changes.
+pub fn Episode.pin(edit self, cuts: [Row]) {
+  claim never panics
+  claim if @is_accepted {
+    fails Refusal.accepted
+  } else {
+    succeeds == every cut in cuts {
+      0 < cut < @strip.height()
+        and not crosses_any(@strip.balloons, cut)
+        and not crosses_any(@protected, cut)
+    }
+  }
+
+  claim identical(self, Episode { ..old self, plan: @plan, pins: @pins })
+  claim if succeeds { is_best_plan(@plan, @strip, @limits, @protected, @marks()) }
+  claim if succeeds {
+    every row: Row { @pins.has(row) == cuts.has(row) }
+  } else {
+    identical(self, old self)
+  }
+
+  // Pins never hold or free an episode, or change its obstacles.
+  claim (@plan is :held(_)) == (old @plan is :held(_))
+  claim if @plan is :held(_) { @plan == old @plan }
+
+  if @is_accepted { fail Refusal.accepted }
+  if cuts.find_where(cut => not (0 < cut < @strip.height())) is some(i) {
+    fail Refusal.pin_off_strip(i)
+  }
+
+  is_blocked = crossed_rows(@strip.balloons + @protected, @strip.height())
+  if cuts.first_where(cut => is_blocked[cut]) is some(row) { fail Refusal.cannot_cut(row) }
+
+  @pins = Set.of(cuts)
+  if @plan is :held(_) { return }
+  @plan = plan_for(@strip, @limits, @protected, Marks { approved: @approved_cuts, pinned: @pins })
 }
 
 // Makes the plan final. Accepting it again does nothing, so a lost reply can be asked for again.

@@ -110,6 +110,49 @@ test "an approval that an earlier release left inside protected rows doesn't ret
   expect episode.approved_cuts == Set<Row>.of([1100])
 }
 
+test "a pin stands in for an approval only while it's there" {
+  var episode = planned([span(0, 3000)])
+  episode.pin([2200, 1100])
+  expect episode.status() == :ready and episode.approved_cuts.is_empty()
+  episode.pin([1100])
+  expect episode.accept() fails :in_review
+
+  episode.pin([1000, 2000])
+  episode.accept()
+  expect episode.manifest().slices.map(slice => slice.height) == [1000, 1000, 1000]
+  expect episode.pin([]) fails :accepted
+}
+
+test "an approval outlasts a pin, whichever came first" {
+  var episode = planned([span(0, 3000)])
+  episode.approve([1100])
+  episode.pin([1100, 2000])
+  episode.approve([2000])
+  episode.pin([])
+  expect episode.status() == :ready and episode.approved_cuts == Set<Row>.of([1100, 2000])
+}
+
+test "a pin may touch a balloon, protected rows or the strip's end rows, and no more" {
+  var episode = planned([], balloons: [span(100, 200)])
+  episode.protect([span(300, 400)])
+  episode.pin([1, 100, 200, 300, 400, 2999])
+
+  before = copy episode
+  expect episode.pin([50, each(101, 199, 301, 399)]) fails :cannot_cut(_)
+  expect episode.pin([150, 150, each(0, 3000, 3001)]) fails :pin_off_strip(2)
+  expect episode == before
+}
+
+test "protecting rows removes the pins inside them for good, even if that holds the episode" {
+  var episode = planned([])
+  episode.pin([500, 501, 1000, 2000])
+  (bottom, status) = each((1001, Status.ready), (2000, Status.held))
+  episode.protect([span(500, bottom)])
+  expect episode.status() == status
+  episode.protect([])
+  expect episode.pins == Set<Row>.of([500, 2000])
+}
+
 // This is here and not in state.tests, since only this module can change a plan by itself.
 test "only its artist can change an episode's plan" {
   user = each("dev", "artist", "stranger")

@@ -135,6 +135,15 @@ fn error_for(refusal: Refusal) -> error.Error {
     :accepted => error.conflict("the episode has been accepted", code: "accepted")
     :not_accepted => error.conflict("the episode hasn't been accepted", code: "not_accepted")
     :span_off_strip(i) => error.with_field(error.bad_request("ends below the strip"), "spans[{i}]")
+    :pin_off_strip(i) => {
+      error.with_field(error.bad_request("must be between two rows of the strip"), "cuts[{i}]")
+    }
+    :cannot_cut(row) => {
+      error.conflict(
+        "a cut at row {row} would cross a balloon or protected rows",
+        code: "cannot_cut",
+      )
+    }
     :not_a_panel_cut(row) => {
       error.conflict("no cut crosses a panel at row {row}", code: "not_a_panel_cut")
     }

@@ -21,6 +21,19 @@ pub fn Span.is_cut_by(self, slices: Slicing) -> Bool {
   slices.slice_at(@top) != slices.slice_at(@bottom - 1)
 }
 
+// Whether none of the cuts crosses any of the spans, without trying every pair.
+pub fn stay_whole(spans: [Span], cuts: Set<Row>) -> Bool {
+  claim result == every cut in cuts { not crosses_any(spans, cut) }
+
+  if cuts.is_empty() { return true }
+
+  rising = cuts.keys().sorted()
+  spans.all(span => {
+    next = rising.partition_point(cut => cut <= span.top)
+    next == rising.size or rising[next] >= span.bottom
+  })
+}
+
 // Says for each row from 0 through `height` whether a cut there would cross one of the spans. They
 // may overlap, and come in any order.
 pub fn crossed_rows(spans: [Span], height: Height) -> List<Bool> {

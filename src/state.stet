@@ -39,7 +39,7 @@ fn items_in(episode: Episode) -> Size {
 
   submitted =
     strip.old_slices.count() + strip.panels.size + strip.balloons.size + strip.comments.size
-  reviewed = episode.protected.size + episode.approved_cuts.size
+  reviewed = episode.protected.size + episode.approved_cuts.size + episode.pins.size
   items_per_bare_episode + submitted + planned + reviewed
 }
 
@@ -112,7 +112,10 @@ pub State is saved_state.Stored {
     by_artist = all_edits(before, after, (was, now) => {
       (a, b) = (was.for_rules().episode, now.for_rules().episode)
       tx.user_id == was.artist_id
-        or (a.approved_cuts == b.approved_cuts and a.protected == b.protected and a.plan == b.plan)
+        or (a.approved_cuts == b.approved_cuts
+          and a.protected == b.protected
+          and a.pins == b.pins
+          and a.plan == b.plan)
     })
 
     kept_by_artist = tx.keeps_rule("only its artist can review an episode", by_artist)

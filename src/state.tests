@@ -84,10 +84,11 @@ test "nobody can give an episode to another developer, or take it" {
 }
 
 test "a developer can't add an episode that has been reviewed or accepted already" {
-  var approved = in_review(), protected = in_review()
+  var approved = in_review(), protected = in_review(), pinned = in_review()
   approved.approve([60])
   protected.protect([span(50, 70)])
-  for episode in [approved, protected, accepted()] {
+  pinned.pin([60])
+  for episode in [approved, protected, pinned, accepted()] {
     expect not is_allowed("dev", state => state.episodes.put("second", row_of(episode)))
   }
 }
@@ -96,6 +97,18 @@ test "only its artist can approve a cut or protect rows" {
   user = each("dev", "artist", "stranger")
   expect may_edit(user, episode => episode.approve([60])) == (user == "artist")
   expect may_edit(user, episode => episode.protect([span(50, 70)])) == (user == "artist")
+}
+
+test "only its artist can add or remove a pin, even if the plan stays the same" {
+  user = each("dev", "artist", "stranger")
+  var pinned = in_review()
+  pinned.pin([60])
+  expect pinned.plan == in_review().plan
+
+  for (was, now) in [(in_review(), pinned), (pinned, in_review())] {
+    expect is_allowed(user, state => state.episodes.put("first", row_of(now)), was)
+      == (user == "artist")
+  }
 }
 
 // Its cut is in blank space.
@@ -160,18 +173,17 @@ test "a full account has room for its approvals, even if every cut is through a 
   expect episode.status() == :ready and most_episodes * items_in(episode) <= max_items_with_reviews
 }
 
-test "protecting rows can't go on growing an account that's far over its quota" {
+test "protecting or pinning can't go on growing an account that's far over its quota" {
   large = large_row()
-  var full = State {}, protected = in_review()
+  var full = State {}, protected = in_review(), pinned = in_review()
   add_episode(edit full, "first")
   for i in 0..20 { full.episodes.insert("{i}", large) }
 
   protected.protect(List.filled(2_000, span(0, 1)))
-  expect not is_allowed_from(
-    full,
-    "artist",
-    state => state.episodes.put("first", row_of(protected)),
-  )
+  pinned.pin([60])
+  for grown in [protected, pinned] {
+    expect not is_allowed_from(full, "artist", state => state.episodes.put("first", row_of(grown)))
+  }
 }
 
 // One episode, at stages of its review that differ in each part that counts toward the quota.
@@ -212,4 +224,7 @@ test "each part of an episode counts toward the quota" {
 
   episode.protect([span(0, 50), span(40, 80), span(70, 90)])
   expect items_in(episode) == 100 + 4 + 3 + 1  // Those make one obstacle.
+
+  episode.pin([90, 95, 95])
+  expect items_in(episode) == 100 + 4 + 3 + 1 + 2
 }

@@ -68,7 +68,10 @@ pub fn review(episode: Episode) -> Review {
     episode.cuts_a_panel_at(row) == any cut in result.cuts { cut.row == row }
   }
 
-  claim every cut in result.cuts { cut.is_approved == episode.approved_cuts.has(cut.row) }
+  claim every cut in result.cuts {
+    cut.is_approved == (episode.approved_cuts.has(cut.row) or episode.pins.has(cut.row))
+  }
+
   claim every cut in result.cuts { cut.is_located_in(episode.strip.old_slices) }
 
   // It shows every panel that's cut and no other, as it was submitted.
@@ -100,7 +103,7 @@ fn panel_cut(episode: Episode, row: Row) -> PanelCut {
   old_slice = old_slices.slice_at(row)
   PanelCut {
     row,
-    is_approved: episode.approved_cuts.has(row),
+    is_approved: episode.counts_as_approved(row),
     old_slice,
     old_y: row - old_slices.edges[old_slice],
   }
