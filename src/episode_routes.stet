@@ -26,6 +26,7 @@ pub fn add_routes(edit router: http.Router<Text>) {
   router.with(http.Options { max_body: 1 << 20 }, group => {
     group.write("POST /episodes/:id/approvals", approve)
     group.write("PUT /episodes/:id/protected", protect)
+    group.write("PUT /episodes/:id/pinned", pin)
   })
 }
 
@@ -84,6 +85,18 @@ fn protect(
   permit = allowance.spend(caller, request, id)
   _ = database.write(request, caller, (state, tx) => {
     change_episode(edit state, tx, permit, :artist, episode => episode.protect(protection.spans))
+  })
+
+  show_review(caller, request, id)
+}
+
+type Pins = List<Row> where it.size <= 2_000
+data Pinning is Json { cuts: Pins }
+
+fn pin(caller: SignedIn<Text>, request: Request, id: Str, pinning: Pinning) -> views.Review {
+  permit = allowance.spend(caller, request, id)
+  _ = database.write(request, caller, (state, tx) => {
+    change_episode(edit state, tx, permit, :artist, episode => episode.pin(pinning.cuts))
   })
 
   show_review(caller, request, id)

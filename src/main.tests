@@ -1,4 +1,5 @@
 // These tests run the real server on a simulated network, disk and clock.
+import json
 import tasks
 import server/access_test { Customer }
 import server/request_search
@@ -89,7 +90,10 @@ test "an episode is shown with its batch, its people, its height and its limits"
     expect batch.json_at("episodes.0") == summary + `}`
     expect artist.get("/episodes").json_at("episodes.0") == summary + `}`
     expect artist.get("/episodes/{id}").body
-      == summary + `,"height":2400,"limits":` + usual_limits + `,"protected":[],"cuts":[900,1800]}`
+      == summary
+        + `,"height":2400,"limits":`
+        + usual_limits
+        + `,"protected":[],"pinned":[],"cuts":[900,1800]}`
   })
 }
 
@@ -145,7 +149,8 @@ test "the artist inspects the cuts through panels, and nobody else can approve t
   with_team((dev, artist) => {
     episode = submitted(dev)
     review = artist.get("{episode}/review")
-    expect review.json_at("cuts") == `[{"row":1800,"is_approved":false,"old_slice":1,"old_y":300}]`
+    expect review.json_at("cuts")
+      == `[{"row":1800,"is_approved":false,"is_pinned":false,"old_slice":1,"old_y":300}]`
     expect review.json_at("panels") == `[{"index":1,"top":900,"bottom":2400}]`
 
     expect dev.post("{episode}/approvals", `{"cuts":[1800]}`).status() == 403
@@ -155,7 +160,8 @@ test "the artist inspects the cuts through panels, and nobody else can approve t
     expect dev.get(episode).text_at("status") == "in_review"
 
     approved = artist.post("{episode}/approvals", `{"cuts":[1800]}`)
-    expect approved.json_at("cuts") == `[{"row":1800,"is_approved":true,"old_slice":1,"old_y":300}]`
+    expect approved.json_at("cuts")
+      == `[{"row":1800,"is_approved":true,"is_pinned":false,"old_slice":1,"old_y":300}]`
     expect dev.get(episode).text_at("status") == "ready"
   })
 }
@@ -240,7 +246,8 @@ test "the artist objects to a cut by protecting its rows" with scenarios {
     expect off_strip.status() == 400 and off_strip.text_at("field") == "spans[0]"
 
     review = artist.put("{episode}/protected", face)
-    expect review.json_at("cuts") == `[{"row":1700,"is_approved":false,"old_slice":1,"old_y":200}]`
+    expect review.json_at("cuts")
+      == `[{"row":1700,"is_approved":false,"is_pinned":false,"old_slice":1,"old_y":200}]`
     expect dev.get(episode).json_at("protected") == `[{"top":1700,"bottom":1850}]`
   })
 }
@@ -252,7 +259,8 @@ test "an approval that was taken back doesn't return with its cut" with scenario
     expect artist.put("{episode}/protected", face).status() == 200
 
     review = artist.put("{episode}/protected", `{"spans":[{"top":10,"bottom":20}]}`)
-    expect review.json_at("cuts") == `[{"row":1800,"is_approved":false,"old_slice":1,"old_y":300}]`
+    expect review.json_at("cuts")
+      == `[{"row":1800,"is_approved":false,"is_pinned":false,"old_slice":1,"old_y":300}]`
     expect dev.post("{episode}/accept", "").text_at("error") == "in_review"
   })
 }
@@ -449,6 +457,7 @@ fn set_up_customer(name: Str) -> Customer {
     .replace("c1", "{name}'s comment")
   episode = submitted(dev, sent)
   expect artist.put("{episode}/protected", face).status() == 200
+  expect pin(artist, episode, [1700]).status() == 200
   expect artist.post("{episode}/approvals", `{"cuts":[1700]}`).status() == 200
   expect dev.post("{episode}/accept", "").status() == 200
   _ = submitted(dev, sent)
@@ -596,5 +605,162 @@ test "a cut on a seam is better than a tiny slice or a cut panel" with scenarios
   with_team((dev, _) => {
     shown = dev.get(submitted(dev, sent))
     expect shown.json_at("cuts") == cuts and shown.text_at("status") == "ready"
+  })
+}
+
+fn pin(artist: TestClient, episode: Str, cuts: [Int]) -> Reply {
+  artist.put("{episode}/pinned", json.object().put("cuts", cuts).finish())
+}
+
+fn approve(artist: TestClient, episode: Str, cuts: [Int]) -> Reply {
+  artist.post("{episode}/approvals", json.object().put("cuts", cuts).finish())
+}
+
+fn protect(artist: TestClient, episode: Str, top: Int, bottom: Int) -> Reply {
+  artist.put("{episode}/protected", "\{\"spans\":[\{\"top\":{top},\"bottom\":{bottom}}]}")
+}
+
+fn release(artist: TestClient, episode: Str) -> Reply {
+  artist.put("{episode}/protected", `{"spans":[]}`)
+}
+
+fn is_refusal(reply: Reply, status: Int, code: Str) -> Bool {
+  reply.status() == status and reply.text_at("error") == code
+}
+
+test "the artist moves a cut by pinning it, which needs no approval" with scenarios {
+  with_team((dev, artist) => {
+    episode = submitted(dev)
+    review = pin(artist, episode, [1500])
+    expect review.text_at("status") == "ready"
+    expect review.json_at("cuts")
+      == `[{"row":1500,"is_approved":true,"is_pinned":true,"old_slice":1,"old_y":0}]`
+    shown = dev.get(episode)
+    expect shown.json_at("cuts") == "[900,1500]" and shown.json_at("pinned") == "[1500]"
+
+    kill()
+    start([])
+    expect artist.get("{episode}/review").body == review.body
+    expect dev.get(episode).body == shown.body
+
+    expect dev.post("{episode}/accept", "").json_at("comments")
+      == `[{"id":"c1","slice":2,"x":40,"y":450}]`
+    expect is_refusal(pin(artist, episode, [1500]), 409, "accepted")
+  })
+}
+
+test "refused pins change nothing, and a removed pin leaves no approval" with scenarios {
+  with_team((dev, artist) => {
+    episode = submitted(dev)
+    expect pin(artist, episode, [1500]).status() == 200
+    before = dev.get(episode).body
+
+    in_balloon = pin(artist, episode, [1600, 1900])
+    expect is_refusal(in_balloon, 409, "cannot_cut")
+    expect in_balloon.text_at("message").contains("1900")
+    expect dev.get(episode).body == before
+
+    refusals: List<(List<Int>, Text)> = [
+      ([1600, 2400], "cuts[1]"),
+      ([0], "cuts[0]"),
+      ([1600, 1600, -1], "cuts[2]"),
+      ([1_000_001], "cuts[0]"),
+      ([1900, 2400], "cuts[1]"),
+      (List.filled_by(2_001, i => i + 1), "cuts"),
+    ]
+
+    for (cuts, field) in refusals {
+      reply = pin(artist, episode, cuts)
+      expect reply.status() == 400 and reply.text_at("field") == field
+      expect dev.get(episode).body == before
+    }
+
+    expect is_refusal(pin(dev, episode, [1600]), 403, "wrong_role")
+    expect pin(sign_up("stranger"), episode, [1600]).status() == 404
+    expect artist.put("{episode}/pinned", `{}`).status() == 400
+    expect dev.get(episode).body == before
+
+    expect pin(artist, episode, []).text_at("status") == "in_review"
+    expect is_refusal(dev.post("{episode}/accept", ""), 409, "in_review")
+  })
+}
+
+test "pins may come in any order, repeat, and touch a balloon" with scenarios {
+  with_team((dev, artist) => {
+    episode = submitted(dev)
+    expect pin(artist, episode, [2000, 1800, 1800]).text_at("status") == "ready"
+    shown = dev.get(episode)
+    expect shown.json_at("pinned") == "[1800,2000]" and shown.json_at("cuts") == "[900,1800,2000]"
+  })
+}
+
+test "protecting rows removes a pin that would cross them, and it doesn't return" with scenarios {
+  with_team((dev, artist) => {
+    episode = submitted(dev)
+    expect pin(artist, episode, [1500]).status() == 200
+    expect protect(artist, episode, 1500, 1600).text_at("status") == "ready"
+    expect dev.get(episode).json_at("cuts") == "[900,1500]"
+
+    expect protect(artist, episode, 1400, 1600).text_at("status") == "in_review"
+    expect dev.get(episode).json_at("pinned") == "[]"
+    expect is_refusal(pin(artist, episode, [1500]), 409, "cannot_cut")
+
+    expect release(artist, episode).text_at("status") == "in_review"
+    expect dev.get(episode).json_at("pinned") == "[]"
+  })
+}
+
+test "approved cuts stay when their pins go, and an objection moves only its own" with scenarios {
+  with_team((dev, artist) => {
+    episode = submitted(dev, episode_with(2500, [(0, 2500)]))
+    expect pin(artist, episode, [800, 1600]).status() == 200
+    expect approve(artist, episode, [800, 1600]).status() == 200
+    expect pin(artist, episode, []).text_at("status") == "ready"
+    expect dev.get(episode).json_at("cuts") == "[800,1600]"
+
+    review = protect(artist, episode, 1550, 1650)
+    expect review.json_at("cuts.0.is_approved") == "true"
+    expect review.json_at("cuts.1.is_approved") == "false"
+    shown = dev.get(episode)
+    expect is_cut_in(shown, [(800, 800), (1500, 1550)])
+      or is_cut_in(shown, [(800, 800), (1650, 1800)])
+  })
+}
+
+test "a pin may make a tiny slice, but an approval doesn't excuse one" with scenarios {
+  with_team((dev, artist) => {
+    episode = submitted(dev, episode_with(1100, [(0, 1100)]))
+    expect pin(artist, episode, [200]).status() == 200
+    expect dev.get(episode).json_at("cuts") == "[200]"
+
+    expect approve(artist, episode, [200]).status() == 200
+    expect pin(artist, episode, []).text_at("status") == "in_review"
+    expect is_cut_in(dev.get(episode), [(300, 800)])
+  })
+}
+
+test "a cut on a seam is better than another cut to approve" with scenarios {
+  with_team((dev, artist) => {
+    episode = submitted(dev, episode_with(2400, [(0, 500), (600, 900), (900, 2400)]))
+    expect is_cut_in(dev.get(episode), [(500, 600), (1400, 1600)])
+
+    expect pin(artist, episode, [1800]).status() == 200
+    expect approve(artist, episode, [1800]).status() == 200
+    expect pin(artist, episode, []).text_at("status") == "ready"
+    expect dev.get(episode).json_at("cuts") == "[900,1800]"
+  })
+}
+
+test "a held episode may be pinned, and its pins take effect when it's freed" with scenarios {
+  with_team((dev, artist) => {
+    episode = submitted(dev, episode_with(2400, []))
+    expect protect(artist, episode, 100, 1200).text_at("status") == "held"
+    expect pin(artist, episode, [1700]).text_at("status") == "held"
+    held = dev.get(episode)
+    expect held.json_at("obstacles") == `[{"top":100,"bottom":1200}]`
+    expect held.json_at("pinned") == "[1700]"
+
+    expect release(artist, episode).body == `{"status":"ready","cuts":[],"panels":[]}`
+    expect is_cut_in(dev.get(episode), [(700, 1000), (1700, 1700)])
   })
 }

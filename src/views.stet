@@ -20,6 +20,7 @@ pub data Details {
   height: Int,
   limits: Limits,
   protected: List<Span>,
+  pinned: List<Row>,
   cuts: List<Row>? = none,
   obstacles: List<Span>? = none,
 }
@@ -30,6 +31,8 @@ pub fn details(id: Str, submission: Submission) -> Details {
   claim result.height == submission.episode.strip.height()
     and result.limits == submission.episode.limits
     and result.protected == submission.episode.protected
+  claim result.pinned.is_sorted() and result.pinned.size == submission.episode.pins.size
+  claim every row: Row { result.pinned.has(row) == submission.episode.pins.has(row) }
   claim match submission.episode.plan {
     :held(obstacles) => result.obstacles == obstacles and result.cuts is none
     :sliced(slices, _) =>
@@ -42,6 +45,7 @@ pub fn details(id: Str, submission: Submission) -> Details {
     height: episode.strip.height(),
     limits: episode.limits,
     protected: episode.protected,
+    pinned: episode.pins.keys().sorted(),
   }
 
   match episode.plan {
@@ -51,7 +55,7 @@ pub fn details(id: Str, submission: Submission) -> Details {
 }
 
 // The row just below the cut is `old_y` rows from the top of `old_slice`.
-pub data PanelCut { row: Row, is_approved: Bool, old_slice: Size, old_y: Row }
+pub data PanelCut { row: Row, is_approved: Bool, is_pinned: Bool, old_slice: Size, old_y: Row }
 pub data CutPanel { index: Int, top: Row, bottom: Row }
 
 // What an artist has to inspect. The two lists aren't nested, since with overlapping panels that
@@ -63,13 +67,14 @@ pub fn review(episode: Episode) -> Review {
   claim never panics
   claim result.status == episode.status()
 
-  // It shows every cut through a panel and no other, each with whether it's approved.
+  // It shows every cut through a panel and no other, each with whether it's approved or pinned.
   claim every row: Row {
     episode.cuts_a_panel_at(row) == any cut in result.cuts { cut.row == row }
   }
 
   claim every cut in result.cuts {
     cut.is_approved == (episode.approved_cuts.has(cut.row) or episode.pins.has(cut.row))
+      and cut.is_pinned == episode.pins.has(cut.row)
   }
 
   claim every cut in result.cuts { cut.is_located_in(episode.strip.old_slices) }
@@ -104,6 +109,7 @@ fn panel_cut(episode: Episode, row: Row) -> PanelCut {
   PanelCut {
     row,
     is_approved: episode.counts_as_approved(row),
+    is_pinned: episode.pins.has(row),
     old_slice,
     old_y: row - old_slices.edges[old_slice],
   }

@@ -51,7 +51,7 @@ def check_old_episodes(dev, artist):
     assert cuts() == OLD_CUTS
     assert call(dev, "GET", accepted + "/manifest") == OLD_MANIFEST
     assert call(artist, "GET", approved + "/review")["cuts"] == [
-        {"row": 2500, "is_approved": True, "old_slice": 0, "old_y": 2500}
+        {"row": 2500, "is_approved": True, "is_pinned": False, "old_slice": 0, "old_y": 2500}
     ]
 
     # Neither approving nor accepting plans an episode again.
