@@ -289,50 +289,70 @@ test "when the artist objects as the developer accepts, just one of them succeed
   })
 }
 
-// What the artist can protect in the sample, and where its second panel is cut then. With `panel`
-// protected, it's held.
+// What the artist can protect in the sample, and the lowest row at which its second panel can be
+// cut then. With `panel` protected, it's held.
 table Protected | top: Int | bottom: Int | cut: Int? {
   elsewhere     | 10       | 20          | 1800
   face          | 1700     | 1850        | 1700
   panel         | 900      | 2400        | none
 }
 
-type Step = approve_1700 | approve_1800 | protect(Protected) | accept | crash
+// Rows in that panel, any one of which is the only cut that it needs.
+table Spot | row: Int {
+  sky      | 1500
+  hair     | 1700
+  chin     | 1800
+}
+
+type Step = approve(Spot) | pin(Spot) | unpin | protect(Protected) | accept | crash
 type Steps = List<Step> where it.size <= 12
 
 // The sample episode's review, from the words of README.md and NOTES.md.
 data Model {
   protected: Protected = :elsewhere,
   approved: List<Int> = [],
+  pinned: List<Int> = [],
   is_accepted: Bool = false,
 }
 
+fn Model.can_cut(self, row: Int) -> Bool { row <= @protected.top or row >= @protected.bottom }
+
+// Of several approved rows, the lowest one on the strip makes the taller slice come first.
+fn Model.cut(self) -> Int? { @pinned.first() else @approved.max() else @protected.cut }
+
 fn Model.status(self) -> Text {
   if @is_accepted { return "accepted" }
-  cut = @protected.cut else return "held"
-  if @approved.has(cut) { "ready" } else { "in_review" }
+  cut = @cut() else return "held"
+  if @approved.has(cut) or @pinned.has(cut) { "ready" } else { "in_review" }
 }
 
-test "a review agrees with a plain model, whatever its steps" (steps: Steps) with scenarios {
+fn check_against_model(steps: [Step]) {
   with_team((dev, artist) => {
     episode = submitted(dev)
     var model = Model {}
     for step in steps {
       match step {
-        :approve_1700 | :approve_1800 => {
-          row = if step is :approve_1700 { 1700 } else { 1800 }
-          is_allowed = not model.is_accepted and model.protected.cut == row
-          reply = artist.post("{episode}/approvals", `{"cuts":[` + "{row}" + `]}`)
-          expect reply.status() == if is_allowed { 200 } else { 409 }
-          if is_allowed { model.approved.push(row) }
+        :approve(spot) => {
+          is_allowed = not model.is_accepted and model.cut() == spot.row
+          expect approve(artist, episode, [spot.row]).status() == if is_allowed { 200 } else { 409 }
+          if is_allowed { model.approved.push(spot.row) }
+        }
+        :pin(spot) => {
+          is_allowed = not model.is_accepted and model.can_cut(spot.row)
+          expect pin(artist, episode, [spot.row]).status() == if is_allowed { 200 } else { 409 }
+          if is_allowed { model.pinned = [spot.row] }
+        }
+        :unpin => {
+          expect pin(artist, episode, []).status() == if model.is_accepted { 409 } else { 200 }
+          if not model.is_accepted { model.pinned = [] }
         }
         :protect(rows) => {
-          body = `{"spans":[{"top":` + "{rows.top}" + `,"bottom":` + "{rows.bottom}" + `}]}`
-          reply = artist.put("{episode}/protected", body)
+          reply = protect(artist, episode, rows.top, rows.bottom)
           expect reply.status() == if model.is_accepted { 409 } else { 200 }
           if not model.is_accepted {
             model.protected = rows
-            model.approved.retain(row => row <= rows.top or row >= rows.bottom)
+            model.approved = model.approved.filter(row => model.can_cut(row))
+            model.pinned = model.pinned.filter(row => model.can_cut(row))
           }
         }
         :accept => {
@@ -348,10 +368,27 @@ test "a review agrees with a plain model, whatever its steps" (steps: Steps) wit
 
       shown = dev.get(episode)
       expect shown.text_at("status") == model.status()
-      if model.protected.cut is some(cut) { expect shown.json_at("cuts") == "[900,{cut}]" }
+      expect shown.json_at("pinned") == json.encode(model.pinned)
+      if model.cut() is some(cut) { expect shown.json_at("cuts") == "[900,{cut}]" }
       expect statuses_in(artist.get("/episodes?status={model.status()}")) == [model.status()]
     }
   })
+}
+
+test "a review agrees with a plain model, whatever its steps" (steps: Steps) with scenarios {
+  check_against_model(steps)
+}
+
+// Generated steps seldom approve a cut that has been moved.
+test "a review agrees with the model after a moved cut is approved" with scenarios {
+  check_against_model([
+    each(Step.protect(:face), Step.pin(:hair)),
+    :approve(:hair),
+    each(Step.protect(:elsewhere), Step.protect(:panel), Step.pin(:sky), Step.pin(:chin)),
+    :approve(each(Spot.sky, Spot.chin)),
+    :unpin,
+    :accept,
+  ])
 }
 
 test "a late repeat of an approval doesn't undo taking it back" with scenarios {
@@ -371,8 +408,11 @@ fn stored_size() -> Int { scenarios.stored_rows().sum(row => row.value.size) }
 
 test "a review's idempotency key stores little, and its repeat shows the review as it is now"
     with scenarios {
-  (method, route, body) =
-    each(("POST", "approvals", `{"cuts":[]}`), ("PUT", "protected", `{"spans":[]}`))
+  (method, route, body) = each(
+    ("POST", "approvals", `{"cuts":[]}`),
+    ("PUT", "protected", `{"spans":[]}`),
+    ("PUT", "pinned", `{"cuts":[]}`),
+  )
   with_team((dev, artist) => {
     episode = submitted(dev, sample_episode.replace("900]", "198500]").replace("2400", "200000"))
     step = artist.with_header("idempotency-key", "k").new_request(method, "{episode}/{route}", body)
@@ -762,5 +802,52 @@ test "a held episode may be pinned, and its pins take effect when it's freed" wi
 
     expect release(artist, episode).body == `{"status":"ready","cuts":[],"panels":[]}`
     expect is_cut_in(dev.get(episode), [(700, 1000), (1700, 1700)])
+  })
+}
+
+test "a late repeat of a pinning doesn't bring back a pin that was removed" with scenarios {
+  with_team((dev, artist) => {
+    episode = submitted(dev)
+    keyed = artist.with_header("idempotency-key", "k")
+    expect pin(keyed, episode, [1500]).text_at("status") == "ready"
+    expect pin(artist, episode, []).status() == 200
+
+    expect pin(keyed, episode, [1500]).text_at("status") == "in_review"
+    expect dev.get(episode).json_at("pinned") == "[]"
+  })
+}
+
+test "when the artist removes a pin as the developer accepts, just one of them succeeds"
+    with scenarios {
+  with_team((dev, artist) => {
+    episode = submitted(dev)
+    expect pin(artist, episode, [1500]).status() == 200
+
+    statuses = simulate(only: [], () => tasks.map_index(2, i => {
+      reply = if i == 0 { dev.post("{episode}/accept", "") } else { pin(artist, episode, []) }
+      reply.status()
+    }))
+
+    shown = dev.get(episode)
+    if shown.text_at("status") == "accepted" {
+      expect statuses == [200, 409] and shown.json_at("cuts") == "[900,1500]"
+    } else {
+      expect statuses == [409, 200] and shown.json_at("cuts") == "[900,1800]"
+    }
+  })
+}
+
+test "whatever fails, pins are saved with their plan, and kept once they're acknowledged"
+    with scenarios {
+  with_team((dev, artist) => {
+    episode = submitted(dev)
+    reply = simulate(() => pin(artist, episode, [1500]))
+
+    shown = dev.get(episode)
+    if shown.json_at("pinned") == "[1500]" {
+      expect shown.json_at("cuts") == "[900,1500]"
+    } else {
+      expect shown.json_at("cuts") == "[900,1800]" and reply.end is not :status(200)
+    }
   })
 }
