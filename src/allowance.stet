@@ -5,7 +5,7 @@ import server/rate
 import ./access
 import ./state { database, saved_size }
 
-// The burst is enough to protect, approve and accept the whole of the largest batch.
+// The burst is enough to protect, pin, approve and accept the whole of the largest batch.
 const saved_bytes = rate.Rate { name: "saved_bytes", n: 2_000_000, per: 1s, burst: 128_000_000 }
 
 // Leave to save this episode again.

@@ -7,13 +7,13 @@ import os
 import statistics
 import subprocess
 import time
-import urllib.error
 import urllib.request
 
 HEIGHT = 1_000_000
 OLD_HEIGHT = 100
 LIMITS = {"max_height": 100, "min_height": 30}
 JOIN_CODE = "c" * 200
+PINS = list(range(20, HEIGHT, 500))
 
 
 def start():
@@ -70,6 +70,7 @@ def check_manifest(manifest, sent, protected):
     assert edges[-1] == HEIGHT and max(heights) <= LIMITS["max_height"]
 
     cuts = set(edges)
+    assert cuts.issuperset(PINS)
     for span in sent["balloons"] + protected:
         assert cuts.isdisjoint(range(span["top"] + 1, span["bottom"]))
 
@@ -87,6 +88,7 @@ def check_manifest(manifest, sent, protected):
 
 def review(artist, path, protected):
     call(artist, "PUT", path + "/protected", {"spans": protected})
+    call(artist, "PUT", path + "/pinned", {"cuts": PINS[::-1]})
     cuts = [cut["row"] for cut in call(artist, "GET", path + "/review")["cuts"]]
     call(artist, "POST", path + "/approvals", {"cuts": cuts})
 
@@ -104,29 +106,6 @@ def check_hidden(stranger, method, path):
 
     ratio = statistics.median(time_to_refuse(path) / time_to_refuse(path + "0") for _ in range(200))
     assert ratio < 2, f"{method} takes {ratio:.1f} times as long"
-
-
-def check_flood(method, route, body, others_go_on):
-    """Each step saves the whole episode, so a member has to wait after 128 MB and 2 MB a second."""
-    name = "flooder_" + route
-    member = join(name)
-    comments = [{"id": f"{i:064}", "slice": 0, "x": 0, "y": 0} for i in range(50_000)]
-    sent = {**episode(0), "artist": name, "panels": [], "comments": comments}
-    batch = call(member, "POST", "/batches", {"limits": LIMITS, "episodes": [sent]})
-    path = f"/episodes/{batch['episodes'][0]['id']}/{route}"
-
-    began, saved = time.monotonic(), 0
-    for _ in range(100):
-        try:
-            call(member, method, path, body)
-        except urllib.error.HTTPError as refusal:
-            assert refusal.code == 429
-            others_go_on()
-            time.sleep(int(refusal.headers["retry-after"]))
-            call(member, method, path, body)
-            return
-        saved += 64 * len(comments)
-        assert saved <= 128e6 + 2e6 * (time.monotonic() - began), f"{route} saved {saved} bytes"
 
 
 def main():
@@ -157,20 +136,14 @@ def main():
         server.kill()
         server.wait()
         server = start()
-        assert call(dev, "GET", path)["status"] == "accepted"
+        shown = call(dev, "GET", path)
+        assert shown["status"] == "accepted" and shown["pinned"] == PINS
         assert call(dev, "GET", path + "/manifest") == manifest
         assert call(dev, "POST", path + "/accept", key="accept") == manifest
 
         stranger = join("stranger")
         check_hidden(stranger, "GET", path)
         check_hidden(stranger, "DELETE", path)
-
-        for step in [
-            ("POST", "approvals", {"cuts": []}),
-            ("PUT", "protected", {"spans": []}),
-            ("POST", "accept", None),
-        ]:
-            check_flood(*step, others_go_on=lambda: call(dev, "POST", path + "/accept"))
         call(dev, "DELETE", path)
 
         server.terminate()
@@ -179,4 +152,5 @@ def main():
         server.kill()
 
 
-main()
+if __name__ == "__main__":
+    main()

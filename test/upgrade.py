@@ -49,6 +49,7 @@ def check_old_episodes(dev, artist):
         return [call(dev, "GET", path)["cuts"] for path in paths]
 
     assert cuts() == OLD_CUTS
+    assert [call(dev, "GET", path)["pinned"] for path in paths] == [[], [], []]
     assert call(dev, "GET", accepted + "/manifest") == OLD_MANIFEST
     assert call(artist, "GET", approved + "/review")["cuts"] == [
         {"row": 2500, "is_approved": True, "is_pinned": False, "old_slice": 0, "old_y": 2500}
@@ -64,6 +65,9 @@ def check_old_episodes(dev, artist):
     call(artist, "PUT", ready + "/protected", {"spans": []})
     [cut] = call(dev, "GET", ready)["cuts"]
     assert 550 <= cut <= 650
+
+    call(artist, "PUT", ready + "/pinned", {"cuts": [900]})
+    assert call(dev, "GET", ready)["cuts"] == [900]
 
 
 def main():
