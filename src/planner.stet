@@ -15,13 +15,14 @@ pub data Limits { max_height: Height, min_height: Height } where min_height <= m
 pub Limits is Json
 
 // What's bad about a slicing. Costs are compared field by field, so the worst fault comes first.
+// There's one for each row, so narrow counts make planning faster.
 data Cost {
-  panel_cuts: Int = 0,
-  tiny_slices: Int = 0,
+  panel_cuts: i32 = 0,
+  tiny_slices: i32 = 0,
   missing_rows: Int = 0,  // by how much the tiny slices fall short, in all
-  cuts_to_approve: Int = 0,
-  seam_cuts: Int = 0,
-  slices: Int = 0,
+  cuts_to_approve: i32 = 0,
+  seam_cuts: i32 = 0,
+  slices: i32 = 0,
 }
 
 Cost is Ordered

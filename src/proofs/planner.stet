@@ -12,14 +12,15 @@ spec fn Cost.weight(self) -> Int {
     + @slices
 }
 
-// A row takes two steps, and neither moves a field by more than the tallest strip's height.
+// A row takes two steps, and each adds at most one to a count, and the tallest strip's height to
+// the missing rows.
 spec fn Cost.is_within(self, steps: Int) -> Bool {
   most = steps * slicing.max_strip_height
-  @panel_cuts <= most
-    and @tiny_slices <= most
-    and @cuts_to_approve <= most
-    and @seam_cuts <= most
-    and @slices <= most
+  @panel_cuts <= steps
+    and @tiny_slices <= steps
+    and @cuts_to_approve <= steps
+    and @seam_cuts <= steps
+    and @slices <= steps
     and -most <= @missing_rows <= most
 }
 
