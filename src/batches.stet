@@ -5,8 +5,7 @@ import server/http { Created, Reply, Request, Response, SignedIn }
 import server/private_rows { Private }
 import server/saved_state { Tx }
 import server/verbs { Verbs }
-import ./cuts { Marks }
-import ./episode { Episode, is_best_plan }
+import ./episode { Episode }
 import ./planner { Limits }
 import ./slicing { Height, Slicing }
 import ./spans { Spans }
@@ -110,7 +109,7 @@ spec fn NewBatch.is_planned_as(self, planned: [Episode]) -> Bool {
     @episodes[index].describes(episode.strip)
       and episode.limits == @limits
       and episode.is_unreviewed()
-      and is_best_plan(episode.plan, episode.strip, @limits, [], Marks {})
+      and episode.has_best_plan()
   }
 }
 

@@ -36,8 +36,18 @@ pub fn kinds_by_row(panels: [Span], marks: Marks, height: Height) -> List<CutKin
 
   var kinds = crossed_rows(panels, height)
     .map(is_in_panel => if is_in_panel { CutKind.awaiting_approval } else { CutKind.in_blank })
-  for row in marks.approved.union(marks.pinned) {
-    if kinds[row] is :awaiting_approval { kinds[row] = :approved }
+  marked_rows = marks.approved.union(marks.pinned)
+  for marked in marked_rows {
+    // Each row is right, except for the seams and the marks that are still to come.
+    invariant every row, kind in kinds {
+      match kind_at(panels, marks, row) {
+        :in_blank | :on_seam => kind is :in_blank
+        :awaiting_approval => kind is :awaiting_approval
+        :approved => kind == if _rest.has(row) { :awaiting_approval } else { :approved }
+      }
+    }
+
+    if kinds[marked] is :awaiting_approval { kinds[marked] = :approved }
   }
 
   tops = Set.of(panels.map(panel => panel.top))

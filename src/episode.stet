@@ -70,7 +70,7 @@ spec fn is_held_only_if_stuck(plan: Plan, strip: Strip, limits: Limits, protecte
 }
 
 // The plan has the best slicing there is, or else there's none.
-pub spec fn is_best_plan(
+spec fn is_best_plan(
   plan: Plan,
   strip: Strip,
   limits: Limits,
@@ -79,6 +79,13 @@ pub spec fn is_best_plan(
 ) -> Bool {
   :sliced(slices, _) = plan else return is_held_only_if_stuck(plan, strip, limits, protected)
   planner.is_best(slices, strip.panels, strip.balloons + protected, limits, marks)
+}
+
+pub spec fn Episode.has_best_plan(self) -> Bool {
+  is_best_plan(@plan, @strip, @limits, @protected, Marks {
+    approved: @approved_cuts,
+    pinned: @pins,
+  })
 }
 
 pub proof fn keeps_its_promises(episode: Episode) {
@@ -107,7 +114,7 @@ pub fn Episode.new(take strip: Strip, limits: Limits) -> Episode {
   claim result.strip == strip and result.limits == limits
   claim result.protected.is_empty() and result.approved_cuts.is_empty() and not result.is_accepted
   claim result.pins.is_empty()
-  claim is_best_plan(result.plan, strip, limits, [], Marks {})
+  claim result.has_best_plan()
 
   plan = plan_for(strip, limits, protected: [], marks: Marks {})
   Episode { strip, limits, plan }
@@ -116,8 +123,6 @@ pub fn Episode.new(take strip: Strip, limits: Limits) -> Episode {
 pub fn Episode.is_unreviewed(self) -> Bool {
   @approved_cuts.is_empty() and @protected.is_empty() and @pins.is_empty() and not @is_accepted
 }
-
-spec fn Episode.marks(self) -> Marks { Marks { approved: @approved_cuts, pinned: @pins } }
 
 fn plan_for(strip: Strip, limits: Limits, protected: [Span], marks: Marks) -> Plan {
   require every span in protected { span.bottom <= strip.height() }
@@ -242,7 +247,7 @@ pub fn Episode.protect(edit self, take protected: List<Span>) {
     }
   }
 
-  claim if succeeds { is_best_plan(@plan, @strip, @limits, protected, @marks()) }
+  claim if succeeds { @has_best_plan() }
   claim if succeeds {
     @protected == protected and not @is_accepted
   } else {
@@ -276,7 +281,6 @@ pub fn Episode.pin(edit self, cuts: [Row]) {
   }
 
   claim identical(self, Episode { ..old self, plan: @plan, pins: @pins })
-  claim if succeeds { is_best_plan(@plan, @strip, @limits, @protected, @marks()) }
   claim if succeeds {
     every row: Row { @pins.has(row) == cuts.has(row) }
   } else {
@@ -284,8 +288,12 @@ pub fn Episode.pin(edit self, cuts: [Row]) {
   }
 
   // Pins never hold or free an episode, or change its obstacles.
-  claim (@plan is :held(_)) == (old @plan is :held(_))
-  claim if @plan is :held(_) { @plan == old @plan }
+  claim if succeeds {
+    match old @plan {
+      :held(_) => @plan == old @plan
+      :sliced(_, _) => @plan is :sliced(_, _) and @has_best_plan()
+    }
+  }
 
   if @is_accepted { fail Refusal.accepted }
   if cuts.find_where(cut => not (0 < cut < @strip.height())) is some(i) {
@@ -295,9 +303,19 @@ pub fn Episode.pin(edit self, cuts: [Row]) {
   is_blocked = crossed_rows(@strip.balloons + @protected, @strip.height())
   if cuts.first_where(cut => is_blocked[cut]) is some(row) { fail Refusal.cannot_cut(row) }
 
-  @pins = Set.of(cuts)
-  if @plan is :held(_) { return }
-  @plan = plan_for(@strip, @limits, @protected, Marks { approved: @approved_cuts, pinned: @pins })
+  pins = Set.of(cuts)
+  if @plan is :sliced(slices, _) {
+    plan = plan_for(@strip, @limits, @protected, Marks { approved: @approved_cuts, pinned: pins })
+    prove plan is :sliced(_, _) by {
+      if plan is :held(found) {
+        obstacles.no_way_around(found[0], @strip.balloons + @protected, @limits.max_height, slices)
+      }
+    }
+
+    @plan = plan
+  }
+
+  @pins = pins
 }
 
 // Makes the plan final. Accepting it again does nothing, so a lost reply can be asked for again.

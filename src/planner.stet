@@ -86,6 +86,7 @@ pub fn best_slicing(
 
   (kinds, is_blocked) = (cuts.kinds_by_row(panels, marks, height), crossed_rows(uncuttable, height))
   is_pinned = pinned_rows(marks.pinned, height)
+  prove every pin in marks.pinned { is_pinned[pin] }
   choices = best_choices(kinds, is_blocked, is_pinned, limits)
   prove every other: Slicing {
     if other.height() == height
@@ -105,11 +106,16 @@ pub fn best_slicing(
       and edges[0] == height
       and edges[edges.size - 1] == row
     invariant choices[row] is not none  // So the panic below is never reached.
+    invariant every edge in edges { edge <= height and not is_blocked[edge] }
     invariant every pin in marks.pinned { pin < row or edges.has(pin) }
     invariant weight_at(choices, row) + penalty(edges.reversed(), panels, marks, limits)
       == weight_at(choices, height)
 
+    spec bottom = row
     row = choices[row]?.top else panic("the strip has an obstacle")
+    prove row >= pin_above(is_pinned, bottom)
+    prove every between in row + 1..bottom { not is_pinned[between] }
+    prove every pin in marks.pinned { pin <= row or pin >= bottom }
     spec below = edges.reversed()
     edges.push(row)
     prove edges.reversed()[1..] == below
@@ -219,8 +225,13 @@ fn best_choices(
     if edit tiny is some(choice) { choice.cost.missing_rows -= last_full_start }
 
     var best = if is_blocked[row] { none } else { cheaper(full, tiny) }
+    prove is_cheapest(best, row, choices, :in_blank, is_blocked, is_pinned, limits)
     if edit best is some(choice) { choice.cost.add_cut(kinds[row]) }
-    prove is_cheapest(best, row, choices, kinds[row], is_blocked, is_pinned, limits)
+    prove if best is some(choice) { choice.cost.is_within(2 * row) }
+    prove is_cheapest(best, row, choices, kinds[row], is_blocked, is_pinned, limits) by {
+      cases kinds[row]
+    }
+
     choices.push(best)
   }
 

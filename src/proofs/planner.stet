@@ -153,6 +153,8 @@ proof fn nothing_is_cheaper(
   decreases other.edges.size - i
 
   if i + 1 < other.edges.size {
+    prove every edge in other.edges { edge <= other.edges[i] or edge >= other.edges[i + 1] }
+    prove pin_above(is_pinned, other.edges[i + 1]) <= other.edges[i]
     nothing_is_cheaper(other, i + 1, choices, panels, marks, kinds, is_blocked, is_pinned, limits)
   }
 }
