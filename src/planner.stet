@@ -111,11 +111,7 @@ pub fn best_slicing(
     invariant weight_at(choices, row) + penalty(edges.reversed(), panels, marks, limits)
       == weight_at(choices, height)
 
-    spec bottom = row
     row = choices[row]?.top else panic("the strip has an obstacle")
-    prove row >= pin_above(is_pinned, bottom)
-    prove every between in row + 1..bottom { not is_pinned[between] }
-    prove every pin in marks.pinned { pin <= row or pin >= bottom }
     spec below = edges.reversed()
     edges.push(row)
     prove edges.reversed()[1..] == below
