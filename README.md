@@ -2,8 +2,9 @@
 
 An HTTP service that replans how a webcomic's tall episodes are sliced. A developer submits a batch
 of episodes, the service chooses the cuts, and each episode's artist reviews those that cross a
-panel. Accepting an episode gives its *manifest*: how to crop the new slices from the old ones, and
-where each comment now sits. The service handles only measurements, never images.
+panel, or places their own. Accepting an episode gives its *manifest*: how to crop the new slices
+from the old ones, and where each comment now sits. The service handles only measurements, never
+images.
 
 ## Running it
 
@@ -40,33 +41,55 @@ id=$(curl -s $api/batches --oauth2-bearer $dev --json '{
 }' | field '["episodes"][0]["id"]')
 
 curl -s $api/episodes/$id/review --oauth2-bearer $mina
-# {"status":"in_review","cuts":[{"row":1800,"is_approved":false}],
+# {"status":"in_review",
+#  "cuts":[{"row":1800,"is_approved":false,"is_pinned":false,"old_slice":1,"old_y":300}],
+#  "panels":[{"index":1,"top":900,"bottom":2400}]}
+```
+
+Mina opens old slice 1, and looks 300 rows down. If she likes that cut, she approves it.
+
+```sh
+curl -s $api/episodes/$id/approvals --oauth2-bearer $mina --json '{"cuts": [1800]}'
+```
+
+Or she sees a band of sky 200 rows higher, and moves the cut there by *pinning* it. Either way the
+episode is ready, and its developer accepts it.
+
+```sh
+curl -s $api/episodes/$id/pinned --oauth2-bearer $mina -X PUT --json '{"cuts": [1600]}'
+# {"status":"ready",
+#  "cuts":[{"row":1600,"is_approved":true,"is_pinned":true,"old_slice":1,"old_y":100}],
 #  "panels":[{"index":1,"top":900,"bottom":2400}]}
 
-curl -s $api/episodes/$id/approvals --oauth2-bearer $mina --json '{"cuts": [1800]}'
 curl -s $api/episodes/$id/accept --oauth2-bearer $dev -X POST
-# {"slices":[…,{"top":900,"height":900,"crops":[
+# {"slices":[…,{"top":900,"height":700,"crops":[
 #    {"old_slice":0,"source_y":900,"target_y":0,"height":600},
-#    {"old_slice":1,"source_y":0,"target_y":600,"height":300}]},…],
-#  "comments":[{"id":"c1","slice":2,"x":40,"y":150}]}
+#    {"old_slice":1,"source_y":0,"target_y":600,"height":100}]},…],
+#  "comments":[{"id":"c1","slice":2,"x":40,"y":350}]}
 ```
 
 Rows, slices and panels count from 0. A panel or a balloon has the whole strip's rows from `top` up
 to, and not including, `bottom`. A cut at a row runs just above it, so one at a balloon's `top` or
 `bottom` leaves it whole. A comment's `y` counts from the top of its slice: an old slice when it's
-submitted, and a new one in the manifest. A crop copies `height` whole rows from `source_y` in an old
-slice to `target_y` in the new one.
+submitted, and a new one in the manifest. A crop copies `height` whole rows from `source_y` in an
+old slice to `target_y` in the new one. A cut's `old_slice` and `old_y` locate the row just below
+it.
 
 ## How cuts are chosen
 
 No slice is taller than `max_height`, and no cut crosses a balloon or rows that the artist has
-protected. If that's impossible, the episode is held. Otherwise the plan has, in this order:
+protected. If that's impossible, the episode is held. Otherwise the plan has a cut at every pin, and
+among such slicings it has, in this order:
 
 1. the fewest cuts through panels
 2. the fewest tiny slices, which are those shorter than `min_height`
 3. the fewest rows by which the tiny slices fall short, in all
-4. the fewest cuts on seams
-5. the fewest slices
+4. the fewest cuts that await approval
+5. the fewest cuts on seams
+6. the fewest slices
+
+A cut *awaits approval* if it's through a panel, and is neither approved nor pinned. Pinning and
+protecting plan the episode again, and approving doesn't.
 
 A *seam* is a row that's one panel's `bottom` and another's `top`, and isn't inside any panel. A cut
 there leaves both panels whole, so it needs no approval and isn't in the review.
@@ -74,7 +97,7 @@ there leaves both panels whole, so it needs no approval and isn't in the review.
 | Status | Meaning |
 |-|-|
 | `held` | It can't be sliced. Its `obstacles` are the stretches that are too tall and have nowhere to cut |
-| `in_review` | Its artist has yet to approve a cut through a panel |
+| `in_review` | One of its cuts awaits approval |
 | `ready` | Its developer may accept it |
 | `accepted` | It's final, and has a manifest |
 
@@ -87,10 +110,11 @@ there leaves both panels whole, so it needs no approval and isn't in the review.
 | `POST /logout` | any member | Ends the session |
 | `POST /batches` | any member | Plans and saves a batch. The caller is its developer |
 | `GET /episodes` | any member | Lists those that they submitted or drew, oldest first. Narrow it by `?batch=` and `?status=`. For pages, use `?limit=` (100, or up to 200) and pass `next` as `?from=` |
-| `GET /episodes/:id` | developer, artist | Shows its status, and its `cuts` or `obstacles` |
+| `GET /episodes/:id` | developer, artist | Shows its status, its `pinned` rows in rising order, and its `cuts` or `obstacles` |
 | `GET /episodes/:id/review` | developer, artist | Shows the cuts through panels, and those panels |
 | `POST /episodes/:id/approvals` | artist | Approves the `cuts` at these rows |
 | `PUT /episodes/:id/protected` | artist | Objects to cuts, by setting the rows that mustn't be cut, as in `{"spans": [{"top": 1700, "bottom": 1850}]}`. The episode is planned again |
+| `PUT /episodes/:id/pinned` | artist | Replaces its pins with the `cuts` at these rows, from 1 to one less than its height, and plans it again. `[]` removes them all. One that would cross a balloon or protected rows gets 409 `cannot_cut` |
 | `POST /episodes/:id/accept` | developer | Makes it final, and returns its manifest. It's safe to repeat |
 | `GET /episodes/:id/manifest` | developer, artist | Returns the manifest again |
 | `DELETE /episodes/:id` | developer | Deletes it, whatever its status |
@@ -102,8 +126,9 @@ a flood of review steps 429 (NOTES.md has those limits). To retry a write safely
 `Idempotency-Key` header.
 
 A batch may have 100 episodes in 16 MiB, and its `max_height` is at least 100. An episode may have
-1,000,000 rows, 10,000 old slices, 50,000 comments, and 2,000 each of panels, balloons and protected
-spans. A hundred episodes of 100,000 rows take about half a second, and the largest batch about six.
+1,000,000 rows, 10,000 old slices, 50,000 comments, and 2,000 each of panels, balloons, protected
+spans and pins. A hundred episodes of 100,000 rows take about half a second, and the largest batch
+about six.
 
 ## What's proved, and what isn't
 
@@ -126,15 +151,23 @@ and `max_height` has been checked, and the quota may still refuse the batch.
 - No cut crosses a balloon or protected rows.
 - An episode is held if and only if every slicing within the limit would cross one of those. Its
   obstacles are real, and none is left out.
-- No allowed slicing is better than a newly made plan, in the order under "How cuts are chosen".
+- Unless an episode is held, it has a cut at every pin.
+- No allowed slicing that has every pin is better than a newly made plan, in the order under "How
+  cuts are chosen".
 
 **Reviewing.** A step that these allow may still be refused for a full account, or have to wait.
 
 - An episode's status means what the table above says.
-- A review shows exactly the cuts through panels, whether each is approved, and the panels they cut.
+- A review shows exactly the cuts through panels, whether each is approved or pinned, where it is in
+  the old slices, and the panels they cut. An episode shows exactly its pins, in rising order.
 - Until it's accepted, an episode's cuts through panels can be approved, and no others. Any rows on
-  its strip can be protected, which removes the approvals inside them. Protecting never adds one.
-- An episode can be accepted if and only if it isn't held and its cuts through panels are approved.
+  its strip can be protected, which removes the approvals and the pins inside them, and keeps the
+  other pins. Protecting never adds an approval or a pin.
+- Until it's accepted, any rows inside its strip that cross no balloon or protected rows can be
+  pinned, and no others. They replace its pins, and a refusal changes nothing. Pinning never changes
+  its approvals or its obstacles, and never holds or frees it.
+- An episode can be accepted if and only if it isn't held and each of its cuts through panels is
+  approved or pinned.
 
 **The manifest.** Every accepted episode has one, and no other does.
 
@@ -144,8 +177,8 @@ and `max_height` has been checked, and the quota may still refuse the batch.
 
 **Changes.** These are proved for every route, and are also checked at run time on every change.
 
-- Only its developer adds, accepts or deletes an episode, and it starts with no approvals.
-- Only its artist changes its approvals, its protected rows and its plan.
+- Only its developer adds, accepts or deletes an episode, and it starts with no approvals or pins.
+- Only its artist changes its approvals, its protected rows, its pins and its plan.
 - Neither what was submitted nor an accepted episode is ever edited.
 
 **Privacy.** Routes can open a saved episode only through one function, which does that only for its
@@ -163,16 +196,20 @@ Only tested:
 - That a malformed `JOIN_CODE` stops the start and leaves the data alone, that a refusal to join is
   the same whether or not the name is taken, and that the code is never in a reply, the log or the
   saved data. The compiler checks that only src/join_code.stet unwraps the operator's code.
-- Which of two equally good plans is chosen, and the order of a review's lists.
+- Which of two equally good plans is chosen, that a new episode gets the same cuts as it did before
+  there were pins, and the order of a review's lists.
+- Which row a refusal to pin names, and that each pin counts toward the quota.
 - That batches and a review's steps are safe to repeat under an `Idempotency-Key`.
-- That a flood of review steps has to wait, and a review of a whole large batch doesn't.
+- That a flood of review steps has to wait (test/flood.py), and a review of a whole large batch
+  doesn't.
 - That a stranger's 404 takes under twice as long for the largest episode as for a missing one.
   Nothing checks timing more finely.
-- That acknowledged work survives crashes and disk faults, and that an objection and an acceptance
-  that race don't both succeed.
-- That plans, approvals and manifests from before seams were counted stay as they were
-  (test/upgrade.py, on data that the earlier release wrote).
+- That acknowledged work survives crashes and disk faults, and that when an acceptance races with an
+  objection, or with removing a pin that it needs, only one of them succeeds.
+- That plans, approvals and manifests from before seams were counted stay as they were, with no
+  pins (test/upgrade.py, on data that the earlier release wrote).
 - The largest inputs, on the built server (test/largest.py).
 
 As a check on the proof's own idea of "better", plans are also compared with every slicing of 7,200
 small strips, and with a plain search on 324 strips of up to 200,000 rows, at limits from 100 up.
+Many of those strips have approvals, pins or both.
