@@ -26,7 +26,7 @@ pub type Episode {
   claim every span in @protected { span.bottom <= @strip.height() }
   claim every cut in @approved_cuts { cut <= @strip.height() }
   claim every pin in @pins { 0 < pin < @strip.height() }
-  // even while it's held
+  // A held episode's pins are clear of these too, so that they can take effect when it's freed.
   claim stay_whole(@strip.balloons, @pins) and stay_whole(@protected, @pins)
   claim cuts_at_every_pin(@plan, @pins)
   claim if @is_accepted {
