@@ -1,8 +1,11 @@
 # Notes
 
 ## Open questions about the spec
-- Does a repeated row count toward the 2,000 that a list of pins may have? For now it does, since
-  the limit is on the list as it's sent, like the others. The row still makes only one pin.
+- What if an episode can be sliced, but only by cutting inside a balloon's margin? The margin's
+  ticket says to stay out, and rule 2 says not to hold it. For now rule 2 wins: it's sliced with as
+  few cuts inside margins as it can have. The usual order places those, so one may be on a balloon's
+  very edge, and it's only reviewed if it's through a panel. Should such a cut be kept as far from
+  the balloon as it can be, or be shown to the artist?
 
 The owner has decided these:
 - A cut through a panel is worse than a tiny slice, so a plan has a tiny slice if that keeps a panel
@@ -12,6 +15,7 @@ The owner has decided these:
 - An episode has one artist, whom its developer names, and who may be the developer. Any member may
   submit, since the join code keeps membership to the platform's own people.
 - The ceiling on reviews and the allowance keep their numbers, which are given below.
+- A repeated row counts toward the 2,000 that a list of pins may have, though it makes only one pin.
 
 ## Rules that must always hold
 1. The new slices cover every pixel row exactly once, and none is taller than the height limit.
@@ -32,6 +36,12 @@ The owner has decided these:
     README.md gives.
 13. No saved plan or manifest changes just because the program was upgraded.
 14. Unless an episode is held, it has a cut at every pin.
+15. A newly made plan has no cut inside a balloon's margin, other than its pins, unless every allowed
+    slicing with those pins has one.
+16. An episode keeps the margin that it was submitted with, and that margin is used each time it's
+    planned.
+17. With no margin, or a margin of 0, an episode gets exactly the cuts that it got before there were
+    margins.
 
 ## Other rules
 - The join code is checked before the name and the password are read. A `Join-Code` header that's
@@ -47,6 +57,9 @@ The owner has decided these:
   through several panels at once counts as one.
 - A comment's id has 1 to 64 bytes, and is unique in its episode. Its `x` is passed through, and
   isn't checked against a width.
+- A margin never holds an episode or widens its obstacles. A cut inside several margins at once
+  counts as one. A pin or protected rows can force another cut into a margin, and aren't refused
+  for that.
 - Among equally good plans, the taller slices tend to come first.
 - Setting the protected rows replaces the earlier ones, and can hold or free the episode. It
   removes the pins that would cross them, and releasing those rows doesn't bring one back.
