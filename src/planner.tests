@@ -1,6 +1,8 @@
 import random
+import ./episode { Episode }
 import ./obstacles
-import ./samples { span }
+import ./samples { span, stacked }
+import ./strip { Strip }
 
 const usual = Limits { max_height: 1000, min_height: 300 }
 
@@ -234,4 +236,28 @@ test "a new episode gets the same cuts as it did before approvals counted" {
   }
 
   expect checksum == 46_322_470
+}
+
+// The checksum comes from the last release without margins.
+test "with no margin, a strip with approvals and pins gets the same cuts as it did before" {
+  var rng = random.new(2), checksum = 0
+  for _ in 0..200 {
+    height = 1 + rng.below(5_000)
+    max_height = 100 + rng.below(400)
+    limits = Limits { max_height, min_height: 1 + rng.below(max_height) }
+    panels = random_panels(edit rng, height, max_height * 3 / 2)
+    balloons = random_spans(edit rng, height, most: 10, tallest: max_height / 2)
+    protected = random_spans(edit rng, height, most: 3, tallest: max_height / 2)
+    pins = random_rows(edit rng, height, most: 5)
+
+    var episode = Episode(Strip(stacked([height]), panels, balloons), limits)
+    episode.pin(pins.keys().filter(pin => pin > 0 and not model_crosses(balloons, pin)))
+    :sliced(_, panel_cuts) = episode.plan else continue
+    episode.approve(panel_cuts.keys())
+    episode.protect(protected)
+    :sliced(slices, _) = episode.plan else continue
+    for edge in slices.edges { checksum = (checksum * 5_003 + edge) % 1_000_000_007 }
+  }
+
+  expect checksum == 445_752_367
 }
