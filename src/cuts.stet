@@ -67,3 +67,21 @@ pub fn kinds_by_row(panels: [Span], marks: Marks, height: Height) -> List<CutKin
 
   kinds
 }
+
+// `margins` are the balloons with room around them. The artist may pin a cut there.
+pub spec fn is_too_close_at(margins: [Span], marks: Marks, row: Row) -> Bool {
+  crosses_any(margins, row) and not marks.pinned.has(row)
+}
+
+// Says for each row from 0 through `height` whether a cut there is too close to a balloon.
+pub fn too_close_rows(margins: [Span], marks: Marks, height: Height) -> List<Bool> {
+  require every margin in margins { margin.bottom <= height }
+  require marks.are_within(height)
+  claim result.size == height + 1
+  claim every row in 0..result.size { result[row] == is_too_close_at(margins, marks, row) }
+
+  var is_too_close = crossed_rows(margins, height)
+  for pin in marks.pinned { is_too_close[pin] = false }
+
+  is_too_close
+}

@@ -78,7 +78,7 @@ spec fn is_best_plan(
   marks: Marks,
 ) -> Bool {
   :sliced(slices, _) = plan else return is_held_only_if_stuck(plan, strip, limits, protected)
-  planner.is_best(slices, strip.panels, strip.balloons + protected, limits, marks)
+  planner.is_best(slices, strip.panels, strip.balloons + protected, limits, marks, margins: [])
 }
 
 pub spec fn Episode.has_best_plan(self) -> Bool {

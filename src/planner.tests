@@ -42,6 +42,25 @@ test "there's a cut at every pin, even if it cuts a panel or makes a tiny slice"
     == [0, 1, 2, 700, 1500, 1999, 2000]
 }
 
+test "a cut may touch a margin, and leaves it even if that cuts a panel or makes a tiny slice" {
+  expect best_slicing(2000, [], [], usual, margins: [span(1000, 1200)]).edges == [0, 1000, 2000]
+  expect best_slicing(1100, [], [], usual, margins: [span(50, 900)]).edges == [0, 900, 1100]
+
+  panels = [span(0, 700), span(720, 1500)]
+  expect best_slicing(1500, panels, [], usual, margins: [span(600, 721)]).edges == [0, 1000, 1500]
+}
+
+test "a pin keeps a cut inside a margin, and an approval doesn't" {
+  (panels, margins, rows) = ([span(0, 1500)], [span(600, 800)], Set<Row>.of([700]))
+  (marks, cut): (Marks, Row) = each((Marks { pinned: rows }, 700), (Marks { approved: rows }, 1000))
+  expect best_slicing(1500, panels, [], usual, marks, margins).edges == [0, cut, 1500]
+}
+
+test "a margin that's too tall for a slice is cut on one side, and not on both" {
+  expect best_slicing(2000, [], [span(500, 1470)], usual, margins: [span(480, 1490)]).edges
+    == [0, 500, 1500, 2000]
+}
+
 // The model below follows README.md's words, and calls none of the planner's code.
 
 fn model_crosses(spans: [Span], cut: Int) -> Bool {
@@ -58,9 +77,16 @@ fn model_awaits_approval(panels: [Span], marks: Marks, cut: Row) -> Bool {
   model_crosses(panels, cut) and not marks.approved.has(cut) and not marks.pinned.has(cut)
 }
 
-// Cuts through panels, tiny slices, the rows that those lack, cuts that await approval, cuts on
-// seams, and slices.
-type ModelCost = (Int, Int, Int, Int, Int, Int)
+fn model_is_too_close(balloons: [Span], margin: Int, marks: Marks, cut: Row) -> Bool {
+  not marks.pinned.has(cut)
+    and balloons.any(
+      balloon => (balloon.top - cut).abs() < margin or (balloon.bottom - cut).abs() < margin
+    )
+}
+
+// Cuts inside margins, cuts through panels, tiny slices, the rows that those lack, cuts that await
+// approval, cuts on seams, and slices.
+type ModelCost = (Int, Int, Int, Int, Int, Int, Int)
 
 // Returns none if these edges aren't allowed.
 fn model_cost(
@@ -69,6 +95,7 @@ fn model_cost(
   balloons: [Span],
   limits: Limits,
   marks: Marks,
+  margin: Int,
 ) -> ModelCost? {
   heights = List.filled_by(edges.size - 1, i => edges[i + 1] - edges[i])
   if heights.any(height => height > limits.max_height) { return none }
@@ -76,11 +103,13 @@ fn model_cost(
   if marks.pinned.any(pin => not edges.has(pin)) { return none }
 
   tiny = heights.filter(height => height < limits.min_height)
+  close_cuts =
+    edges[1..edges.size - 1].count(cut => model_is_too_close(balloons, margin, marks, cut))
   panel_cuts = edges.count(edge => model_crosses(panels, edge))
   missing = tiny.sum(height => limits.min_height - height)
   awaiting = edges.count(edge => model_awaits_approval(panels, marks, edge))
   seam_cuts = edges.count(edge => model_is_seam(panels, edge))
-  (panel_cuts, tiny.size, missing, awaiting, seam_cuts, heights.size)
+  (close_cuts, panel_cuts, tiny.size, missing, awaiting, seam_cuts, heights.size)
 }
 
 fn every_slicing(height: Height) -> List<List<Row>> {
@@ -102,12 +131,15 @@ fn model_least_cost(
   balloons: [Span],
   limits: Limits,
   marks: Marks,
+  margin: Int,
 ) -> ModelCost? {
-  var least: List<ModelCost?> = [(0, 0, 0, 0, 0, 0)]
+  var least: List<ModelCost?> = [(0, 0, 0, 0, 0, 0, 0)]
   for bottom in 1..=height {
     least.push(none)
     if model_crosses(balloons, bottom) { continue }
 
+    is_too_close = bottom < height and model_is_too_close(balloons, margin, marks, bottom)
+    close_cuts = if is_too_close { 1 } else { 0 }
     panel_cuts = if model_crosses(panels, bottom) { 1 } else { 0 }
     awaiting = if model_awaits_approval(panels, marks, bottom) { 1 } else { 0 }
     seam_cuts = if model_is_seam(panels, bottom) { 1 } else { 0 }
@@ -116,12 +148,13 @@ fn model_least_cost(
       above = least[top] else continue
       missing = max(limits.min_height - (bottom - top), 0)
       cost = (
-        above.0 + panel_cuts,
-        above.1 + min(missing, 1),
-        above.2 + missing,
-        above.3 + awaiting,
-        above.4 + seam_cuts,
-        above.5 + 1,
+        above.0 + close_cuts,
+        above.1 + panel_cuts,
+        above.2 + min(missing, 1),
+        above.3 + missing,
+        above.4 + awaiting,
+        above.5 + seam_cuts,
+        above.6 + 1,
       )
       if cost <= (least[bottom] else cost) { least[bottom] = cost }
     }
@@ -164,6 +197,7 @@ test "no slicing of a small strip is better, and it has an obstacle only if none
   var rng = random.new(1)
   height = each(1..=12)
   (most_panels, tallest_panel) = each((3, 6), (8, 2))  // Many short panels make many seams.
+  has_margin = each(false, true)
   slicings = every_slicing(height)
   for _ in 0..300 {
     panels = random_spans(edit rng, height, most_panels, tallest_panel)
@@ -171,13 +205,16 @@ test "no slicing of a small strip is better, and it has an obstacle only if none
     max_height = 1 + rng.below(7)
     limits = Limits { max_height, min_height: 1 + rng.below(max_height) }
     marks = random_marks(edit rng, height, balloons, most_approved: 6, most_pinned: 3)
+    margin = if has_margin { 1 + rng.below(4) } else { 0 }
 
-    least = slicings.filter_map(edges => model_cost(edges, panels, balloons, limits, marks)).min()
-    expect model_least_cost(height, panels, balloons, limits, marks) == least
+    least =
+      slicings.filter_map(edges => model_cost(edges, panels, balloons, limits, marks, margin)).min()
+    expect model_least_cost(height, panels, balloons, limits, marks, margin) == least
     expect obstacles.find(height, balloons, max_height).is_empty() == (least is not none)
     if least is not none {
-      chosen = best_slicing(height, panels, balloons, limits, marks)
-      expect model_cost(chosen.edges, panels, balloons, limits, marks) == least
+      margins = Strip(stacked([height]), panels, balloons).margins(margin)
+      chosen = best_slicing(height, panels, balloons, limits, marks, margins)
+      expect model_cost(chosen.edges, panels, balloons, limits, marks, margin) == least
     }
   }
 }
@@ -198,6 +235,7 @@ test "no slicing is better at the service's own heights and limits" {
   set_time_limit(120s)
   (tallest_strip, least_limit, tries) =
     each((1_500, 100, 300), (20_000, 1_000, 20), (100_000, 2_000, 2), (200_000, 100, 2))
+  has_margin = each(false, true)
   var rng = random.new(1), sliced = 0
   for _ in 0..tries {
     height = tallest_strip - rng.below(tallest_strip / 2)
@@ -206,12 +244,14 @@ test "no slicing is better at the service's own heights and limits" {
     panels = random_panels(edit rng, height, max_height * 3 / 2)
     balloons = random_spans(edit rng, height, most: 20, tallest: max_height * 2 / 3)
     marks = random_marks(edit rng, height, balloons, most_approved: height / 30, most_pinned: 20)
+    margin = if has_margin { 1 + rng.below(min(max_height / 3, 200)) } else { 0 }
 
-    least = model_least_cost(height, panels, balloons, limits, marks)
+    least = model_least_cost(height, panels, balloons, limits, marks, margin)
     expect obstacles.find(height, balloons, max_height).is_empty() == (least is not none)
     if least is not none {
-      chosen = best_slicing(height, panels, balloons, limits, marks)
-      expect model_cost(chosen.edges, panels, balloons, limits, marks) == least
+      margins = Strip(stacked([height]), panels, balloons).margins(margin)
+      chosen = best_slicing(height, panels, balloons, limits, marks, margins)
+      expect model_cost(chosen.edges, panels, balloons, limits, marks, margin) == least
       sliced += 1
     }
   }

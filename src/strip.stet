@@ -2,7 +2,7 @@
 import json { Json }
 import server/store
 import ./slicing { Height, Row, Slicing }
-import ./spans { Span }
+import ./spans { Span, crosses_any }
 
 pub type CommentId = Text where 1 <= it.size <= 64
 
@@ -79,3 +79,27 @@ pub fn Strip.new(
 }
 
 pub fn Strip.height(self) -> Height { @old_slices.height() }
+
+// How many rows to leave between a balloon and a cut.
+pub type Margin = Int where 0 <= it <= 200
+
+// Whether this cut would leave less than `margin` rows of room beside a balloon. The strip's top
+// and bottom aren't cuts.
+pub spec fn Strip.is_in_margin(self, cut: Int, margin: Margin) -> Bool {
+  0 < cut < @height() and any balloon in @balloons {
+    cut <= balloon.top < cut + margin or cut - margin < balloon.bottom <= cut
+  }
+}
+
+// Returns the spans that cuts should stay out of: each balloon, with its margin above and below.
+pub fn Strip.margins(self, margin: Margin) -> List<Span> {
+  claim every span in result { span.bottom <= @height() }
+  claim every cut: Row {
+    if not crosses_any(@balloons, cut) { crosses_any(result, cut) == @is_in_margin(cut, margin) }
+  }
+
+  @balloons.map(balloon => Span {
+    top: max(balloon.top - margin, 0),
+    bottom: min(balloon.bottom + margin, @height()),
+  })
+}

@@ -4,7 +4,8 @@ part of planner
 
 // Orders costs as `<` does, on the scale of `penalty`.
 spec fn Cost.weight(self) -> Int {
-  @panel_cuts * (1 << 320)
+  @close_cuts * (1 << 384)
+    + @panel_cuts * (1 << 320)
     + @tiny_slices * (1 << 256)
     + @missing_rows * (1 << 192)
     + @cuts_to_approve * (1 << 128)
@@ -16,7 +17,8 @@ spec fn Cost.weight(self) -> Int {
 // the missing rows.
 spec fn Cost.is_within(self, steps: Int) -> Bool {
   most = steps * slicing.max_strip_height
-  @panel_cuts <= steps
+  @close_cuts <= steps
+    and @panel_cuts <= steps
     and @tiny_slices <= steps
     and @cuts_to_approve <= steps
     and @seam_cuts <= steps
@@ -40,15 +42,26 @@ spec fn pin_above(is_pinned: [Bool], row: Int) -> Int {
 spec fn are_cheapest(
   choices: [Choice?],
   kinds: [CutKind],
+  is_too_close: [Bool],
   is_blocked: [Bool],
   is_pinned: [Bool],
   limits: Limits,
 ) -> Bool {
   choices.size <= kinds.size
+    and choices.size <= is_too_close.size
     and choices.size <= is_blocked.size
     and weight_at(choices, 0) == 0
     and every row in 1..choices.size {
-      is_cheapest(choices[row], row, choices, kinds[row], is_blocked, is_pinned, limits)
+      is_cheapest(
+        choices[row],
+        row,
+        choices,
+        kinds[row],
+        is_too_close[row],
+        is_blocked,
+        is_pinned,
+        limits,
+      )
     }
 }
 
@@ -59,6 +72,7 @@ spec fn is_cheapest(
   row: Int,
   choices: [Choice?],
   end: CutKind,
+  ends_too_close: Bool,
   is_blocked: [Bool],
   is_pinned: [Bool],
   limits: Limits,
@@ -66,11 +80,13 @@ spec fn is_cheapest(
   choice = best else return true
   choice.top < row
     and choice.cost.weight()
-      == weight_at(choices, choice.top) + slice_penalty(row - choice.top, end, limits)
+      == weight_at(choices, choice.top)
+        + slice_penalty(row - choice.top, end, ends_too_close, limits)
     and every top in 0..is_blocked.size {
       if max(row - limits.max_height, pin_above(is_pinned, row)) <= top < row
           and not is_blocked[top] {
-        choice.cost.weight() <= weight_at(choices, top) + slice_penalty(row - top, end, limits)
+        choice.cost.weight()
+          <= weight_at(choices, top) + slice_penalty(row - top, end, ends_too_close, limits)
       }
     }
 }
@@ -132,16 +148,22 @@ proof fn nothing_is_cheaper(
   i: Int,
   choices: [Choice?],
   panels: [Span],
+  margins: [Span],
   marks: Marks,
   kinds: [CutKind],
+  is_too_close: [Bool],
   is_blocked: [Bool],
   is_pinned: [Bool],
   limits: Limits,
 ) {
   require 0 <= i < other.edges.size and choices.size == other.height() + 1
-  require are_cheapest(choices, kinds, is_blocked, is_pinned, limits)
+  require are_cheapest(choices, kinds, is_too_close, is_blocked, is_pinned, limits)
   require every row, choice in choices { is_blocked[row] or choice is not none }
   require every row in 0..choices.size { kinds[row] == cuts.kind_at(panels, marks, row) }
+  require every row in 0..choices.size {
+    is_too_close[row] == cuts.is_too_close_at(margins, marks, row)
+  }
+
   require is_pinned.size == choices.size and every row in 0..choices.size {
     if is_pinned[row] { other.edges.has(row) }
   }
@@ -149,12 +171,25 @@ proof fn nothing_is_cheaper(
   require other.fits(limits.max_height)
     and every edge in other.edges { edge < choices.size and not is_blocked[edge] }
   claim weight_at(choices, other.height())
-    <= weight_at(choices, other.edges[i]) + penalty(other.edges[i..], panels, marks, limits)
+    <= weight_at(choices, other.edges[i])
+      + penalty(other.edges[i..], panels, margins, marks, limits)
   decreases other.edges.size - i
 
   if i + 1 < other.edges.size {
     prove every edge in other.edges { edge <= other.edges[i] or edge >= other.edges[i + 1] }
     prove pin_above(is_pinned, other.edges[i + 1]) <= other.edges[i]
-    nothing_is_cheaper(other, i + 1, choices, panels, marks, kinds, is_blocked, is_pinned, limits)
+    nothing_is_cheaper(
+      other,
+      i + 1,
+      choices,
+      panels,
+      margins,
+      marks,
+      kinds,
+      is_too_close,
+      is_blocked,
+      is_pinned,
+      limits,
+    )
   }
 }
