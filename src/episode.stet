@@ -78,7 +78,8 @@ spec fn is_best_plan(
   marks: Marks,
 ) -> Bool {
   :sliced(slices, _) = plan else return is_held_only_if_stuck(plan, strip, limits, protected)
-  planner.is_best(slices, strip.panels, strip.balloons + protected, limits, marks, margins: [])
+  margins = strip.margins(limits.balloon_margin)
+  planner.is_best(slices, strip.panels, strip.balloons + protected, limits, marks, margins)
 }
 
 pub spec fn Episode.has_best_plan(self) -> Bool {
@@ -139,7 +140,8 @@ fn plan_for(strip: Strip, limits: Limits, protected: [Span], marks: Marks) -> Pl
   found = obstacles.find(strip.height(), uncuttable, limits.max_height)
   if not found.is_empty() { return :held(found) }
 
-  slices = planner.best_slicing(strip.height(), strip.panels, uncuttable, limits, marks)
+  margins = strip.margins(limits.balloon_margin)
+  slices = planner.best_slicing(strip.height(), strip.panels, uncuttable, limits, marks, margins)
   is_in_panel = crossed_rows(strip.panels, strip.height())
   panel_cuts = Set.of(slices.edges.filter(edge => is_in_panel[edge]))
   :sliced(slices, panel_cuts)

@@ -41,8 +41,8 @@ fn submit(dev: TestClient, episodes: [Text], limits: Str = usual_limits) -> Repl
 }
 
 // Submits one episode, and returns its path.
-fn submitted(dev: TestClient, episode: Str = sample_episode) -> Text {
-  "/episodes/" + submit(dev, [episode]).text_at("episodes.0.id")
+fn submitted(dev: TestClient, episode: Str = sample_episode, limits: Str = usual_limits) -> Text {
+  "/episodes/" + submit(dev, [episode], limits).text_at("episodes.0.id")
 }
 
 // Its balloon is taller than a new slice.
@@ -91,8 +91,7 @@ test "an episode is shown with its batch, its people, its height and its limits"
     expect artist.get("/episodes").json_at("episodes.0") == summary + `}`
     expect artist.get("/episodes/{id}").body
       == summary
-        + `,"height":2400,"limits":`
-        + usual_limits
+        + `,"height":2400,"limits":{"max_height":1000,"min_height":300,"balloon_margin":0}`
         + `,"protected":[],"pinned":[],"cuts":[900,1800]}`
   })
 }
@@ -500,7 +499,7 @@ fn set_up_customer(name: Str) -> Customer {
   expect pin(artist, episode, [1700]).status() == 200
   expect artist.post("{episode}/approvals", `{"cuts":[1700]}`).status() == 200
   expect dev.post("{episode}/accept", "").status() == 200
-  _ = submitted(dev, sent)
+  _ = submitted(dev, sent, with_margin("20"))
   Customer { people: [dev, artist], leavers: [(spare, spare.new_request("POST", "/logout", ""))] }
 }
 
@@ -602,11 +601,15 @@ test "the join code is never in a reply, the log or the saved data" with scenari
   })
 }
 
-// An episode with one old slice, these panels and no balloons.
-fn episode_with(height: Int, panels: [(Int, Int)]) -> Text {
-  spans = panels.map(((top, bottom)) => "\{\"top\":{top},\"bottom\":{bottom}}").join(",")
-  `{"title":"1화","artist":"mina","balloons":[],"comments":[],`
-    + "\"slice_heights\":[{height}],\"panels\":[{spans}]}"
+fn spans_json(spans: [(Int, Int)]) -> Text {
+  "[" + spans.map(((top, bottom)) => "\{\"top\":{top},\"bottom\":{bottom}}").join(",") + "]"
+}
+
+// An episode with one old slice, and these panels and balloons.
+fn episode_with(height: Int, panels: [(Int, Int)], balloons: [(Int, Int)] = []) -> Text {
+  `{"title":"1화","artist":"mina","comments":[],`
+    + "\"slice_heights\":[{height}],"
+    + "\"panels\":{spans_json(panels)},\"balloons\":{spans_json(balloons)}}"
 }
 
 fn is_cut_in(shown: Reply, gutters: [(Int, Int)]) -> Bool {
@@ -849,5 +852,122 @@ test "whatever fails, pins are saved with their plan, and kept once they're ackn
     } else {
       expect shown.json_at("cuts") == "[900,1800]" and reply.end is not :status(200)
     }
+  })
+}
+
+fn with_margin(margin: Str) -> Text { usual_limits.replace("}", ",\"balloon_margin\":{margin}}") }
+
+test "with no margin, or a margin of 0, a cut may be on a balloon's edge" with scenarios {
+  with_team((dev, _) => {
+    for episode in [submitted(dev), submitted(dev, limits: with_margin("0"))] {
+      shown = dev.get(episode)
+      expect shown.json_at("cuts") == "[900,1800]" and shown.int_at("limits.balloon_margin") == 0
+    }
+  })
+}
+
+test "a margin moves a cut away from a balloon, and is shown" with scenarios {
+  with_team((dev, _) => {
+    shown = dev.get(submitted(dev, limits: with_margin("20")))
+    expect is_cut_in(shown, [(900, 900), (1400, 1780)])
+    expect shown.int_at("limits.balloon_margin") == 20
+  })
+}
+
+test "a margin that isn't a whole number from 0 to 200 is refused" with scenarios {
+  with_team((dev, _) => {
+    for margin in ["-1", "201", "1.5", "1e30", "99999999999999999999", "null", `"20"`] {
+      reply = submit(dev, [sample_episode], with_margin(margin))
+      expect reply.status() == 400 and reply.text_at("field") == "limits.balloon_margin"
+    }
+
+    expect dev.get("/episodes").int_at("episodes.size") == 0
+  })
+}
+
+test "a cut may be exactly the margin above a balloon, and no nearer" with scenarios {
+  with_team((dev, _) => {
+    sent = episode_with(2000, [], balloons: [(1020, 1200)])
+    expect dev.get(submitted(dev, sent, with_margin("20"))).json_at("cuts") == "[1000]"
+    expect is_cut_in(dev.get(submitted(dev, sent, with_margin("21"))), [(300, 999), (1221, 1700)])
+  })
+}
+
+test "a panel is cut if a margin takes up the whole gutter" with scenarios {
+  with_team((dev, _) => {
+    sent = episode_with(1500, [(0, 700), (720, 1500)], balloons: [(600, 710)])
+    narrow = dev.get(submitted(dev, sent, with_margin("10")))
+    expect narrow.json_at("cuts") == "[720]" and narrow.text_at("status") == "ready"
+
+    wide = dev.get(submitted(dev, sent, with_margin("11")))
+    expect is_cut_in(wide, [(500, 589)]) or is_cut_in(wide, [(721, 1000)])
+    expect wide.text_at("status") == "in_review"
+  })
+}
+
+test "a margin may run past either end of the strip" with scenarios {
+  with_team((dev, _) => {
+    sent = episode_with(1500, [], balloons: [(0, 100), (1400, 1500)])
+    shown = dev.get(submitted(dev, sent, with_margin("200")))
+    expect is_cut_in(shown, [(500, 1000)]) and shown.text_at("status") == "ready"
+  })
+}
+
+test "the artist may pin a cut inside a margin, but her approval doesn't keep it" with scenarios {
+  with_team((dev, artist) => {
+    episode = submitted(dev, limits: with_margin("20"))
+    expect pin(artist, episode, [1790]).text_at("status") == "ready"
+    expect dev.get(episode).json_at("cuts") == "[900,1790]"
+    expect is_refusal(pin(artist, episode, [1801]), 409, "cannot_cut")
+
+    expect approve(artist, episode, [1790]).status() == 200
+    expect pin(artist, episode, []).text_at("status") == "in_review"
+    expect is_cut_in(dev.get(episode), [(900, 900), (1400, 1780)])
+  })
+}
+
+test "a margin outlasts a restart, and protected rows have none" with scenarios {
+  with_team((dev, artist) => {
+    episode = submitted(dev, limits: with_margin("20"))
+    kill()
+    start([])
+
+    expect protect(artist, episode, 1300, 1780).status() == 200
+    shown = dev.get(episode)
+    expect shown.json_at("cuts") == "[900,1780]" and shown.int_at("limits.balloon_margin") == 20
+
+    expect approve(artist, episode, [1780]).status() == 200
+    expect dev.post("{episode}/accept", "").json_at("comments")
+      == `[{"id":"c1","slice":2,"x":40,"y":170}]`
+  })
+}
+
+test "a margin never holds an episode, or widens its obstacles" with scenarios {
+  with_team((dev, _) => {
+    sent = episode_with(2000, [], balloons: [(500, 1500)])
+    shown = dev.get(submitted(dev, sent, with_margin("20")))
+    expect shown.json_at("cuts") == "[500,1500]" and shown.text_at("status") == "ready"
+
+    held = dev.get(submitted(dev, held_episode, with_margin("20")))
+    expect held.json_at("obstacles") == `[{"top":999,"bottom":2000}]`
+  })
+}
+
+test "where one margin can't be kept, the others still are" with scenarios {
+  with_team((dev, _) => {
+    sent = episode_with(3000, [], balloons: [(500, 1500), (2500, 2600)])
+    shown = dev.get(submitted(dev, sent, with_margin("20")))
+    expect is_cut_in(shown, [(500, 500), (1500, 1500), (2000, 2480)])
+  })
+}
+
+test "protected rows can force a cut into a margin, until they're released" with scenarios {
+  with_team((dev, artist) => {
+    episode = submitted(dev, limits: with_margin("20"))
+    expect protect(artist, episode, 900, 1790).text_at("status") == "in_review"
+    expect is_cut_in(dev.get(episode), [(900, 900), (1790, 1800)])
+
+    expect release(artist, episode).status() == 200
+    expect is_cut_in(dev.get(episode), [(900, 900), (1400, 1780)])
   })
 }

@@ -9,9 +9,12 @@ import ./cuts { CutKind, Marks }
 import ./obstacles { has_room_to_cut }
 import ./slicing { Height, Row, Slicing }
 import ./spans { Span, crossed_rows, crosses_any }
+import ./strip { Margin }
 
 // No slice may be taller than `max_height`. One that's shorter than `min_height` is tiny.
-pub data Limits { max_height: Height, min_height: Height } where min_height <= max_height
+pub data Limits { max_height: Height, min_height: Height, balloon_margin: Margin = 0 }
+  where min_height <= max_height
+
 pub Limits is Json
 
 // What's bad about a slicing. Costs are compared field by field, so the worst fault comes first.

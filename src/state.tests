@@ -56,8 +56,11 @@ test "nobody can swap an episode's strip or its artist" {
 test "nobody can change an episode's limits, even if its plan would be the same" {
   user = each("dev", "artist")
   strip = Strip(stacked([50]))
-  changed =
-    each(Limits { max_height: 61, min_height: 10 }, Limits { max_height: 60, min_height: 9 })
+  changed = each(
+    Limits { max_height: 61, min_height: 10 },
+    Limits { max_height: 60, min_height: 9 },
+    Limits { max_height: 60, min_height: 10, balloon_margin: 1 },
+  )
   (was, now) = (Episode(strip, Limits { max_height: 60, min_height: 10 }), Episode(strip, changed))
   expect now.plan == was.plan
   expect not is_allowed(user, state => state.episodes.put("first", row_of(now)), was)
