@@ -142,8 +142,12 @@ fn plan_for(strip: Strip, limits: Limits, protected: [Span], marks: Marks) -> Pl
 
   margins = strip.margins(limits.balloon_margin)
   slices = planner.best_slicing(strip.height(), strip.panels, uncuttable, limits, marks, margins)
-  is_in_panel = crossed_rows(strip.panels, strip.height())
-  panel_cuts = Set.of(slices.edges.filter(edge => is_in_panel[edge]))
+  is_in_panel = crossed_edges(strip.panels, slices)
+  var panel_cuts = Set<Row>()
+  for i, edge in slices.edges {
+    if is_in_panel[i] { panel_cuts.add(edge) }
+  }
+
   :sliced(slices, panel_cuts)
 }
 

@@ -241,6 +241,11 @@ fn best_choices(
 
     prove full_starts.stands_for(choices, first_full_start, last_full_start + 1, false)
     prove tiny_starts.stands_for(choices, first_tiny_start, row, true)
+    if is_blocked[row] {
+      choices.push(none)
+      continue
+    }
+
     full = full_starts.cheapest_from(first_full_start)
     var tiny = tiny_starts.cheapest_from(first_tiny_start)
     prove is_cheapest_start(full, choices, first_full_start, last_full_start + 1, false)
@@ -251,7 +256,7 @@ fn best_choices(
     prove if tiny is some(start) { start.cost.is_within(2 * row - 1) }
     if edit tiny is some(choice) { choice.cost.missing_rows -= last_full_start }
 
-    var best = if is_blocked[row] { none } else { cheaper(full, tiny) }
+    var best = cheaper(full, tiny)
     prove is_cheapest(best, row, choices, :in_blank, false, is_blocked, is_pinned, limits)
     if edit best is some(choice) { choice.cost.add_cut(kinds[row], is_too_close[row]) }
     prove if best is some(choice) { choice.cost.is_within(2 * row) }

@@ -41,6 +41,8 @@ pub fn crossed_rows(spans: [Span], height: Height) -> List<Bool> {
   claim result.size == height + 1
   claim every row in 0..result.size { result[row] == crosses_any(spans, row) }
 
+  if spans.is_empty() { return List.filled(height + 1, false) }
+
   // The lowest bottom of the spans that start at each row.
   var bottoms = List.filled(height + 1, 0)
   for i, span in spans {

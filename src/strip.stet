@@ -98,6 +98,8 @@ pub fn Strip.margins(self, margin: Margin) -> List<Span> {
     if not crosses_any(@balloons, cut) { crosses_any(result, cut) == @is_in_margin(cut, margin) }
   }
 
+  if margin == 0 { return [] }
+
   @balloons.map(balloon => Span {
     top: max(balloon.top - margin, 0),
     bottom: min(balloon.bottom + margin, @height()),
