@@ -93,6 +93,27 @@ def review(artist, path, protected):
     call(artist, "POST", path + "/approvals", {"cuts": cuts})
 
 
+def cuts_with_margin(dev, artist, sent, protected, margin):
+    limits = {**LIMITS, "balloon_margin": margin}
+    batch = call(dev, "POST", "/batches", {"limits": limits, "episodes": [sent]})
+    path = "/episodes/" + batch["episodes"][0]["id"]
+    review(artist, path, protected)
+    check_manifest(call(dev, "POST", path + "/accept"), sent, protected)
+    shown = call(dev, "GET", path)
+    assert shown["limits"] == limits
+    return set(shown["cuts"])
+
+
+def check_margins(dev, artist, sent, protected):
+    # A balloon and its margins exactly fill a slice.
+    cuts = cuts_with_margin(dev, artist, sent, protected, 5)
+    for balloon in sent["balloons"]:
+        assert cuts.isdisjoint(range(balloon["top"] - 4, balloon["bottom"] + 5))
+
+    # The widest margins can't be kept, and the episode is still sliced.
+    cuts_with_margin(dev, artist, sent, protected, 200)
+
+
 def check_hidden(stranger, method, path):
     """Refusing someone else's episode takes about as long as refusing one that doesn't exist."""
     connection = http.client.HTTPConnection(os.environ["URL"].removeprefix("http://"), timeout=120)
@@ -127,6 +148,8 @@ def main():
         manifest = call(dev, "POST", path + "/accept", key="accept")
         check_manifest(manifest, largest, protected)
         assert call(dev, "POST", path + "/accept", key="accept") == manifest
+
+        check_margins(dev, artist, largest, protected)
 
         # Nobody has to wait for their allowance in reviewing the rest.
         for listed in batch["episodes"][1:]:

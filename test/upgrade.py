@@ -50,6 +50,7 @@ def check_old_episodes(dev, artist):
 
     assert cuts() == OLD_CUTS
     assert [call(dev, "GET", path)["pinned"] for path in paths] == [[], [], []]
+    assert [call(dev, "GET", path)["limits"]["balloon_margin"] for path in paths] == [0, 0, 0]
     assert call(dev, "GET", accepted + "/manifest") == OLD_MANIFEST
     assert call(artist, "GET", approved + "/review")["cuts"] == [
         {"row": 2500, "is_approved": True, "is_pinned": False, "old_slice": 0, "old_y": 2500}
