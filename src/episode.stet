@@ -78,8 +78,10 @@ spec fn is_best_plan(
   marks: Marks,
 ) -> Bool {
   :sliced(slices, _) = plan else return is_held_only_if_stuck(plan, strip, limits, protected)
-  margins = strip.margins(limits.balloon_margin)
-  planner.is_best(slices, strip.panels, strip.balloons + protected, limits, marks, margins)
+  any margins: List<Span> {
+    strip.are_margins(margins, limits.balloon_margin)
+      and planner.is_best(slices, strip.panels, strip.balloons + protected, limits, marks, margins)
+  }
 }
 
 pub spec fn Episode.has_best_plan(self) -> Bool {
@@ -145,6 +147,9 @@ fn plan_for(strip: Strip, limits: Limits, protected: [Span], marks: Marks) -> Pl
   is_in_panel = crossed_edges(strip.panels, slices)
   var panel_cuts = Set<Row>()
   for i, edge in slices.edges {
+    invariant every cut in panel_cuts { slices.edges.has(cut) and crosses_any(strip.panels, cut) }
+    invariant every done in 0..i { panel_cuts.has(slices.edges[done]) or not is_in_panel[done] }
+
     if is_in_panel[i] { panel_cuts.add(edge) }
   }
 

@@ -258,7 +258,12 @@ fn best_choices(
 
     var best = cheaper(full, tiny)
     prove is_cheapest(best, row, choices, :in_blank, false, is_blocked, is_pinned, limits)
-    if edit best is some(choice) { choice.cost.add_cut(kinds[row], is_too_close[row]) }
+    if edit best is some(choice) { choice.cost.add_cut(kinds[row]) }
+    prove is_cheapest(best, row, choices, kinds[row], false, is_blocked, is_pinned, limits) by {
+      cases kinds[row]
+    }
+
+    if is_too_close[row] and edit best is some(choice) { choice.cost.close_cuts += 1 }
     prove if best is some(choice) { choice.cost.is_within(2 * row) }
     prove is_cheapest(
       best,
@@ -270,7 +275,7 @@ fn best_choices(
       is_pinned,
       limits,
     ) by {
-      cases kinds[row]
+      cases is_too_close[row]
     }
 
     choices.push(best)
@@ -305,8 +310,7 @@ fn Cost.with_tiny_slice(self, missing_rows: Int) -> Cost {
   }
 }
 
-fn Cost.add_cut(edit self, kind: CutKind, is_too_close: Bool) {
-  if is_too_close { @close_cuts += 1 }
+fn Cost.add_cut(edit self, kind: CutKind) {
   match kind {
     :in_blank => {}
     :on_seam => @seam_cuts += 1

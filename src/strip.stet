@@ -91,12 +91,17 @@ pub spec fn Strip.is_in_margin(self, cut: Int, margin: Margin) -> Bool {
   }
 }
 
+// Of the cuts that leave the balloons whole, just those inside a margin cross one of these spans.
+pub spec fn Strip.are_margins(self, margins: [Span], margin: Margin) -> Bool {
+  every cut: Row {
+    if not crosses_any(@balloons, cut) { crosses_any(margins, cut) == @is_in_margin(cut, margin) }
+  }
+}
+
 // Returns the spans that cuts should stay out of: each balloon, with its margin above and below.
 pub fn Strip.margins(self, margin: Margin) -> List<Span> {
   claim every span in result { span.bottom <= @height() }
-  claim every cut: Row {
-    if not crosses_any(@balloons, cut) { crosses_any(result, cut) == @is_in_margin(cut, margin) }
-  }
+  claim @are_margins(result, margin)
 
   if margin == 0 { return [] }
 
