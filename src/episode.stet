@@ -110,6 +110,45 @@ pub proof fn keeps_its_promises(episode: Episode) {
   }
 }
 
+spec fn Episode.is_clear_of_margins(self, slices: Slicing) -> Bool {
+  every edge in slices.edges {
+    @pins.has(edge) or not @strip.is_in_margin(edge, @limits.balloon_margin)
+  }
+}
+
+// If any allowed slicing leaves the balloons their room, a new plan does too.
+pub proof fn shaves_no_balloon_needlessly(episode: Episode, other: Slicing) {
+  require episode.has_best_plan()
+  require other.height() == episode.strip.height() and other.fits(episode.limits.max_height)
+  require every edge in other.edges {
+    not crosses_any(episode.strip.balloons + episode.protected, edge)
+  }
+
+  require every pin in episode.pins { other.edges.has(pin) }
+  require episode.is_clear_of_margins(other)
+  claim if episode.plan is :sliced(slices, _) { episode.is_clear_of_margins(slices) }
+
+  :sliced(slices, _) = episode.plan else return
+  (strip, limits) = (episode.strip, episode.limits)
+  marks = Marks { approved: episode.approved_cuts, pinned: episode.pins }
+  prove every margins: List<Span> {
+    if strip.are_margins(margins, limits.balloon_margin)
+        and planner.is_best(
+          slices,
+          strip.panels,
+          strip.balloons + episode.protected,
+          limits,
+          marks,
+          margins,
+        ) {
+      episode.is_clear_of_margins(slices)
+    }
+  } by {
+    planner.close_cuts_come_first(slices.edges, strip.panels, margins, marks, limits)
+    planner.close_cuts_come_first(other.edges, strip.panels, margins, marks, limits)
+  }
+}
+
 pub fn Episode.new(take strip: Strip, limits: Limits) -> Episode {
   // A panic here would fail the whole batch.
   claim never panics

@@ -193,3 +193,26 @@ proof fn nothing_is_cheaper(
     )
   }
 }
+
+// One cut that's too close to a balloon outweighs everything else that can be wrong with a slicing.
+pub proof fn close_cuts_come_first(
+  edges: [Row],
+  panels: [Span],
+  margins: [Span],
+  marks: Marks,
+  limits: Limits,
+) {
+  spec total = penalty(edges, panels, margins, marks, limits)
+  claim total >= 0
+  claim if any i in 1..edges.size { cuts.is_too_close_at(margins, marks, edges[i]) } {
+    total >= 1 << 384
+  } else {
+    total <= edges.size * (1 << 321)
+  }
+
+  decreases edges.size
+
+  if edges.size >= 2 {
+    close_cuts_come_first(edges[1..], panels, margins, marks, limits)
+  }
+}
