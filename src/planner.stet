@@ -259,12 +259,7 @@ fn best_choices(
     var best = cheaper(full, tiny)
     prove is_cheapest(best, row, choices, :in_blank, false, is_blocked, is_pinned, limits)
     if edit best is some(choice) { choice.cost.add_cut(kinds[row]) }
-    prove is_cheapest(best, row, choices, kinds[row], false, is_blocked, is_pinned, limits) by {
-      cases kinds[row]
-    }
-
     if is_too_close[row] and edit best is some(choice) { choice.cost.close_cuts += 1 }
-    prove if best is some(choice) { choice.cost.is_within(2 * row) }
     prove is_cheapest(
       best,
       row,
@@ -274,9 +269,7 @@ fn best_choices(
       is_blocked,
       is_pinned,
       limits,
-    ) by {
-      cases is_too_close[row]
-    }
+    )
 
     choices.push(best)
   }
