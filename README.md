@@ -81,12 +81,24 @@ No slice is taller than `max_height`, and no cut crosses a balloon or rows that 
 protected. If that's impossible, the episode is held. Otherwise the plan has a cut at every pin, and
 among such slicings it has, in this order:
 
-1. the fewest cuts through panels
-2. the fewest tiny slices, which are those shorter than `min_height`
-3. the fewest rows by which the tiny slices fall short, in all
-4. the fewest cuts that await approval
-5. the fewest cuts on seams
-6. the fewest slices
+1. the fewest cuts inside balloons' margins, not counting pins
+2. the fewest cuts through panels
+3. the fewest tiny slices, which are those shorter than `min_height`
+4. the fewest rows by which the tiny slices fall short, in all
+5. the fewest cuts that await approval
+6. the fewest cuts on seams
+7. the fewest slices
+
+A balloon's outline or glow can reach past its measurements, so a batch's `limits` may have a
+`balloon_margin`: a whole number of rows from 0 to 200, which is 0 if it's left out. With a margin
+of 20 and a balloon at 1800–2000, the service may cut at 1780 or 2020, and stays out of the rows
+between them, even if that cuts a panel or makes a tiny slice.
+
+- An episode keeps its margin, which is used each time it's planned.
+- Panels and protected rows have no margin. A margin may run past either end of the strip.
+- The artist may pin a cut inside a margin. An approval alone doesn't keep one there.
+- A margin never holds an episode. If no slicing stays out of the margins, the plan has as few cuts
+  inside them as it can, and those may be on a balloon's very edge.
 
 A cut *awaits approval* if it's through a panel, and is neither approved nor pinned. Pinning and
 protecting plan the episode again, and approving doesn't.
@@ -110,7 +122,7 @@ there leaves both panels whole, so it needs no approval and isn't in the review.
 | `POST /logout` | any member | Ends the session |
 | `POST /batches` | any member | Plans and saves a batch. The caller is its developer |
 | `GET /episodes` | any member | Lists those that they submitted or drew, oldest first. Narrow it by `?batch=` and `?status=`. For pages, use `?limit=` (100, or up to 200) and pass `next` as `?from=` |
-| `GET /episodes/:id` | developer, artist | Shows its status, its `pinned` rows in rising order, and its `cuts` or `obstacles` |
+| `GET /episodes/:id` | developer, artist | Shows its status, its `limits` (always with `balloon_margin`), its `pinned` rows in rising order, and its `cuts` or `obstacles` |
 | `GET /episodes/:id/review` | developer, artist | Shows the cuts through panels, and those panels |
 | `POST /episodes/:id/approvals` | artist | Approves the `cuts` at these rows |
 | `PUT /episodes/:id/protected` | artist | Objects to cuts, by setting the rows that mustn't be cut, as in `{"spans": [{"top": 1700, "bottom": 1850}]}`. The episode is planned again |
@@ -153,7 +165,9 @@ and `max_height` has been checked, and the quota may still refuse the batch.
   obstacles are real, and none is left out.
 - Unless an episode is held, it has a cut at every pin.
 - No allowed slicing that has every pin is better than a newly made plan, in the order under "How
-  cuts are chosen".
+  cuts are chosen", with the margin that the episode was submitted with.
+- If any such slicing stays out of the balloons' margins, apart from the pins, a newly made plan does
+  too.
 
 **Reviewing.** A step that these allow may still be refused for a full account, or have to wait.
 
@@ -198,6 +212,8 @@ Only tested:
   saved data. The compiler checks that only src/join_code.stet unwraps the operator's code.
 - Which of two equally good plans is chosen, that a new episode gets the same cuts as it did before
   there were pins, and the order of a review's lists.
+- That with no margin, or a margin of 0, an episode gets the same cuts as it did before there were
+  margins.
 - Which row a refusal to pin names, and that each pin counts toward the quota.
 - That batches and a review's steps are safe to repeat under an `Idempotency-Key`.
 - That a flood of review steps has to wait (test/flood.py), and a review of a whole large batch
@@ -207,9 +223,9 @@ Only tested:
 - That acknowledged work survives crashes and disk faults, and that when an acceptance races with an
   objection, or with removing a pin that it needs, only one of them succeeds.
 - That plans, approvals and manifests from before seams were counted stay as they were, with no
-  pins (test/upgrade.py, on data that the earlier release wrote).
+  pins and a margin of 0 (test/upgrade.py, on data that the earlier release wrote).
 - The largest inputs, on the built server (test/largest.py).
 
-As a check on the proof's own idea of "better", plans are also compared with every slicing of 7,200
-small strips, and with a plain search on 324 strips of up to 200,000 rows, at limits from 100 up.
-Many of those strips have approvals, pins or both.
+As a check on the proof's own idea of "better", plans are also compared with every slicing of 14,400
+small strips, and with a plain search on 648 strips of up to 200,000 rows, at limits from 100 up.
+Many of those strips have approvals, pins or both, and half have a margin.
