@@ -145,16 +145,20 @@ about six.
 ## What's proved, and what isn't
 
 The proofs cover every input. They trust signing in and the store, and say nothing about running out
-of time or memory.
+of time or memory. Most are about the functions that the routes call. That a route passes on what was
+sent, saves the result and replies with it is only tested.
 
 **Joining.** A member is only added for a request that has passed the check of the join code. That
 check passes if and only if the server has no code, or the header that it read is exactly the code.
 Reading `JOIN_CODE`, and that the header is `Join-Code`, are only tested.
 
-**Submitting.** A batch is planned if and only if all of its episodes are valid. Each is saved under
-the id in the reply, with its batch and its developer, and with exactly the title, artist, limits,
-old slices, panels, balloons and comments that were sent. This starts once the JSON has been read
-and `max_height` has been checked, and the quota may still refuse the batch.
+**Submitting.** Once its JSON has been read and `max_height` has been checked, a batch is planned if
+and only if all of its episodes are valid. A valid episode isn't too tall, has its panels and balloons
+on the strip and its comments in their slices, and repeats no comment's id.
+
+A planned batch is still refused if an artist isn't a member, or the account is full. Otherwise each
+episode is saved under the id in the reply, with its batch and its developer, and with exactly the
+title, artist, limits, old slices, panels, balloons and comments that were sent.
 
 **Planning.**
 
@@ -166,20 +170,22 @@ and `max_height` has been checked, and the quota may still refuse the batch.
 - Unless an episode is held, it has a cut at every pin.
 - No allowed slicing that has every pin is better than a newly made plan, in the order under "How
   cuts are chosen", with the margin that the episode was submitted with.
-- If any such slicing stays out of the balloons' margins, apart from the pins, a newly made plan does
-  too.
+- Apart from its pins, a newly made plan has no cut inside a balloon's margin, unless every allowed
+  slicing with those pins has one.
 
-**Reviewing.** A step that these allow may still be refused for a full account, or have to wait.
+**Reviewing.** A step that's allowed below may still be refused if the account is full, or if the
+member has sent a flood of steps.
 
-- An episode's status means what the table above says.
+- An episode's status means what the table of statuses says, and its review shows that status. That
+  the other replies and the lists show it too is only tested.
 - A review shows exactly the cuts through panels, whether each is approved or pinned, where it is in
   the old slices, and the panels they cut. An episode shows exactly its pins, in rising order.
-- Until it's accepted, an episode's cuts through panels can be approved, and no others. Any rows on
-  its strip can be protected, which removes the approvals and the pins inside them, and keeps the
-  other pins. Protecting never adds an approval or a pin.
-- Until it's accepted, any rows inside its strip that cross no balloon or protected rows can be
-  pinned, and no others. They replace its pins, and a refusal changes nothing. Pinning never changes
-  its approvals or its obstacles, and never holds or frees it.
+- Until an episode is accepted, its cuts through panels can be approved, and no others.
+- Until then, any rows on its strip can be protected. That removes the approvals and the pins inside
+  them, keeps the other pins, and never adds an approval or a pin.
+- Until then, a cut can be pinned anywhere inside the strip, except across a balloon or protected
+  rows. The new pins replace the old, and a refusal changes nothing. Pinning never changes the
+  approvals or the obstacles, and never holds or frees the episode.
 - An episode can be accepted if and only if it isn't held and each of its cuts through panels is
   approved or pinned.
 
@@ -195,18 +201,19 @@ and `max_height` has been checked, and the quota may still refuse the batch.
 - Only its artist changes its approvals, its protected rows, its pins and its plan.
 - Neither what was submitted nor an accepted episode is ever edited.
 
-**Privacy.** Routes can open a saved episode only through one function, which does that only for its
-developer or its artist. Looking up an id gives them that very episode, and gives anyone the same
-answer or refusal whatever episodes other people have. The proofs don't cover the indexes, from which
-a route could learn an episode's people, batch, status and size. That none does, that a route reads
-as its real caller, and that lists give nothing away, is only tested.
+**Privacy.** Looking up an episode by its id gives that very episode to its developer and its artist,
+and to nobody else. Anyone else gets the same refusal as if it didn't exist.
+
+It's only tested that each route for an episode uses that lookup, as its real caller, and that lists
+give nothing away. A route that went around the lookup could show someone else's episode and still
+pass the proofs.
 
 Only checked at run time: the quota and the ceiling on reviews, on every change.
 
 Only tested:
 
-- The HTTP side: reading requests and their limits, that each route takes its step with what was
-  sent and saves the result, writing replies, and lists. A review's steps are compared with a model.
+- The HTTP side, including the limits on requests, and lists. A review's steps are compared with a
+  model.
 - That a malformed `JOIN_CODE` stops the start and leaves the data alone, that a refusal to join is
   the same whether or not the name is taken, and that the code is never in a reply, the log or the
   saved data. The compiler checks that only src/join_code.stet unwraps the operator's code.
