@@ -1,5 +1,69 @@
 # Reviews
 
+## 2027-01-08, at dcde3c7
+
+**One bug found,** in looking where the review below didn't.
+
+### Bug: a member who joins with an email address can never be named as an artist
+
+**Input.** With `join`, `$api` and `$dev` as in README.md's example:
+
+```sh
+join '{"name": "mina@example.com", "password": "another long one"}'
+curl -s $api/batches --oauth2-bearer $dev --json '{
+  "limits": {"max_height": 1000, "min_height": 300},
+  "episodes": [{"title": "1화", "artist": "mina@example.com", "slice_heights": [1500],
+    "panels": [], "balloons": [], "comments": []}]
+}'
+```
+
+**The right answer** is 201, with her as the artist. README.md and NOTES.md ask only that the artist
+be a member, and she is one: she joined with the code, and can log in and submit batches. If such a
+name isn't meant to be allowed, it's joining that should be refused.
+
+**The program** lets her join, and then refuses the whole batch with 400, `episodes[0].artist: isn't
+a member`. It does so after a restart too, and when she names herself. `mina@studio`, `민아@스튜디오`
+and `Mina @ Studio` fail in the same way, while `@mina_art` and `mina.kim` work. To review anything,
+she has to join again under another name, and nothing tells her so.
+
+### What else was tried
+
+All of this was on the built server, and showed no other bug.
+
+- **Accounts.** Names in another case or with invisible characters, long and Korean passwords, and
+  joining, logging in and logging out under one `Idempotency-Key`. A logout outlasts a kill.
+- **Lists.** 600 walks through the pages of some 2,800 episodes, with each filter, agreed with a
+  model. Episodes were pinned, accepted and deleted between pages, and the server was killed between
+  walks. A mangled `from` gives the first page again, which is the library's way.
+- **Upgrades.** Part-reviewed episodes from four earlier releases were opened by this one, directly
+  and through each release in turn. Their plans, reviews, manifests and lists were unchanged, and
+  sessions and keys still worked. The last release won't start on data that has a margin.
+- **No margin.** 500 random episodes, with up to six steps each, got the same cuts and replies as
+  from the release before margins.
+- **Requests.** A misspelled `balloon_margin`, and bodies that were doubled, gzipped, cut short or
+  deeply nested. Eight batches of 4 to 16 MB, most of them at several limits at once, each took under
+  8 seconds.
+- **While busy.** Pinning a million-row episode took at most 0.4 seconds beside eight large batches.
+  After a hang-up or a SIGTERM during planning, a retry under the same key saved each batch once.
+- **Running out.** The quota and the ceiling hold to the very item, and of twelve batches racing for
+  the last room, one got it. Waiting out a `Retry-After` is enough. With memory or the size of files
+  limited, members could still log in and delete, and nothing acknowledged was lost.
+
+### For the owner to decide
+
+These agree with README.md and NOTES.md, but could hurt a user. The first two use README.md's
+episode, with its cut at 1800 approved. The three questions in the review below are still open.
+
+1. **A cut can run through the middle of protected rows, if they're sent as two spans.** Protecting
+   1700–1900 moves the cut. Protecting the same rows as 1700–1800 and 1800–1900 leaves it at 1800,
+   still approved, and the episode can be accepted. Should protected spans that touch count as one?
+2. **A developer can accept a plan that they haven't seen.** The developer sees `[900, 1800]` and
+   `ready`. The artist then pins `[16]`, a slip for 1600, and it's still `ready`. Accepting now makes
+   slices of 16, 884, 900 and 600 rows final. Should an acceptance be able to say which cuts it's for?
+3. **Two members' names can look alike.** Beside `mina`, others could join as `ｍｉｎａ` and as `mіna`
+   with a Cyrillic і. So could `김 민아` with one space and with two. An episode that names the wrong
+   one is theirs to see and approve. Should such names count as taken?
+
 ## 2027-01-08, at 09550da
 
 **No bug found.** All of this was tried on the built server.
