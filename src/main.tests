@@ -971,3 +971,39 @@ test "protected rows can force a cut into a margin, until they're released" with
     expect is_cut_in(dev.get(episode), [(900, 900), (1400, 1780)])
   })
 }
+
+fn join_as(name: Str) -> Reply {
+  anonymous()
+    .post("/join", json.object().put("name", name).put("password", "a long password").finish())
+}
+
+fn drawn_by(artist: Str) -> Text { sample_episode.replace(`"mina"`, json.quote(artist)) }
+
+test "any member can be named as an artist, even if another's name looks like hers" with scenarios {
+  with_server(() => {
+    dev = sign_up("dev")
+    names = [
+      "mina", "mina@example.com", "mina@studio", "민아@스튜디오", "Mina @ Studio", "@mina",
+      "ｍｉｎａ",
+    ]
+    artists = names.map(name => as_user(name).with_login(join_as(name)))
+    for i, name in names {
+      batch = submit(dev, [drawn_by(name)])
+      expect batch.status() == 201 and batch.text_at("episodes.0.artist") == name
+      expect artists[i].get("/episodes").json_at("episodes") == batch.json_at("episodes")
+    }
+  })
+}
+
+test "an email address is a name like any other" with scenarios {
+  with_team((dev, mina) => {
+    artist = as_user("artist").with_login(join_as("mina@example.com"))
+    episode = submitted(dev, drawn_by("MINA@example.com"))
+    expect artist.get("/episodes").text_at("episodes.0.artist") == "mina@example.com"
+    expect approve(artist, episode, [1800]).text_at("status") == "ready"
+    expect mina.get(episode).status() == 404
+
+    refused = submit(dev, [drawn_by("nobody@example.com")])
+    expect refused.status() == 400 and refused.text_at("field") == "episodes[0].artist"
+  })
+}

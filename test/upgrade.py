@@ -1,10 +1,10 @@
 #!/usr/bin/env python3
-"""Runs the built server on data from the last release that took a seam for blank space.
+"""Runs the built server on data that earlier releases wrote.
 
-In old_data/, `dev` has submitted three episodes of `mina`'s, at limits of 1000 and 300. Each has the
-panels 0-550, 650-900 and 900-1500, and the first is accepted. The third also has the panel
-1500-3000, whose cut she has approved. This isn't a scene, since those can't check a real password.
+In each folder, `dev` has submitted episodes of `mina`'s, at limits of 1000 and 300. This isn't a
+scene, since those can't check a real password.
 """
+import contextlib
 import json
 import os
 import pathlib
@@ -41,6 +41,10 @@ def log_in(name):
 
 
 def check_old_episodes(dev, artist):
+    """Each of the three has the panels 0-550, 650-900 and 900-1500, and the first is accepted.
+
+    The third also has the panel 1500-3000, whose cut is approved.
+    """
     listed = call(dev, "GET", "/episodes")["episodes"]
     assert [episode["status"] for episode in listed] == ["accepted", "ready", "ready"]
     accepted, ready, approved = paths = [f"/episodes/{episode['id']}" for episode in listed]
@@ -71,15 +75,38 @@ def check_old_episodes(dev, artist):
     assert call(dev, "GET", ready)["cuts"] == [900]
 
 
-def main():
-    shutil.copytree(pathlib.Path(__file__).with_name("old_data"), "data")
-    env = {**os.environ, "DATA": "data", "JOIN_CODE": "platform-code-2027"}
+def check_email_name(dev):
+    name = "mina@example.com"
+    blank = {"slice_heights": [500], "panels": [], "balloons": [], "comments": []}
+    batch = {
+        "limits": {"max_height": 1000, "min_height": 300},
+        "episodes": [{"title": "2화", "artist": name, **blank}],
+    }
+    submitted = call(dev, "POST", "/batches", batch)["episodes"]
+    assert call(log_in(name), "GET", "/episodes")["episodes"] == submitted
+
+
+@contextlib.contextmanager
+def serving(folder):
+    shutil.copytree(pathlib.Path(__file__).with_name(folder), folder)
+    env = {**os.environ, "DATA": folder, "JOIN_CODE": "platform-code-2027"}
     server = subprocess.Popen([os.environ["PROGRAM"]], env=env, stdout=subprocess.PIPE)
     try:
         assert server.stdout.readline(), "the server didn't start"
-        check_old_episodes(log_in("dev"), log_in("mina"))
+        yield log_in("dev"), log_in("mina")
     finally:
         server.kill()
+        server.wait()
+
+
+def main():
+    # This is from the last release that took a seam for blank space.
+    with serving("old_data") as (dev, artist):
+        check_old_episodes(dev, artist)
+
+    # This is from the last one that didn't join protected spans. `mina@example.com` is a member.
+    with serving("split_span_data") as (dev, artist):
+        check_email_name(dev)
 
 
 main()

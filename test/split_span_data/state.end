@@ -1,0 +1,2 @@
+
+2059567757 9186 16 2 3882
