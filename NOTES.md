@@ -42,6 +42,7 @@ The owner has decided these:
     planned.
 17. With no margin, or a margin of 0, an episode gets exactly the cuts that it got before there were
     margins.
+18. Any member can be named as an artist.
 
 ## Other rules
 - The join code is checked before the name and the password are read. A `Join-Code` header that's

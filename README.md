@@ -19,6 +19,8 @@ Give `JOIN_CODE` to the platform's own developers and artists, who need it to si
 server won't start. Changing it doesn't affect those who have joined. **With no `JOIN_CODE`, anyone
 can sign up, which is only for trying the server out.**
 
+A member's name may be an email address. As with any name, nothing checks that it's theirs.
+
 ## An example
 
 Sign up a developer and an artist, and submit an episode whose second panel is too tall for a slice.
@@ -156,9 +158,10 @@ Reading `JOIN_CODE`, and that the header is `Join-Code`, are only tested.
 and only if all of its episodes are valid. A valid episode isn't too tall, has its panels and balloons
 on the strip and its comments in their slices, and repeats no comment's id.
 
-A planned batch is still refused if an artist isn't a member, or the account is full. Otherwise each
-episode is saved under the id in the reply, with its batch and its developer, and with exactly the
-title, artist, limits, old slices, panels, balloons and comments that were sent.
+A planned batch is still refused if an artist's name isn't found, or the account is full. Otherwise
+each episode is saved under the id in the reply, with its batch and its developer, and with exactly
+the title, artist, limits, old slices, panels, balloons and comments that were sent. That every
+member is found by their name, even if it's an email address, is only tested.
 
 **Planning.**
 

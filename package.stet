@@ -11,4 +11,6 @@ limits src/main.stet
   nobody may use members.sign_up, members.sign_up_and_log_in, members.add_account
   nobody may use members.sign_up_as_guest, members.sign_up_with_identity
   nobody may use members.add_admin_from_env, members.add_admin_from_env_with
+  // It doesn't find a member whose name looks like an email address.
+  nobody may use members.Members.by_name
   only src/join_code may use settings.Secret.expose

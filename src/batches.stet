@@ -74,7 +74,7 @@ fn NewBatch.plan(self) -> List<Episode> {
 // Each id in the reply leads to the episode that was sent at that place in the batch.
 fn NewBatch.save(self, planned: [Episode], edit state: State, edit tx: Tx) -> BatchResponse {
   proved require @is_planned_as(planned)
-  claim succeeds == every sent in @episodes { tx.members.by_name(sent.artist) is not none }
+  claim succeeds == every sent in @episodes { tx.members.any_by_name(sent.artist) is not none }
   claim if succeeds {
     result.episodes.size == @episodes.size and every index, listed in result.episodes {
       state.episodes.row(listed.id) is some(row)
@@ -91,7 +91,9 @@ fn NewBatch.save(self, planned: [Episode], edit state: State, edit tx: Tx) -> Ba
         and @episodes[done].is_saved_as(saved, batch, planned[done], old tx)
     }
 
-    artist = tx.members.by_name(sent.artist) else fail invalid(index, "artist", "isn't a member")
+    // An email address is only a name here, so it needn't be confirmed. We trust the join code.
+    artist =
+      tx.members.any_by_name(sent.artist) else fail invalid(index, "artist", "isn't a member")
     id = tx.new_id()
     label = Label { batch, title: sent.title, developer: developer.name, artist: artist.name }
     submission = Submission { label, episode: planned[index] }
@@ -131,7 +133,7 @@ spec fn NewEpisode.is_saved_as(
   tx: Tx,
 ) -> Bool {
   opaque
-  artist = tx.members.by_name(@artist) else return false
+  artist = tx.members.any_by_name(@artist) else return false
   developer = tx.members.get(tx.user_id) else return false
   label = Label { batch, title: @title, developer: developer.name, artist: artist.name }
   row.submission.owner == tx.user_id
