@@ -1007,3 +1007,51 @@ test "an email address is a name like any other" with scenarios {
     expect refused.status() == 400 and refused.text_at("field") == "episodes[0].artist"
   })
 }
+
+// Its only cut has to go between its two balloons.
+fn close_balloons(panels: [(Int, Int)] = []) -> Text {
+  episode_with(1500, panels, balloons: [(100, 700), (738, 1400)])
+}
+
+test "a cut that can't stay out of the margins leaves each balloon as much room as it can"
+    with scenarios {
+  with_team((dev, _) => {
+    for margin in ["19", "20", "200"] {
+      shown = dev.get(submitted(dev, close_balloons(), with_margin(margin)))
+      expect shown.json_at("cuts") == "[719]" and shown.text_at("status") == "ready"
+    }
+
+    through_panel = dev.get(submitted(dev, close_balloons([(0, 730)]), with_margin("20")))
+    expect through_panel.json_at("cuts") == "[719]"
+    expect through_panel.text_at("status") == "in_review"
+  })
+}
+
+test "protected rows or a pin can move a cut nearer to a balloon" with scenarios {
+  with_team((dev, artist) => {
+    protected = submitted(dev, close_balloons(), with_margin("20"))
+    expect protect(artist, protected, 710, 730).status() == 200
+    expect dev.get(protected).json_at("cuts") == "[710]"
+
+    pinned = submitted(dev, close_balloons(), with_margin("20"))
+    expect pin(artist, pinned, [738]).status() == 200
+    expect dev.get(pinned).json_at("cuts") == "[738]"
+  })
+}
+
+test "two cuts share the room around a balloon" with scenarios {
+  with_team((dev, _) => {
+    sent = episode_with(2000, [], balloons: [(500, 1490)])
+    for margin in ["5", "6", "10", "20", "200"] {
+      expect dev.get(submitted(dev, sent, with_margin(margin))).json_at("cuts") == "[495,1495]"
+    }
+  })
+}
+
+test "a cut is allowed where two balloons touch" with scenarios {
+  with_team((dev, _) => {
+    sent = episode_with(1500, [], balloons: [(100, 700), (700, 1400)])
+    shown = dev.get(submitted(dev, sent, with_margin("20")))
+    expect shown.json_at("cuts") == "[700]" and shown.text_at("status") == "ready"
+  })
+}
