@@ -1,6 +1,7 @@
 // What a cut would run through at each row of a strip.
 import ./slicing { Height, Row }
 import ./spans { Span, crossed_rows, crosses_any }
+import ./strip { Margin }
 
 // A seam is where two panels touch, so a cut there leaves both whole but has art on either side.
 // The last two are both through a panel, where a pin counts as an approval.
@@ -84,4 +85,31 @@ pub fn too_close_rows(margins: [Span], marks: Marks, height: Height) -> List<Boo
   for pin in marks.pinned { is_too_close[pin] = false }
 
   is_too_close
+}
+
+// How many rows a cut takes from the margin of the nearest balloon. A pin takes none.
+pub spec fn shortfall_at(balloons: [Span], margin: Margin, pins: Set<Row>, cut: Row) -> Int {
+  if pins.has(cut) { return 0 }
+  distances = balloons.map(balloon => min((balloon.top - cut).abs(), (balloon.bottom - cut).abs()))
+  nearest = distances.min() else return 0
+  max(margin - nearest, 0)
+}
+
+pub spec fn squared_shortfall_at(
+  balloons: [Span],
+  margin: Margin,
+  pins: Set<Row>,
+  cut: Row,
+) -> Int {
+  shortfall = shortfall_at(balloons, margin, pins, cut)
+  shortfall * shortfall
+}
+
+pub spec fn sum_of_squared_shortfalls(
+  balloons: [Span],
+  margin: Margin,
+  pins: Set<Row>,
+  cuts: [Row],
+) -> Int {
+  cuts.sum(cut => squared_shortfall_at(balloons, margin, pins, cut))
 }

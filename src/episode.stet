@@ -110,6 +110,26 @@ pub proof fn keeps_its_promises(episode: Episode) {
   }
 }
 
+// The slicing keeps the rules, and has every pin.
+spec fn Episode.allows(self, slices: Slicing) -> Bool {
+  slices.height() == @strip.height()
+    and slices.fits(@limits.max_height)
+    and every edge in slices.edges { not crosses_any(@strip.balloons + @protected, edge) }
+    and every pin in @pins { slices.edges.has(pin) }
+}
+
+spec fn Episode.squared_shortfalls(self, slices: Slicing) -> Int {
+  cuts.sum_of_squared_shortfalls(@strip.balloons, @limits.balloon_margin, @pins, slices.cuts())
+}
+
+// No allowed slicing leaves the balloons more room than a new plan does.
+pub proof fn leaves_the_most_room(episode: Episode, other: Slicing) {
+  require episode.has_best_plan() and episode.allows(other)
+  claim if episode.plan is :sliced(slices, _) {
+    episode.squared_shortfalls(slices) <= episode.squared_shortfalls(other)
+  }
+}
+
 spec fn Episode.is_clear_of_margins(self, slices: Slicing) -> Bool {
   every edge in slices.edges {
     @pins.has(edge) or not @strip.is_in_margin(edge, @limits.balloon_margin)
@@ -118,13 +138,7 @@ spec fn Episode.is_clear_of_margins(self, slices: Slicing) -> Bool {
 
 // If any allowed slicing leaves the balloons their room, a new plan does too.
 pub proof fn shaves_no_balloon_needlessly(episode: Episode, other: Slicing) {
-  require episode.has_best_plan()
-  require other.height() == episode.strip.height() and other.fits(episode.limits.max_height)
-  require every edge in other.edges {
-    not crosses_any(episode.strip.balloons + episode.protected, edge)
-  }
-
-  require every pin in episode.pins { other.edges.has(pin) }
+  require episode.has_best_plan() and episode.allows(other)
   require episode.is_clear_of_margins(other)
   claim if episode.plan is :sliced(slices, _) { episode.is_clear_of_margins(slices) }
 

@@ -77,15 +77,19 @@ fn model_awaits_approval(panels: [Span], marks: Marks, cut: Row) -> Bool {
   model_crosses(panels, cut) and not marks.approved.has(cut) and not marks.pinned.has(cut)
 }
 
-fn model_is_too_close(balloons: [Span], margin: Int, marks: Marks, cut: Row) -> Bool {
-  not marks.pinned.has(cut)
-    and balloons.any(
-      balloon => (balloon.top - cut).abs() < margin or (balloon.bottom - cut).abs() < margin
-    )
+fn model_shortfall(balloons: [Span], margin: Int, marks: Marks, cut: Row) -> Int {
+  if marks.pinned.has(cut) { return 0 }
+
+  var room = margin
+  for balloon in balloons {
+    room = min(room, min((balloon.top - cut).abs(), (balloon.bottom - cut).abs()))
+  }
+
+  margin - room
 }
 
-// Cuts inside margins, cuts through panels, tiny slices, the rows that those lack, cuts that await
-// approval, cuts on seams, and slices.
+// The cuts' squared shortfalls, cuts through panels, tiny slices, the rows that those lack, cuts
+// that await approval, cuts on seams, and slices.
 type ModelCost = (Int, Int, Int, Int, Int, Int, Int)
 
 // Returns none if these edges aren't allowed.
@@ -103,13 +107,13 @@ fn model_cost(
   if marks.pinned.any(pin => not edges.has(pin)) { return none }
 
   tiny = heights.filter(height => height < limits.min_height)
-  close_cuts =
-    edges[1..edges.size - 1].count(cut => model_is_too_close(balloons, margin, marks, cut))
+  squares =
+    edges[1..edges.size - 1].sum(cut => model_shortfall(balloons, margin, marks, cut).pow(2))
   panel_cuts = edges.count(edge => model_crosses(panels, edge))
   missing = tiny.sum(height => limits.min_height - height)
   awaiting = edges.count(edge => model_awaits_approval(panels, marks, edge))
   seam_cuts = edges.count(edge => model_is_seam(panels, edge))
-  (close_cuts, panel_cuts, tiny.size, missing, awaiting, seam_cuts, heights.size)
+  (squares, panel_cuts, tiny.size, missing, awaiting, seam_cuts, heights.size)
 }
 
 fn every_slicing(height: Height) -> List<List<Row>> {
@@ -138,8 +142,7 @@ fn model_least_cost(
     least.push(none)
     if model_crosses(balloons, bottom) { continue }
 
-    is_too_close = bottom < height and model_is_too_close(balloons, margin, marks, bottom)
-    close_cuts = if is_too_close { 1 } else { 0 }
+    shortfall = if bottom < height { model_shortfall(balloons, margin, marks, bottom) } else { 0 }
     panel_cuts = if model_crosses(panels, bottom) { 1 } else { 0 }
     awaiting = if model_awaits_approval(panels, marks, bottom) { 1 } else { 0 }
     seam_cuts = if model_is_seam(panels, bottom) { 1 } else { 0 }
@@ -148,7 +151,7 @@ fn model_least_cost(
       above = least[top] else continue
       missing = max(limits.min_height - (bottom - top), 0)
       cost = (
-        above.0 + close_cuts,
+        above.0 + shortfall * shortfall,
         above.1 + panel_cuts,
         above.2 + min(missing, 1),
         above.3 + missing,
