@@ -1,11 +1,7 @@
 # Notes
 
 ## Open questions about the spec
-- What if an episode can be sliced, but only by cutting inside a balloon's margin? The margin's
-  ticket says to stay out, and rule 2 says not to hold it. For now rule 2 wins: it's sliced with as
-  few cuts inside margins as it can have. The usual order places those, so one may be on a balloon's
-  very edge, and it's only reviewed if it's through a panel. Should such a cut be kept as far from
-  the balloon as it can be, or be shown to the artist?
+None.
 
 The owner has decided these:
 - A cut through a panel is worse than a tiny slice, so a plan has a tiny slice if that keeps a panel
@@ -43,6 +39,8 @@ The owner has decided these:
 17. With no margin, or a margin of 0, an episode gets exactly the cuts that it got before there were
     margins.
 18. Any member can be named as an artist.
+19. No allowed slicing with the same pins has a lower sum of squared shortfalls than a newly made
+    plan.
 
 ## Other rules
 - The join code is checked before the name and the password are read. A `Join-Code` header that's
@@ -58,9 +56,8 @@ The owner has decided these:
   through several panels at once counts as one.
 - A comment's id has 1 to 64 bytes, and is unique in its episode. Its `x` is passed through, and
   isn't checked against a width.
-- A margin never holds an episode or widens its obstacles. A cut inside several margins at once
-  counts as one. A pin or protected rows can force another cut into a margin, and aren't refused
-  for that.
+- A margin never widens an episode's obstacles. A pin or protected rows can force another cut into a
+  margin, and aren't refused for that.
 - Among equally good plans, the taller slices tend to come first.
 - Setting the protected rows replaces the earlier ones, and can hold or free the episode. It
   removes the pins that would cross them, and releasing those rows doesn't bring one back.

@@ -83,7 +83,7 @@ No slice is taller than `max_height`, and no cut crosses a balloon or rows that 
 protected. If that's impossible, the episode is held. Otherwise the plan has a cut at every pin, and
 among such slicings it has, in this order:
 
-1. the fewest cuts inside balloons' margins, not counting pins
+1. the least sum of the squares of the cuts' shortfalls from balloons' margins
 2. the fewest cuts through panels
 3. the fewest tiny slices, which are those shorter than `min_height`
 4. the fewest rows by which the tiny slices fall short, in all
@@ -96,11 +96,15 @@ A balloon's outline or glow can reach past its measurements, so a batch's `limit
 of 20 and a balloon at 1800–2000, the service may cut at 1780 or 2020, and stays out of the rows
 between them, even if that cuts a panel or makes a tiny slice.
 
+A cut's *shortfall* is the margin less its distance in rows from the nearest balloon's `top` or
+`bottom`. It's 0 for a pin, and outside the margins.
+
 - An episode keeps its margin, which is used each time it's planned.
 - Panels and protected rows have no margin. A margin may run past either end of the strip.
 - The artist may pin a cut inside a margin. An approval alone doesn't keep one there.
-- A margin never holds an episode. If no slicing stays out of the margins, the plan has as few cuts
-  inside them as it can, and those may be on a balloon's very edge.
+- A margin never holds an episode. If no slicing stays out of the margins, the cuts share what room
+  there is, so a balloon of 990 rows in a slice of 1,000 gets 5 on each side. Such a cut is only
+  reviewed if it's through a panel.
 
 A cut *awaits approval* if it's through a panel, and is neither approved nor pinned. Pinning and
 protecting plan the episode again, and approving doesn't.
@@ -173,6 +177,7 @@ member is found by their name, even if it's an email address, is only tested.
 - Unless an episode is held, it has a cut at every pin.
 - No allowed slicing that has every pin is better than a newly made plan, in the order under "How
   cuts are chosen", with the margin that the episode was submitted with.
+- So none of them has a lower sum of squared shortfalls, which is also proved by itself.
 - Apart from its pins, a newly made plan has no cut inside a balloon's margin, unless every allowed
   slicing with those pins has one.
 

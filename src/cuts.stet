@@ -69,30 +69,16 @@ pub fn kinds_by_row(panels: [Span], marks: Marks, height: Height) -> List<CutKin
   kinds
 }
 
-// `margins` are the balloons with room around them. The artist may pin a cut there.
-pub spec fn is_too_close_at(margins: [Span], marks: Marks, row: Row) -> Bool {
-  crosses_any(margins, row) and not marks.pinned.has(row)
-}
-
-// Says for each row from 0 through `height` whether a cut there is too close to a balloon.
-pub fn too_close_rows(margins: [Span], marks: Marks, height: Height) -> List<Bool> {
-  require every margin in margins { margin.bottom <= height }
-  require marks.are_within(height)
-  claim result.size == height + 1
-  claim every row in 0..result.size { result[row] == is_too_close_at(margins, marks, row) }
-
-  var is_too_close = crossed_rows(margins, height)
-  for pin in marks.pinned { is_too_close[pin] = false }
-
-  is_too_close
-}
-
 // How many rows a cut takes from the margin of the nearest balloon. A pin takes none.
 pub spec fn shortfall_at(balloons: [Span], margin: Margin, pins: Set<Row>, cut: Row) -> Int {
+  claim 0 <= result <= margin
+
   if pins.has(cut) { return 0 }
-  distances = balloons.map(balloon => min((balloon.top - cut).abs(), (balloon.bottom - cut).abs()))
-  nearest = distances.min() else return 0
-  max(margin - nearest, 0)
+
+  // Written with `map` and `min`, this keeps the proofs about saving a batch from going through.
+  last = balloons.last() else return 0
+  from_others = shortfall_at(balloons[..balloons.size - 1], margin, pins, cut)
+  max(from_others, margin - last.distance_to(cut))
 }
 
 pub spec fn squared_shortfall_at(
@@ -101,6 +87,8 @@ pub spec fn squared_shortfall_at(
   pins: Set<Row>,
   cut: Row,
 ) -> Int {
+  claim 0 <= result <= 40_000
+
   shortfall = shortfall_at(balloons, margin, pins, cut)
   shortfall * shortfall
 }
@@ -112,4 +100,53 @@ pub spec fn sum_of_squared_shortfalls(
   cuts: [Row],
 ) -> Int {
   cuts.sum(cut => squared_shortfall_at(balloons, margin, pins, cut))
+}
+
+// Returns the squared shortfall of a cut at each row from 0 through `height`.
+pub fn squared_shortfalls_by_row(
+  balloons: [Span],
+  margin: Margin,
+  pins: Set<Row>,
+  height: Height,
+) -> List<u16> {
+  require every pin in pins { pin <= height }
+  claim result.size == height + 1
+  claim every row in 0..result.size {
+    result[row] == squared_shortfall_at(balloons, margin, pins, row)
+  }
+
+  var shortfalls = List.filled(height + 1, u16(0))
+  for i, balloon in balloons {
+    invariant shortfalls.size == height + 1
+    invariant every row, shortfall in shortfalls {
+      every done in balloons[..i] { shortfall >= margin - done.distance_to(row) }
+    }
+
+    invariant every row, shortfall in shortfalls {
+      shortfall == 0 or any done in balloons { shortfall == margin - done.distance_to(row) }
+    }
+
+    raise_around(edit shortfalls, balloon.top, margin)
+    raise_around(edit shortfalls, balloon.bottom, margin)
+  }
+
+  for pin in pins { shortfalls[pin] = 0 }
+
+  prove every row, shortfall in shortfalls {
+    shortfall == shortfall_at(balloons, margin, pins, row)
+  }
+
+  shortfalls.map(shortfall => shortfall * shortfall)
+}
+
+// Raises each row's shortfall to what it would be if this were the nearest edge of a balloon.
+fn raise_around(edit shortfalls: List<u16>, edge: Row, margin: Margin) {
+  claim shortfalls.size == (old shortfalls).size
+  claim every row, shortfall in shortfalls {
+    shortfall == max(Int((old shortfalls)[row]), margin - (edge - row).abs())
+  }
+
+  for row in max(edge - margin, 0)..min(edge + margin, shortfalls.size) {
+    shortfalls[row] = max(shortfalls[row], u16(margin - (edge - row).abs()))
+  }
 }

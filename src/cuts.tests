@@ -15,3 +15,10 @@ test "an approval or a pin only changes the kind of a cut inside a panel" {
   expect kinds_by_row([span(0, 1), span(1, 4)], marks, 5)
     == [:in_blank, :on_seam, :awaiting_approval, :approved, :in_blank, :in_blank]
 }
+
+test "only the nearest balloon counts, a pin has no shortfall, and a margin stops at the strip's ends" {
+  balloons = [span(6, 7), span(1, 2)]
+  expect squared_shortfalls_by_row(balloons, 3, Set(), 8) == [4, 9, 9, 4, 1, 4, 9, 9, 4]
+  expect squared_shortfalls_by_row(balloons, 2, Set<Row>.of([5]), 8) == [1, 4, 4, 1, 0, 0, 4, 4, 1]
+  expect squared_shortfalls_by_row(balloons, 0, Set(), 8).all(square => square == 0)
+}

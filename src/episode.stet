@@ -78,10 +78,7 @@ spec fn is_best_plan(
   marks: Marks,
 ) -> Bool {
   :sliced(slices, _) = plan else return is_held_only_if_stuck(plan, strip, limits, protected)
-  any margins: List<Span> {
-    strip.are_margins(margins, limits.balloon_margin)
-      and planner.is_best(slices, strip.panels, strip.balloons + protected, limits, marks, margins)
-  }
+  planner.is_best(slices, strip.panels, strip.balloons + protected, limits, marks, strip.balloons)
 }
 
 pub spec fn Episode.has_best_plan(self) -> Bool {
@@ -128,6 +125,14 @@ pub proof fn leaves_the_most_room(episode: Episode, other: Slicing) {
   claim if episode.plan is :sliced(slices, _) {
     episode.squared_shortfalls(slices) <= episode.squared_shortfalls(other)
   }
+
+  :sliced(slices, _) = episode.plan else return
+  (strip, limits) = (episode.strip, episode.limits)
+  marks = Marks { approved: episode.approved_cuts, pinned: episode.pins }
+  planner.shortfalls_come_first(slices.edges, strip.panels, strip.balloons, marks, limits)
+  planner.shortfalls_come_first(other.edges, strip.panels, strip.balloons, marks, limits)
+  prove slices.edges[1..] == slices.cuts() + [Row(strip.height())]
+  prove other.edges[1..] == other.cuts() + [Row(strip.height())]
 }
 
 spec fn Episode.is_clear_of_margins(self, slices: Slicing) -> Bool {
@@ -143,23 +148,19 @@ pub proof fn shaves_no_balloon_needlessly(episode: Episode, other: Slicing) {
   claim if episode.plan is :sliced(slices, _) { episode.is_clear_of_margins(slices) }
 
   :sliced(slices, _) = episode.plan else return
-  (strip, limits) = (episode.strip, episode.limits)
-  marks = Marks { approved: episode.approved_cuts, pinned: episode.pins }
-  prove every margins: List<Span> {
-    if strip.are_margins(margins, limits.balloon_margin)
-        and planner.is_best(
-          slices,
-          strip.panels,
-          strip.balloons + episode.protected,
-          limits,
-          marks,
-          margins,
-        ) {
-      episode.is_clear_of_margins(slices)
-    }
-  } by {
-    planner.close_cuts_come_first(slices.edges, strip.panels, margins, marks, limits)
-    planner.close_cuts_come_first(other.edges, strip.panels, margins, marks, limits)
+  leaves_the_most_room(episode, other)
+  only_margins_fall_short(episode, slices)
+  only_margins_fall_short(episode, other)
+}
+
+proof fn only_margins_fall_short(episode: Episode, slices: Slicing) {
+  require episode.allows(slices)
+  claim episode.is_clear_of_margins(slices) == (episode.squared_shortfalls(slices) <= 0)
+
+  (strip, margin) = (episode.strip, episode.limits.balloon_margin)
+  prove every cut in slices.cuts() {
+    (cuts.squared_shortfall_at(strip.balloons, margin, episode.pins, cut) == 0)
+      == (episode.pins.has(cut) or not strip.is_in_margin(cut, margin))
   }
 }
 
@@ -195,8 +196,8 @@ fn plan_for(strip: Strip, limits: Limits, protected: [Span], marks: Marks) -> Pl
   found = obstacles.find(strip.height(), uncuttable, limits.max_height)
   if not found.is_empty() { return :held(found) }
 
-  margins = strip.margins(limits.balloon_margin)
-  slices = planner.best_slicing(strip.height(), strip.panels, uncuttable, limits, marks, margins)
+  slices =
+    planner.best_slicing(strip.height(), strip.panels, uncuttable, limits, marks, strip.balloons)
   is_in_panel = crossed_edges(strip.panels, slices)
   var panel_cuts = Set<Row>()
   for i, edge in slices.edges {

@@ -20,7 +20,7 @@ pub Limits is Json
 // What's bad about a slicing. Costs are compared field by field, so the worst fault comes first.
 // There's one for each row, so narrow counts make planning faster.
 data Cost {
-  close_cuts: i32 = 0,  // those inside a balloon's margin that aren't pinned
+  squared_shortfalls: Int = 0,  // Squaring them makes two cuts share the room around a balloon.
   panel_cuts: i32 = 0,
   tiny_slices: i32 = 0,
   missing_rows: Int = 0,  // by how much the tiny slices fall short, in all
@@ -38,25 +38,25 @@ data Choice { top: Row, cost: Cost }
 pub spec fn penalty(
   edges: [Row],
   panels: [Span],
-  margins: [Span],
+  balloons: [Span],
   marks: Marks,
   limits: Limits,
 ) -> Int {
   if edges.size < 2 { return 0 }
-  is_too_close = cuts.is_too_close_at(margins, marks, edges[1])
-  slice_penalty(edges[1] - edges[0], cuts.kind_at(panels, marks, edges[1]), is_too_close, limits)
-    + penalty(edges[1..], panels, margins, marks, limits)
+  square = cuts.squared_shortfall_at(balloons, limits.balloon_margin, marks.pinned, edges[1])
+  slice_penalty(edges[1] - edges[0], cuts.kind_at(panels, marks, edges[1]), square, limits)
+    + penalty(edges[1..], panels, balloons, marks, limits)
 }
 
 // The weights are so far apart that one fault outweighs all the lesser ones that a strip can have.
-spec fn slice_penalty(height: Int, end: CutKind, ends_too_close: Bool, limits: Limits) -> Int {
+spec fn slice_penalty(height: Int, end: CutKind, squared_shortfall: Int, limits: Limits) -> Int {
   missing_rows = limits.min_height - height
-  for_close_cut = if ends_too_close { 1 << 384 } else { 0 }
+  for_shortfall = squared_shortfall * (1 << 384)
   for_panel_cut = if end is :approved | :awaiting_approval { 1 << 320 } else { 0 }
   for_being_tiny = if missing_rows > 0 { (1 << 256) + missing_rows * (1 << 192) } else { 0 }
   for_approval = if end is :awaiting_approval { 1 << 128 } else { 0 }
   for_seam_cut = if end is :on_seam { 1 << 64 } else { 0 }
-  for_close_cut + for_panel_cut + for_being_tiny + for_approval + for_seam_cut + 1
+  for_shortfall + for_panel_cut + for_being_tiny + for_approval + for_seam_cut + 1
 }
 
 // No slicing that keeps the rules and has every pin has a lower penalty.
@@ -66,31 +66,30 @@ pub spec fn is_best(
   uncuttable: [Span],
   limits: Limits,
   marks: Marks,
-  margins: [Span],
+  balloons: [Span],
 ) -> Bool {
   every other: Slicing {
     if other.height() == slices.height()
         and other.fits(limits.max_height)
         and every edge in other.edges { not crosses_any(uncuttable, edge) }
         and every pin in marks.pinned { other.edges.has(pin) } {
-      penalty(slices.edges, panels, margins, marks, limits)
-        <= penalty(other.edges, panels, margins, marks, limits)
+      penalty(slices.edges, panels, balloons, marks, limits)
+        <= penalty(other.edges, panels, balloons, marks, limits)
     }
   }
 }
 
-// No cut crosses `uncuttable`, and as few as possible cross `margins`.
+// No cut crosses `uncuttable`, and `balloons` keep as much of their margin as they can.
 pub fn best_slicing(
   height: Height,
   panels: [Span],
   uncuttable: [Span],
   limits: Limits,
   marks: Marks = Marks {},
-  margins: [Span] = [],
+  balloons: [Span] = [],
 ) -> Slicing {
   require every span in panels { span.bottom <= height }
   require every span in uncuttable { span.bottom <= height }
-  require every span in margins { span.bottom <= height }
   require marks.are_within(height)
   proved require every pin in marks.pinned { not crosses_any(uncuttable, pin) }
   proved require has_room_to_cut(height, uncuttable, limits.max_height)
@@ -99,19 +98,20 @@ pub fn best_slicing(
   claim result.height() == height and result.fits(limits.max_height)
   claim every edge in result.edges { not crosses_any(uncuttable, edge) }
   claim every pin in marks.pinned { result.edges.has(pin) }
-  claim is_best(result, panels, uncuttable, limits, marks, margins)
+  claim is_best(result, panels, uncuttable, limits, marks, balloons)
 
   (kinds, is_blocked) = (cuts.kinds_by_row(panels, marks, height), crossed_rows(uncuttable, height))
-  is_too_close = cuts.too_close_rows(margins, marks, height)
+  squared_shortfalls =
+    cuts.squared_shortfalls_by_row(balloons, limits.balloon_margin, marks.pinned, height)
   is_pinned = pinned_rows(marks.pinned, height)
   prove every pin in marks.pinned { is_pinned[pin] }
-  choices = best_choices(kinds, is_too_close, is_blocked, is_pinned, limits)
+  choices = best_choices(kinds, squared_shortfalls, is_blocked, is_pinned, limits)
   prove every other: Slicing {
     if other.height() == height
         and other.fits(limits.max_height)
         and every edge in other.edges { not crosses_any(uncuttable, edge) }
         and every pin in marks.pinned { other.edges.has(pin) } {
-      weight_at(choices, height) <= penalty(other.edges, panels, margins, marks, limits)
+      weight_at(choices, height) <= penalty(other.edges, panels, balloons, marks, limits)
     }
   } by {
     nothing_is_cheaper(
@@ -119,10 +119,10 @@ pub fn best_slicing(
       0,
       choices,
       panels,
-      margins,
+      balloons,
       marks,
       kinds,
-      is_too_close,
+      squared_shortfalls,
       is_blocked,
       is_pinned,
       limits,
@@ -138,7 +138,7 @@ pub fn best_slicing(
     invariant choices[row] is not none  // So the panic below is never reached.
     invariant every edge in edges { edge <= height and not is_blocked[edge] }
     invariant every pin in marks.pinned { pin < row or edges.has(pin) }
-    invariant weight_at(choices, row) + penalty(edges.reversed(), panels, margins, marks, limits)
+    invariant weight_at(choices, row) + penalty(edges.reversed(), panels, balloons, marks, limits)
       == weight_at(choices, height)
 
     row = choices[row]?.top else panic("the strip has an obstacle")
@@ -166,13 +166,14 @@ fn pinned_rows(pins: Set<Row>, height: Height) -> List<Bool> {
 // Returns the cheapest choice for each row, or none where no slice can end.
 fn best_choices(
   kinds: [CutKind],
-  is_too_close: [Bool],
+  squared_shortfalls: [u16],
   is_blocked: [Bool],
   is_pinned: [Bool],
   limits: Limits,
 ) -> List<Choice?> {
   require 1 <= is_blocked.size <= slicing.max_strip_height + 1
-  require kinds.size == is_too_close.size == is_blocked.size == is_pinned.size and not is_blocked[0]
+  require kinds.size == squared_shortfalls.size == is_blocked.size == is_pinned.size
+    and not is_blocked[0]
   proved require every row in 0..is_blocked.size { not (is_pinned[row] and is_blocked[row]) }
   proved require every row in 1..is_blocked.size {
     any top in 0..row { row - top <= limits.max_height and not is_blocked[top] }
@@ -181,7 +182,7 @@ fn best_choices(
   claim result.size == is_blocked.size
   claim every row, choice in result { is_allowed(choice, row, is_blocked, is_pinned, limits) }
   claim every row, choice in result { is_blocked[row] or choice is not none }
-  claim are_cheapest(result, kinds, is_too_close, is_blocked, is_pinned, limits)
+  claim are_cheapest(result, kinds, squared_shortfalls, is_blocked, is_pinned, limits)
 
   var choices: List<Choice?> = [Choice { top: 0, cost: Cost {} }]
   choices.reserve(is_blocked.size)
@@ -198,7 +199,7 @@ fn best_choices(
     invariant every start in full_starts.starts { start.top < row and not is_blocked[start.top] }
     invariant every start in tiny_starts.starts { start.top < row and not is_blocked[start.top] }
     invariant every above, choice in choices { is_blocked[above] or choice is not none }
-    invariant are_cheapest(choices, kinds, is_too_close, is_blocked, is_pinned, limits)
+    invariant are_cheapest(choices, kinds, squared_shortfalls, is_blocked, is_pinned, limits)
     invariant full_starts.stands_for(
       choices,
       max(row - limits.max_height, last_pin),
@@ -257,15 +258,14 @@ fn best_choices(
     if edit tiny is some(choice) { choice.cost.missing_rows -= last_full_start }
 
     var best = cheaper(full, tiny)
-    prove is_cheapest(best, row, choices, :in_blank, false, is_blocked, is_pinned, limits)
-    if edit best is some(choice) { choice.cost.add_cut(kinds[row]) }
-    if is_too_close[row] and edit best is some(choice) { choice.cost.close_cuts += 1 }
+    prove is_cheapest(best, row, choices, :in_blank, 0, is_blocked, is_pinned, limits)
+    if edit best is some(choice) { choice.cost.add_cut(kinds[row], squared_shortfalls[row]) }
     prove is_cheapest(
       best,
       row,
       choices,
       kinds[row],
-      is_too_close[row],
+      squared_shortfalls[row],
       is_blocked,
       is_pinned,
       limits,
@@ -303,7 +303,8 @@ fn Cost.with_tiny_slice(self, missing_rows: Int) -> Cost {
   }
 }
 
-fn Cost.add_cut(edit self, kind: CutKind) {
+fn Cost.add_cut(edit self, kind: CutKind, squared_shortfall: u16) {
+  @squared_shortfalls += squared_shortfall
   match kind {
     :in_blank => {}
     :on_seam => @seam_cuts += 1
@@ -335,7 +336,11 @@ fn Window.add(edit self, start: Choice) {
     @holds(earlier) or start.cost.weight() <= earlier.cost.weight()
   }
 
-  while @starts.last() is some(last) and last.cost >= start.cost { _ = @starts.pop_back() }
+  while @starts.last() is some(last) and last.cost >= start.cost {
+    prove start.cost.weight() <= last.cost.weight()
+    _ = @starts.pop_back()
+  }
+
   @starts.push_back(start)
 }
 

@@ -42,23 +42,31 @@ test "there's a cut at every pin, even if it cuts a panel or makes a tiny slice"
     == [0, 1, 2, 700, 1500, 1999, 2000]
 }
 
-test "a cut may touch a margin, and leaves it even if that cuts a panel or makes a tiny slice" {
-  expect best_slicing(2000, [], [], usual, margins: [span(1000, 1200)]).edges == [0, 1000, 2000]
-  expect best_slicing(1100, [], [], usual, margins: [span(50, 900)]).edges == [0, 900, 1100]
+// The edges of a strip whose one balloon has a margin of 20.
+fn edges_around(
+  balloon: Span,
+  height: Height,
+  panels: [Span] = [],
+  marks: Marks = Marks {},
+) -> List<Row> {
+  limits = Limits { ..usual, balloon_margin: 20 }
+  best_slicing(height, panels, [balloon], limits, marks, [balloon]).edges
+}
 
-  panels = [span(0, 700), span(720, 1500)]
-  expect best_slicing(1500, panels, [], usual, margins: [span(600, 721)]).edges == [0, 1000, 1500]
+test "a cut may touch a margin, and leaves it even if that cuts a panel or makes a tiny slice" {
+  expect edges_around(span(1020, 1180), 2000) == [0, 1000, 2000]
+  expect edges_around(span(70, 880), 1100) == [0, 900, 1100]
+  expect edges_around(span(620, 701), 1500, [span(0, 700), span(720, 1500)]) == [0, 1000, 1500]
 }
 
 test "a pin keeps a cut inside a margin, and an approval doesn't" {
-  (panels, margins, rows) = ([span(0, 1500)], [span(600, 800)], Set<Row>.of([700]))
+  rows = Set<Row>.of([700])
   (marks, cut): (Marks, Row) = each((Marks { pinned: rows }, 700), (Marks { approved: rows }, 1000))
-  expect best_slicing(1500, panels, [], usual, marks, margins).edges == [0, cut, 1500]
+  expect edges_around(span(710, 780), 1500, [span(0, 1500)], marks) == [0, cut, 1500]
 }
 
-test "a margin that's too tall for a slice is cut on one side, and not on both" {
-  expect best_slicing(2000, [], [span(500, 1470)], usual, margins: [span(480, 1490)]).edges
-    == [0, 500, 1500, 2000]
+test "margins that are too tall for a slice give up the same on each side" {
+  expect edges_around(span(500, 1470), 2000) == [0, 485, 1485, 2000]
 }
 
 // The model below follows README.md's words, and calls none of the planner's code.
@@ -215,8 +223,8 @@ test "no slicing of a small strip is better, and it has an obstacle only if none
     expect model_least_cost(height, panels, balloons, limits, marks, margin) == least
     expect obstacles.find(height, balloons, max_height).is_empty() == (least is not none)
     if least is not none {
-      margins = Strip(stacked([height]), panels, balloons).margins(margin)
-      chosen = best_slicing(height, panels, balloons, limits, marks, margins)
+      with_margin = Limits { ..limits, balloon_margin: margin }
+      chosen = best_slicing(height, panels, balloons, with_margin, marks, balloons)
       expect model_cost(chosen.edges, panels, balloons, limits, marks, margin) == least
     }
   }
@@ -252,8 +260,8 @@ test "no slicing is better at the service's own heights and limits" {
     least = model_least_cost(height, panels, balloons, limits, marks, margin)
     expect obstacles.find(height, balloons, max_height).is_empty() == (least is not none)
     if least is not none {
-      margins = Strip(stacked([height]), panels, balloons).margins(margin)
-      chosen = best_slicing(height, panels, balloons, limits, marks, margins)
+      with_margin = Limits { ..limits, balloon_margin: margin }
+      chosen = best_slicing(height, panels, balloons, with_margin, marks, balloons)
       expect model_cost(chosen.edges, panels, balloons, limits, marks, margin) == least
       sliced += 1
     }

@@ -14,6 +14,11 @@ pub spec fn crosses_any(spans: [Span], cut: Int) -> Bool {
   any span in spans { span.top < cut < span.bottom }
 }
 
+// How many rows there are between a cut and the nearer of the span's top and bottom.
+pub spec fn Span.distance_to(self, cut: Row) -> Int {
+  min((@top - cut).abs(), (@bottom - cut).abs())
+}
+
 pub fn Span.is_cut_by(self, slices: Slicing) -> Bool {
   require @bottom <= slices.height()
   claim result == any edge in slices.edges { @top < edge < @bottom }

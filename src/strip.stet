@@ -2,7 +2,7 @@
 import json { Json }
 import server/store
 import ./slicing { Height, Row, Slicing }
-import ./spans { Span, crosses_any }
+import ./spans { Span }
 
 pub type CommentId = Text where 1 <= it.size <= 64
 
@@ -89,24 +89,4 @@ pub spec fn Strip.is_in_margin(self, cut: Int, margin: Margin) -> Bool {
   0 < cut < @height() and any balloon in @balloons {
     cut <= balloon.top < cut + margin or cut - margin < balloon.bottom <= cut
   }
-}
-
-// Of the cuts that leave the balloons whole, just those inside a margin cross one of these spans.
-pub spec fn Strip.are_margins(self, margins: [Span], margin: Margin) -> Bool {
-  every cut: Row {
-    if not crosses_any(@balloons, cut) { crosses_any(margins, cut) == @is_in_margin(cut, margin) }
-  }
-}
-
-// Returns the spans that cuts should stay out of: each balloon, with its margin above and below.
-pub fn Strip.margins(self, margin: Margin) -> List<Span> {
-  claim every span in result { span.bottom <= @height() }
-  claim @are_margins(result, margin)
-
-  if margin == 0 { return [] }
-
-  @balloons.map(balloon => Span {
-    top: max(balloon.top - margin, 0),
-    bottom: min(balloon.bottom + margin, @height()),
-  })
 }

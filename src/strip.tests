@@ -23,8 +23,3 @@ test "comments may share a place, but not an id" {
   comments: List<Comment> = [first, Comment { ..first, id: "b" }, Comment { ..first, y: 5 }]
   expect Strip(stacked([60]), comments: comments) fails :comment_id_repeated(2)
 }
-
-test "a margin widens each balloon and no panel, as far as the strip's ends" {
-  strip = Strip(stacked([100]), [span(20, 30)], [span(3, 10), span(40, 50), span(90, 100)])
-  expect strip.margins(5) == [span(0, 15), span(35, 55), span(85, 100)]
-}

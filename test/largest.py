@@ -105,13 +105,11 @@ def cuts_with_margin(dev, artist, sent, protected, margin):
 
 
 def check_margins(dev, artist, sent, protected):
-    # A balloon and its margins exactly fill a slice.
-    cuts = cuts_with_margin(dev, artist, sent, protected, 5)
-    for balloon in sent["balloons"]:
-        assert cuts.isdisjoint(range(balloon["top"] - 4, balloon["bottom"] + 5))
-
-    # The widest margins can't be kept, and the episode is still sliced.
-    cuts_with_margin(dev, artist, sent, protected, 200)
+    # A balloon with 5 rows on each side exactly fills a slice, so a wider margin gets that much too.
+    for margin in [5, 200]:
+        cuts = cuts_with_margin(dev, artist, sent, protected, margin)
+        for balloon in sent["balloons"]:
+            assert cuts.isdisjoint(range(balloon["top"] - 4, balloon["bottom"] + 5))
 
 
 def check_hidden(stranger, method, path):

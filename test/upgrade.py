@@ -75,6 +75,13 @@ def check_old_episodes(dev, artist):
     assert call(dev, "GET", ready)["cuts"] == [900]
 
 
+def check_shaved_balloon(dev, artist, path):
+    """It has the balloons 100-700 and 738-1400, with a margin of 20."""
+    assert call(dev, "GET", path)["cuts"] == [738]
+    call(artist, "PUT", path + "/pinned", {"cuts": []})
+    assert call(dev, "GET", path)["cuts"] == [719]
+
+
 def check_email_name(dev):
     name = "mina@example.com"
     blank = {"slice_heights": [500], "panels": [], "balloons": [], "comments": []}
@@ -106,6 +113,8 @@ def main():
 
     # This is from the last one that didn't join protected spans. `mina@example.com` is a member.
     with serving("split_span_data") as (dev, artist):
+        paths = [f"/episodes/{it['id']}" for it in call(dev, "GET", "/episodes")["episodes"]]
+        check_shaved_balloon(dev, artist, paths[3])
         check_email_name(dev)
 
 

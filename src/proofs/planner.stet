@@ -4,7 +4,7 @@ part of planner
 
 // Orders costs as `<` does, on the scale of `penalty`.
 spec fn Cost.weight(self) -> Int {
-  @close_cuts * (1 << 384)
+  @squared_shortfalls * (1 << 384)
     + @panel_cuts * (1 << 320)
     + @tiny_slices * (1 << 256)
     + @missing_rows * (1 << 192)
@@ -14,10 +14,10 @@ spec fn Cost.weight(self) -> Int {
 }
 
 // A row takes two steps, and each adds at most one to a count, and the tallest strip's height to
-// the missing rows.
+// the missing rows or the squared shortfalls.
 spec fn Cost.is_within(self, steps: Int) -> Bool {
   most = steps * slicing.max_strip_height
-  @close_cuts <= steps
+  @squared_shortfalls <= most
     and @panel_cuts <= steps
     and @tiny_slices <= steps
     and @cuts_to_approve <= steps
@@ -42,13 +42,13 @@ spec fn pin_above(is_pinned: [Bool], row: Int) -> Int {
 spec fn are_cheapest(
   choices: [Choice?],
   kinds: [CutKind],
-  is_too_close: [Bool],
+  squared_shortfalls: [u16],
   is_blocked: [Bool],
   is_pinned: [Bool],
   limits: Limits,
 ) -> Bool {
   choices.size <= kinds.size
-    and choices.size <= is_too_close.size
+    and choices.size <= squared_shortfalls.size
     and choices.size <= is_blocked.size
     and weight_at(choices, 0) == 0
     and every row in 1..choices.size {
@@ -57,7 +57,7 @@ spec fn are_cheapest(
         row,
         choices,
         kinds[row],
-        is_too_close[row],
+        squared_shortfalls[row],
         is_blocked,
         is_pinned,
         limits,
@@ -72,7 +72,7 @@ spec fn is_cheapest(
   row: Int,
   choices: [Choice?],
   end: CutKind,
-  ends_too_close: Bool,
+  squared_shortfall: Int,
   is_blocked: [Bool],
   is_pinned: [Bool],
   limits: Limits,
@@ -81,12 +81,12 @@ spec fn is_cheapest(
   choice.top < row
     and choice.cost.weight()
       == weight_at(choices, choice.top)
-        + slice_penalty(row - choice.top, end, ends_too_close, limits)
+        + slice_penalty(row - choice.top, end, squared_shortfall, limits)
     and every top in 0..is_blocked.size {
       if max(row - limits.max_height, pin_above(is_pinned, row)) <= top < row
           and not is_blocked[top] {
         choice.cost.weight()
-          <= weight_at(choices, top) + slice_penalty(row - top, end, ends_too_close, limits)
+          <= weight_at(choices, top) + slice_penalty(row - top, end, squared_shortfall, limits)
       }
     }
 }
@@ -148,20 +148,21 @@ proof fn nothing_is_cheaper(
   i: Int,
   choices: [Choice?],
   panels: [Span],
-  margins: [Span],
+  balloons: [Span],
   marks: Marks,
   kinds: [CutKind],
-  is_too_close: [Bool],
+  squared_shortfalls: [u16],
   is_blocked: [Bool],
   is_pinned: [Bool],
   limits: Limits,
 ) {
   require 0 <= i < other.edges.size and choices.size == other.height() + 1
-  require are_cheapest(choices, kinds, is_too_close, is_blocked, is_pinned, limits)
+  require are_cheapest(choices, kinds, squared_shortfalls, is_blocked, is_pinned, limits)
   require every row, choice in choices { is_blocked[row] or choice is not none }
   require every row in 0..choices.size { kinds[row] == cuts.kind_at(panels, marks, row) }
   require every row in 0..choices.size {
-    is_too_close[row] == cuts.is_too_close_at(margins, marks, row)
+    squared_shortfalls[row]
+      == cuts.squared_shortfall_at(balloons, limits.balloon_margin, marks.pinned, row)
   }
 
   require is_pinned.size == choices.size and every row in 0..choices.size {
@@ -172,7 +173,7 @@ proof fn nothing_is_cheaper(
     and every edge in other.edges { edge < choices.size and not is_blocked[edge] }
   claim weight_at(choices, other.height())
     <= weight_at(choices, other.edges[i])
-      + penalty(other.edges[i..], panels, margins, marks, limits)
+      + penalty(other.edges[i..], panels, balloons, marks, limits)
   decreases other.edges.size - i
 
   if i + 1 < other.edges.size {
@@ -183,10 +184,10 @@ proof fn nothing_is_cheaper(
       i + 1,
       choices,
       panels,
-      margins,
+      balloons,
       marks,
       kinds,
-      is_too_close,
+      squared_shortfalls,
       is_blocked,
       is_pinned,
       limits,
@@ -194,25 +195,24 @@ proof fn nothing_is_cheaper(
   }
 }
 
-// One cut that's too close to a balloon outweighs everything else that can be wrong with a slicing.
-pub proof fn close_cuts_come_first(
+// The least difference in squared shortfalls outweighs all else that can be wrong with a slicing.
+pub proof fn shortfalls_come_first(
   edges: [Row],
   panels: [Span],
-  margins: [Span],
+  balloons: [Span],
   marks: Marks,
   limits: Limits,
 ) {
-  spec total = penalty(edges, panels, margins, marks, limits)
-  claim total >= 0
-  claim if any i in 1..edges.size { cuts.is_too_close_at(margins, marks, edges[i]) } {
-    total >= 1 << 384
-  } else {
-    total <= edges.size * (1 << 321)
-  }
+  require edges.size >= 1
+
+  spec squares =
+    cuts.sum_of_squared_shortfalls(balloons, limits.balloon_margin, marks.pinned, edges[1..])
+  spec rest = penalty(edges, panels, balloons, marks, limits) - squares * (1 << 384)
+  claim 0 <= rest <= edges.size * (1 << 321)
 
   decreases edges.size
 
   if edges.size >= 2 {
-    close_cuts_come_first(edges[1..], panels, margins, marks, limits)
+    shortfalls_come_first(edges[1..], panels, balloons, marks, limits)
   }
 }
