@@ -660,7 +660,11 @@ fn approve(artist: TestClient, episode: Str, cuts: [Int]) -> Reply {
 }
 
 fn protect(artist: TestClient, episode: Str, top: Int, bottom: Int) -> Reply {
-  artist.put("{episode}/protected", "\{\"spans\":[\{\"top\":{top},\"bottom\":{bottom}}]}")
+  protect_all(artist, episode, [(top, bottom)])
+}
+
+fn protect_all(artist: TestClient, episode: Str, spans: [(Int, Int)]) -> Reply {
+  artist.put("{episode}/protected", "\{\"spans\":{spans_json(spans)}}")
 }
 
 fn release(artist: TestClient, episode: Str) -> Reply {
@@ -1053,5 +1057,39 @@ test "a cut is allowed where two balloons touch" with scenarios {
     sent = episode_with(1500, [], balloons: [(100, 700), (700, 1400)])
     shown = dev.get(submitted(dev, sent, with_margin("20")))
     expect shown.json_at("cuts") == "[700]" and shown.text_at("status") == "ready"
+  })
+}
+
+test "protected spans that touch are one, but a cut is allowed where they touch a balloon"
+    with scenarios {
+  with_team((dev, artist) => {
+    episode = submitted(dev)
+    expect approve(artist, episode, [1800]).status() == 200
+    expect pin(artist, episode, [1800]).status() == 200
+    expect protect_all(artist, episode, [(1800, 1900), (1700, 1800)]).status() == 200
+
+    shown = dev.get(episode)
+    expect is_cut_in(shown, [(900, 900), (1400, 1700)]) and shown.text_at("status") == "in_review"
+    expect shown.json_at("protected") == spans_json([(1700, 1900)])
+    expect shown.json_at("pinned") == "[]"
+    expect is_refusal(pin(artist, episode, [1800]), 409, "cannot_cut")
+
+    expect protect(artist, episode, 1300, 1800).text_at("status") == "in_review"
+    expect dev.get(episode).json_at("cuts") == "[900,1800]"
+  })
+}
+
+test "joined spans can hold an episode, and an error names a span as it was sent" with scenarios {
+  with_team((dev, artist) => {
+    episode = submitted(dev)
+    expect protect_all(artist, episode, [(200, 900), (900, 1300), (1200, 1400)]).status() == 200
+    held = dev.get(episode)
+    expect held.text_at("status") == "held"
+    expect held.json_at("protected") == spans_json([(200, 1400)])
+    expect held.json_at("obstacles") == spans_json([(200, 1400)])
+
+    refused = protect_all(artist, episode, [(0, 100), (100, 200), (200, 2401)])
+    expect refused.status() == 400 and refused.text_at("field") == "spans[2]"
+    expect dev.get(episode).body == held.body
   })
 }

@@ -75,6 +75,30 @@ def check_old_episodes(dev, artist):
     assert call(dev, "GET", ready)["cuts"] == [900]
 
 
+def check_split_spans(dev, artist, paths):
+    """Each is README.md's episode. Its cut at 1800 is approved in two, and pinned in the third."""
+    split = [{"top": 1700, "bottom": 1800}, {"top": 1800, "bottom": 1900}]
+    as_saved = ("ready", split, [900, 1800])
+
+    def shown(path):
+        episode = call(dev, "GET", path)
+        return episode["status"], episode["protected"], episode["cuts"]
+
+    assert [shown(path) for path in paths] == [as_saved] * 3
+    untouched, approved, pinned = paths
+    manifest = call(dev, "POST", untouched + "/accept")
+    assert [new["top"] for new in manifest["slices"]] == [0, 900, 1800]
+
+    # Pinning plans an episode again, but doesn't join its spans.
+    assert call(dev, "GET", pinned)["pinned"] == [1800]
+    call(artist, "PUT", pinned + "/pinned", {"cuts": [1800]})
+    assert shown(pinned) == as_saved
+
+    for path in [approved, pinned]:
+        call(artist, "PUT", path + "/protected", {"spans": split})
+        assert shown(path) == ("in_review", [{"top": 1700, "bottom": 1900}], [900, 1700])
+
+
 def check_shaved_balloon(dev, artist, path):
     """It has the balloons 100-700 and 738-1400, with a margin of 20."""
     assert call(dev, "GET", path)["cuts"] == [738]
@@ -114,6 +138,7 @@ def main():
     # This is from the last one that didn't join protected spans. `mina@example.com` is a member.
     with serving("split_span_data") as (dev, artist):
         paths = [f"/episodes/{it['id']}" for it in call(dev, "GET", "/episodes")["episodes"]]
+        check_split_spans(dev, artist, paths[:3])
         check_shaved_balloon(dev, artist, paths[3])
         check_email_name(dev)
 
