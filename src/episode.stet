@@ -5,7 +5,9 @@ import ./manifest { Manifest }
 import ./obstacles { covers_every_obstacle, is_obstacle }
 import ./planner { Limits }
 import ./slicing { Row, Slicing }
-import ./spans { Span, crossed_edges, crossed_rows, crosses_any, stay_whole }
+import ./spans {
+  Span, are_apart, covers, crossed_edges, crossed_rows, crosses_any, runs_through, stay_whole,
+}
 import ./strip { Strip }
 
 pub type Plan = held(obstacles: List<Span>) | sliced(slices: Slicing, panel_cuts: Set<Row>)
@@ -301,23 +303,28 @@ pub fn Episode.protect(edit self, take protected: List<Span>) {
     every cut: Row {
       @approved_cuts.has(cut)
         == ((old @approved_cuts).has(cut)
-          and not crosses_any(protected, cut)
+          and not runs_through(protected, cut)
           and not crosses_any(old @protected, cut))
     }
   }
 
   claim if succeeds {
     every pin: Row {
-      @pins.has(pin) == ((old @pins).has(pin) and not crosses_any(protected, pin))
+      @pins.has(pin) == ((old @pins).has(pin) and not runs_through(protected, pin))
     }
   }
 
-  claim if succeeds { @has_best_plan() }
+  // However she divides the rows into spans, just the cuts that run through them are ruled out.
+  // The claims on Episode then keep every later plan and pin away from those.
   claim if succeeds {
-    @protected == protected and not @is_accepted
-  } else {
-    identical(self, old self)
+    every cut: Row { crosses_any(@protected, cut) == runs_through(protected, cut) }
   }
+
+  claim if succeeds {
+    are_apart(@protected) and every row: Row { covers(@protected, row) == covers(protected, row) }
+  }
+
+  claim if succeeds { @has_best_plan() and not @is_accepted } else { identical(self, old self) }
 
   if @is_accepted { fail Refusal.accepted }
   if protected.find_where(span => span.bottom > @strip.height()) is some(i) {

@@ -14,6 +14,22 @@ pub spec fn crosses_any(spans: [Span], cut: Int) -> Bool {
   any span in spans { span.top < cut < span.bottom }
 }
 
+pub spec fn covers(spans: [Span], row: Int) -> Bool {
+  any span in spans { span.top <= row < span.bottom }
+}
+
+// The rows on both sides of the cut are covered, whether by one span or by two.
+pub spec fn runs_through(spans: [Span], cut: Int) -> Bool {
+  covers(spans, cut - 1) and covers(spans, cut)
+}
+
+// The spans are in rising order, and no two touch.
+pub spec fn are_apart(spans: [Span]) -> Bool {
+  every j, lower in spans {
+    every i in 0..j { spans[i].bottom < lower.top }
+  }
+}
+
 // How many rows there are between a cut and the nearer of the span's top and bottom.
 pub spec fn Span.distance_to(self, cut: Row) -> Int {
   min((@top - cut).abs(), (@bottom - cut).abs())
