@@ -41,6 +41,8 @@ The owner has decided these:
 18. Any member can be named as an artist.
 19. No allowed slicing with the same pins has a lower sum of squared shortfalls than a newly made
     plan.
+20. When an artist sets her protected rows, no cut runs between two of them, however she divided
+    them into spans.
 
 ## Other rules
 - The join code is checked before the name and the password are read. A `Join-Code` header that's
@@ -69,6 +71,9 @@ The owner has decided these:
   approved, and that approval outlasts the pin, as does one from before it.
 - An episode that an earlier release saved keeps its plan and its approvals. It gets today's order
   only when its artist next sets its protected rows or its pins, even to the same ones.
+- Its protected spans stay as they are until she next sets them, even if she pins. Until then, the
+  row where two of them touch isn't inside either, so it can be cut, approved or pinned, and
+  releasing them doesn't take that approval back.
 - An approval is of a row, and outlasts replanning. To take one back, protect the rows around it.
   If those are released and the cut returns, it has to be approved again.
 - Repeating an acceptance, with or without an `Idempotency-Key`, gives the same manifest until the

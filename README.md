@@ -106,6 +106,10 @@ A cut's *shortfall* is the margin less its distance in rows from the nearest bal
   there is, so a balloon of 990 rows in a slice of 1,000 gets 5 on each side. Such a cut is only
   reviewed if it's through a panel.
 
+When an artist sets her protected rows, spans that touch or overlap become one, and `protected`
+shows the joined spans in rising order. A cut is still allowed where two balloons touch, or where a
+balloon touches protected rows.
+
 A cut *awaits approval* if it's through a panel, and is neither approved nor pinned. Pinning and
 protecting plan the episode again, and approving doesn't.
 
@@ -171,7 +175,8 @@ member is found by their name, even if it's an email address, is only tested.
 
 - It always ends, without a panic, with the episode either sliced or held.
 - The new slices cover every row exactly once, and none is over the height limit.
-- No cut crosses a balloon or protected rows.
+- No cut crosses a balloon or a protected span. If an earlier release saved two spans that touch, a
+  cut may run between them until the artist sets them again.
 - An episode is held if and only if every slicing within the limit would cross one of those. Its
   obstacles are real, and none is left out.
 - Unless an episode is held, it has a cut at every pin.
@@ -189,8 +194,9 @@ member has sent a flood of steps.
 - A review shows exactly the cuts through panels, whether each is approved or pinned, where it is in
   the old slices, and the panels they cut. An episode shows exactly its pins, in rising order.
 - Until an episode is accepted, its cuts through panels can be approved, and no others.
-- Until then, any rows on its strip can be protected. That removes the approvals and the pins inside
-  them, keeps the other pins, and never adds an approval or a pin.
+- Until then, any rows on its strip can be protected. Exactly those rows are kept, as rising spans
+  that don't touch, so no cut runs between two of them. That removes the approvals and the pins
+  inside them, keeps the other pins, and never adds an approval or a pin.
 - Until then, a cut can be pinned anywhere inside the strip, except across a balloon or protected
   rows. The new pins replace the old, and a refusal changes nothing. Pinning never changes the
   approvals or the obstacles, and never holds or frees the episode.

@@ -280,10 +280,10 @@ pub fn Episode.approve(edit self, cuts: [Row]) {
   @approved_cuts.extend(cuts)
 }
 
-// Replaces the protected spans, and plans again. Approvals are of rows, which don't change, so a
-// cut that stays where it was needn't be approved again. An approval or a pin inside a protected
-// span is taken back.
-pub fn Episode.protect(edit self, take protected: List<Span>) {
+// Replaces the protected spans, joining those that touch, and plans again. Approvals are of rows,
+// which don't change, so a cut that stays where it was needn't be approved again. An approval or a
+// pin inside a joined span is taken back.
+pub fn Episode.protect(edit self, protected: [Span]) {
   claim never panics
   claim if @is_accepted {
     fails Refusal.accepted
@@ -331,12 +331,14 @@ pub fn Episode.protect(edit self, take protected: List<Span>) {
     fail Refusal.span_off_strip(i)
   }
 
+  joined = spans.join_touching(protected)
+
   // The spans being replaced count too, since an earlier release saved approvals inside them.
-  is_protected = crossed_rows(@protected + protected, @strip.height())
+  is_protected = crossed_rows(@protected + joined, @strip.height())
   @approved_cuts.retain(cut => not is_protected[cut])
   @pins.retain(pin => not is_protected[pin])
-  @plan = plan_for(@strip, @limits, protected, Marks { approved: @approved_cuts, pinned: @pins })
-  @protected = protected
+  @plan = plan_for(@strip, @limits, joined, Marks { approved: @approved_cuts, pinned: @pins })
+  @protected = joined
 }
 
 // Replaces the pins, and plans again. If one is refused, nothing changes.

@@ -30,6 +30,31 @@ pub spec fn are_apart(spans: [Span]) -> Bool {
   }
 }
 
+// Returns spans that cover the same rows, with those that touch or overlap made into one.
+pub fn join_touching(spans: [Span]) -> List<Span> {
+  claim are_apart(result)
+  claim every row: Int { covers(result, row) == covers(spans, row) }
+  claim every cut: Int { crosses_any(result, cut) == runs_through(spans, cut) }
+
+  by_top = spans.sorted_by(span => span.top)
+  var joined = List<Span>()
+  for i, span in by_top {
+    invariant are_apart(joined)
+    invariant every row: Int { covers(joined, row) == covers(by_top[..i], row) }
+    invariant every kept in joined {
+      every later in by_top[i..] { kept.top <= later.top }
+    }
+
+    if joined.last() is some(last) and span.top <= last.bottom {
+      joined[joined.size - 1] = Span { top: last.top, bottom: max(last.bottom, span.bottom) }
+    } else {
+      joined.push(span)
+    }
+  }
+
+  joined
+}
+
 // How many rows there are between a cut and the nearer of the span's top and bottom.
 pub spec fn Span.distance_to(self, cut: Row) -> Int {
   min((@top - cut).abs(), (@bottom - cut).abs())

@@ -225,8 +225,8 @@ test "each part of an episode counts toward the quota" {
   episode.approve([60])
   expect items_in(episode) == 100 + 4 + 2 + 1
 
-  episode.protect([span(0, 50), span(40, 80), span(70, 90)])
-  expect items_in(episode) == 100 + 4 + 3 + 1  // Those make one obstacle.
+  episode.protect([span(0, 70), span(75, 80), span(85, 90)])
+  expect items_in(episode) == 100 + 4 + 3 + 1  // The first is an obstacle.
 
   episode.pin([90, 95, 95])
   expect items_in(episode) == 100 + 4 + 3 + 1 + 2
