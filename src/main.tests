@@ -1093,3 +1093,70 @@ test "joined spans can hold an episode, and an error names a span as it was sent
     expect dev.get(episode).body == held.body
   })
 }
+
+fn accept(dev: TestClient, episode: Str, cuts: [Int]) -> Reply {
+  dev.post("{episode}/accept", json.object().put("cuts", cuts).finish())
+}
+
+test "an acceptance that gives cuts is refused unless they're exactly the episode's"
+    with scenarios {
+  with_team((dev, artist) => {
+    episode = submitted(dev)
+    expect approve(artist, episode, [1800]).status() == 200
+    expect pin(artist, episode, [16]).text_at("status") == "ready"
+    before = dev.get(episode).body
+    expect is_refusal(accept(dev, episode, [900, 1800]), 409, "plan_changed")
+    expect dev.get(episode).body == before
+
+    expect pin(artist, episode, []).status() == 200
+    others: List<List<Int>> = [[1800, 900], [], [900], [900, 1800, 1800], [0, 900, 1800, 2400]]
+    for cuts in others {
+      expect is_refusal(accept(dev, episode, cuts), 409, "plan_changed")
+    }
+
+    expect accept(dev, episode, [900, 1800]).body == sample_manifest
+    for body in [`{"cuts":[900,1800]}`, `{}`, ""] {
+      expect dev.post("{episode}/accept", body).body == sample_manifest
+    }
+
+    for cuts in others {
+      expect is_refusal(accept(dev, episode, cuts), 409, "plan_changed")
+    }
+  })
+}
+
+test "an acceptance's other refusals come before plan_changed" with scenarios {
+  with_team((dev, artist) => {
+    episode = submitted(dev)
+    expect accept(sign_up("stranger"), episode, [900]).status() == 404
+    expect is_refusal(accept(artist, episode, [900]), 403, "wrong_role")
+    expect is_refusal(accept(dev, episode, [900]), 409, "in_review")
+    expect is_refusal(accept(dev, submitted(dev, held_episode), [900]), 409, "held")
+  })
+}
+
+test "a malformed acceptance can't skip the check of its cuts" with scenarios {
+  with_team((dev, _) => {
+    episode = submitted(dev, episode_with(500, []))
+    for body in [
+      `{"cut":[]}`,
+      `{"cuts":[],"force":true}`,
+      `{"cuts":null}`,
+      `{"cuts":[1],"cuts":[]}`,
+      `{"cuts":""}`,
+      `{"cuts":[1.5]}`,
+      `{"cuts":[-1]}`,
+      `{"cuts":[]`,
+      `{}{}`,
+      "[]",
+      "null",
+      " ",
+    ] {
+      expect dev.post("{episode}/accept", body).status() == 400
+    }
+
+    expect dev.post("{episode}/accept", "cuts=1", :form).status() == 400
+    expect dev.get(episode).text_at("status") == "ready"
+    expect accept(dev, episode, []).status() == 200
+  })
+}
