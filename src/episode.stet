@@ -252,6 +252,7 @@ pub type Refusal =
   | in_review
   | accepted
   | not_accepted
+  | plan_changed
   | not_a_panel_cut(Row)
   | span_off_strip(Size)
   | pin_off_strip(Size)
@@ -392,17 +393,22 @@ pub fn Episode.pin(edit self, cuts: [Row]) {
   @pins = pins
 }
 
+spec fn Episode.has_cuts(self, cuts: [Row]) -> Bool {
+  @plan is :sliced(slices, _) and slices.edges == [Row(0)] + cuts + [Row(@strip.height())]
+}
+
 // Makes the plan final. Accepting it again does nothing, so a lost reply can be asked for again.
-pub fn Episode.accept(edit self) {
+// `seen_cuts` are those that the developer means to accept, if they've said.
+pub fn Episode.accept(edit self, seen_cuts: List<Row>? = none) {
   claim never panics
   claim match old @status() {
     :held => fails Refusal.held
     :in_review => fails Refusal.in_review
-    :ready | :accepted => succeeds
+    :ready | :accepted => if seen_cuts is some(seen) and not @has_cuts(seen) { fails Refusal.plan_changed } else { succeeds }
   }
 
   claim identical(self, Episode { ..old self, is_accepted: @is_accepted })
-  claim succeeds == @is_accepted
+  claim @is_accepted == (succeeds or old @is_accepted)
 
   match @status() {
     :held => fail Refusal.held

@@ -147,6 +147,7 @@ fn error_for(refusal: Refusal) -> error.Error {
     :in_review => error.conflict("the artist hasn't approved every panel cut", code: "in_review")
     :accepted => error.conflict("the episode has been accepted", code: "accepted")
     :not_accepted => error.conflict("the episode hasn't been accepted", code: "not_accepted")
+    :plan_changed => error.conflict("those aren't the episode's cuts", code: "plan_changed")
     :span_off_strip(i) => error.with_field(error.bad_request("ends below the strip"), "spans[{i}]")
     :pin_off_strip(i) => {
       error.with_field(error.bad_request("must be between two rows of the strip"), "cuts[{i}]")

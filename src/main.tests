@@ -303,7 +303,15 @@ table Spot | row: Int {
   chin     | 1800
 }
 
-type Step = approve(Spot) | pin(Spot) | unpin | protect(Protected) | accept | crash
+type Step =
+  | approve(Spot)
+  | pin(Spot)
+  | unpin
+  | protect(Protected)
+  | accept
+  | accept_at(Spot)
+  | crash
+
 type Steps = List<Step> where it.size <= 12
 
 // The sample episode's review, from the words of README.md and NOTES.md.
@@ -358,6 +366,17 @@ fn check_against_model(steps: [Step]) {
           if model.status() == "ready" { model.is_accepted = true }
           expect dev.post("{episode}/accept", "").status()
             == if model.is_accepted { 200 } else { 409 }
+        }
+        :accept_at(spot) => {
+          reply = accept(dev, episode, [900, spot.row])
+          if model.status() is "held" | "in_review" {
+            expect is_refusal(reply, 409, model.status())
+          } else if model.cut() != spot.row {
+            expect is_refusal(reply, 409, "plan_changed")
+          } else {
+            expect reply.int_at("slices.2.top") == spot.row
+            model.is_accepted = true
+          }
         }
         :crash => {
           kill()
@@ -1158,5 +1177,25 @@ test "a malformed acceptance can't skip the check of its cuts" with scenarios {
     expect dev.post("{episode}/accept", "cuts=1", :form).status() == 400
     expect dev.get(episode).text_at("status") == "ready"
     expect accept(dev, episode, []).status() == 200
+  })
+}
+
+test "when the artist moves a pin as the developer accepts its cut, just one of them succeeds"
+    with scenarios {
+  with_team((dev, artist) => {
+    episode = submitted(dev)
+    expect pin(artist, episode, [1500]).status() == 200
+
+    statuses = simulate(only: [], () => tasks.map_index(2, i => {
+      reply = if i == 0 { accept(dev, episode, [900, 1500]) } else { pin(artist, episode, [1600]) }
+      reply.status()
+    }))
+
+    shown = dev.get(episode)
+    if shown.text_at("status") == "accepted" {
+      expect statuses == [200, 409] and shown.json_at("cuts") == "[900,1500]"
+    } else {
+      expect statuses == [409, 200] and shown.json_at("cuts") == "[900,1600]"
+    }
   })
 }
