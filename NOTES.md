@@ -43,6 +43,7 @@ The owner has decided these:
     plan.
 20. When an artist sets her protected rows, no cut runs between two of them, however she divided
     them into spans.
+21. An acceptance that gives cuts succeeds only for exactly those cuts.
 
 ## Other rules
 - The join code is checked before the name and the password are read. A `Join-Code` header that's
@@ -76,6 +77,8 @@ The owner has decided these:
   releasing them doesn't take that approval back.
 - An approval is of a row, and outlasts replanning. To take one back, protect the rows around it.
   If those are released and the cut returns, it has to be approved again.
+- An acceptance's body is read before its episode is looked up, as on the other routes. It gets 400
+  if its `cuts` are null, or one isn't a whole number from 0 to 1,000,000.
 - Repeating an acceptance, with or without an `Idempotency-Key`, gives the same manifest until the
   episode is deleted, and then 404.
 - Repeating an approval, a protection or a pinning under its `Idempotency-Key` changes nothing, and

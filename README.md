@@ -55,7 +55,7 @@ curl -s $api/episodes/$id/approvals --oauth2-bearer $mina --json '{"cuts": [1800
 ```
 
 Or she sees a band of sky 200 rows higher, and moves the cut there by *pinning* it. Either way the
-episode is ready, and its developer accepts it.
+episode is ready, and its developer accepts the cuts that they've seen.
 
 ```sh
 curl -s $api/episodes/$id/pinned --oauth2-bearer $mina -X PUT --json '{"cuts": [1600]}'
@@ -63,7 +63,7 @@ curl -s $api/episodes/$id/pinned --oauth2-bearer $mina -X PUT --json '{"cuts": [
 #  "cuts":[{"row":1600,"is_approved":true,"is_pinned":true,"old_slice":1,"old_y":100}],
 #  "panels":[{"index":1,"top":900,"bottom":2400}]}
 
-curl -s $api/episodes/$id/accept --oauth2-bearer $dev -X POST
+curl -s $api/episodes/$id/accept --oauth2-bearer $dev --json '{"cuts": [900, 1600]}'
 # {"slices":[…,{"top":900,"height":700,"crops":[
 #    {"old_slice":0,"source_y":900,"target_y":0,"height":600},
 #    {"old_slice":1,"source_y":0,"target_y":600,"height":100}]},…],
@@ -137,7 +137,7 @@ there leaves both panels whole, so it needs no approval and isn't in the review.
 | `POST /episodes/:id/approvals` | artist | Approves the `cuts` at these rows |
 | `PUT /episodes/:id/protected` | artist | Objects to cuts, by setting the rows that mustn't be cut, as in `{"spans": [{"top": 1700, "bottom": 1850}]}`. The episode is planned again |
 | `PUT /episodes/:id/pinned` | artist | Replaces its pins with the `cuts` at these rows, from 1 to one less than its height, and plans it again. `[]` removes them all. One that would cross a balloon or protected rows gets 409 `cannot_cut` |
-| `POST /episodes/:id/accept` | developer | Makes it final, and returns its manifest. It's safe to repeat |
+| `POST /episodes/:id/accept` | developer | Makes it final, and returns its manifest. It's safe to repeat. If the body gives `cuts` that aren't exactly the episode's, in order, it gets 409 `plan_changed`, even once the episode is accepted. With no body, or `{}`, it accepts whatever the plan is now |
 | `GET /episodes/:id/manifest` | developer, artist | Returns the manifest again |
 | `DELETE /episodes/:id` | developer | Deletes it, whatever its status |
 | `GET /healthz` | anyone | Says that the server is up |
@@ -201,7 +201,8 @@ member has sent a flood of steps.
   rows. The new pins replace the old, and a refusal changes nothing. Pinning never changes the
   approvals or the obstacles, and never holds or frees the episode.
 - An episode can be accepted if and only if it isn't held and each of its cuts through panels is
-  approved or pinned.
+  approved or pinned. An acceptance that gives cuts also needs them to be exactly the episode's, and
+  a refusal changes nothing.
 
 **The manifest.** Every accepted episode has one, and no other does.
 
@@ -241,10 +242,12 @@ Only tested:
   doesn't.
 - That a stranger's 404 takes under twice as long for the largest episode as for a missing one.
   Nothing checks timing more finely.
+- That an acceptance with a malformed body or an unknown field gets 400.
 - That acknowledged work survives crashes and disk faults, and that when an acceptance races with an
-  objection, or with removing a pin that it needs, only one of them succeeds.
-- That plans, approvals and manifests from before seams were counted stay as they were, with no
-  pins and a margin of 0 (test/upgrade.py, on data that the earlier release wrote).
+  objection, with removing a pin that it needs, or with moving a cut that it gives, only one of them
+  succeeds.
+- That what earlier releases saved stays as it was: plans, approvals, pins, protected spans and
+  manifests (test/upgrade.py, on data that two of them wrote).
 - The largest inputs, on the built server (test/largest.py).
 
 As a check on the proof's own idea of "better", plans are also compared with every slicing of 14,400

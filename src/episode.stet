@@ -404,17 +404,21 @@ pub fn Episode.accept(edit self, seen_cuts: List<Row>? = none) {
   claim match old @status() {
     :held => fails Refusal.held
     :in_review => fails Refusal.in_review
-    :ready | :accepted => if seen_cuts is some(seen) and not @has_cuts(seen) { fails Refusal.plan_changed } else { succeeds }
+    :ready | :accepted => if seen_cuts is some(seen) and not @has_cuts(seen) {
+      fails Refusal.plan_changed
+    } else {
+      succeeds
+    }
   }
 
   claim identical(self, Episode { ..old self, is_accepted: @is_accepted })
   claim @is_accepted == (succeeds or old @is_accepted)
 
-  match @status() {
-    :held => fail Refusal.held
-    :in_review => fail Refusal.in_review
-    :ready | :accepted => @is_accepted = true
-  }
+  :sliced(slices, _) = @plan else fail Refusal.held
+  if @status() is :in_review { fail Refusal.in_review }
+  if seen_cuts is some(seen) and seen != slices.cuts() { fail Refusal.plan_changed }
+
+  @is_accepted = true
 }
 
 pub fn Episode.manifest(self) -> Manifest {

@@ -19,7 +19,6 @@ pub fn add_routes(edit router: http.Router<Text>) {
   router.read("GET /episodes/:id", show)
   router.write("DELETE /episodes/:id", delete)
   router.read("GET /episodes/:id/review", show_review)
-  router.write("POST /episodes/:id/accept", accept)
   router.read("GET /episodes/:id/manifest", show_manifest)
 
   // This has room for every cut of the tallest strip, or the longest list of spans.
@@ -27,6 +26,7 @@ pub fn add_routes(edit router: http.Router<Text>) {
     group.write("POST /episodes/:id/approvals", approve)
     group.write("PUT /episodes/:id/protected", protect)
     group.write("PUT /episodes/:id/pinned", pin)
+    group.write("POST /episodes/:id/accept", accept)
   })
 }
 
@@ -102,10 +102,21 @@ fn pin(caller: SignedIn<Text>, request: Request, id: Str, pinning: Pinning) -> v
   show_review(caller, request, id)
 }
 
-fn accept(caller: SignedIn<Text>, request: Request, id: Str) -> Manifest {
+// A null is refused, so that a client that has lost its cuts doesn't skip the check of them.
+data Acceptance { cuts: List<Row>? }
+Acceptance is Json { null_is_none = false }
+
+fn accept(
+  caller: SignedIn<Text>,
+  request: Request,
+  id: Str,
+  body: http.Body,
+  acceptance: http.Later<Acceptance>,
+) -> Manifest {
+  seen_cuts = if body.bytes.is_empty() { none } else { acceptance.read().cuts }
   permit = allowance.spend(caller, request, id)
   _ = database.write(request, caller, (state, tx) => {
-    change_episode(edit state, tx, permit, :developer, episode => episode.accept())
+    change_episode(edit state, tx, permit, :developer, episode => episode.accept(seen_cuts))
   })
 
   show_manifest(caller, request, id)

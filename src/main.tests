@@ -517,7 +517,7 @@ fn set_up_customer(name: Str) -> Customer {
   expect artist.put("{episode}/protected", face).status() == 200
   expect pin(artist, episode, [1700]).status() == 200
   expect artist.post("{episode}/approvals", `{"cuts":[1700]}`).status() == 200
-  expect dev.post("{episode}/accept", "").status() == 200
+  expect accept(dev, episode, [900, 1700]).status() == 200
   _ = submitted(dev, sent, with_margin("20"))
   Customer { people: [dev, artist], leavers: [(spare, spare.new_request("POST", "/logout", ""))] }
 }
@@ -1197,5 +1197,15 @@ test "when the artist moves a pin as the developer accepts its cut, just one of 
     } else {
       expect statuses == [409, 200] and shown.json_at("cuts") == "[900,1600]"
     }
+  })
+}
+
+test "an idempotency key doesn't get other cuts accepted" with scenarios {
+  with_team((dev, _) => {
+    episode = submitted(dev, episode_with(500, []))
+    keyed = dev.with_header("idempotency-key", "k")
+    expect is_refusal(accept(keyed, episode, [250]), 409, "plan_changed")
+    for _ in 0..2 { expect accept(keyed, episode, []).status() == 200 }
+    expect is_refusal(accept(keyed, episode, [250]), 409, "key_reused")
   })
 }

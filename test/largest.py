@@ -98,8 +98,8 @@ def cuts_with_margin(dev, artist, sent, protected, margin):
     batch = call(dev, "POST", "/batches", {"limits": limits, "episodes": [sent]})
     path = "/episodes/" + batch["episodes"][0]["id"]
     review(artist, path, protected)
-    check_manifest(call(dev, "POST", path + "/accept"), sent, protected)
     shown = call(dev, "GET", path)
+    check_manifest(call(dev, "POST", path + "/accept", {"cuts": shown["cuts"]}), sent, protected)
     assert shown["limits"] == limits
     return set(shown["cuts"])
 
@@ -110,6 +110,20 @@ def check_margins(dev, artist, sent, protected):
         cuts = cuts_with_margin(dev, artist, sent, protected, margin)
         for balloon in sent["balloons"]:
             assert cuts.isdisjoint(range(balloon["top"] - 4, balloon["bottom"] + 5))
+
+
+def check_blank_strip(dev, artist):
+    sent = {**episode(0), "slice_heights": [HEIGHT], "panels": [], "balloons": []}
+    limits = {"max_height": 100, "min_height": 100}
+    batch = call(dev, "POST", "/batches", {"limits": limits, "episodes": [sent]})
+    path = "/episodes/" + batch["episodes"][0]["id"]
+
+    call(artist, "PUT", path + "/protected", {"spans": bands(0, 500)[::-1]})
+    assert call(dev, "GET", path)["protected"] == [{"top": 0, "bottom": HEIGHT}]
+    call(artist, "PUT", path + "/protected", {"spans": []})
+
+    manifest = call(dev, "POST", path + "/accept", {"cuts": list(range(100, HEIGHT, 100))})
+    assert len(manifest["slices"]) == 10_000
 
 
 def check_hidden(stranger, method, path):
@@ -148,6 +162,7 @@ def main():
         assert call(dev, "POST", path + "/accept", key="accept") == manifest
 
         check_margins(dev, artist, largest, protected)
+        check_blank_strip(dev, artist)
 
         # Nobody has to wait for their allowance in reviewing the rest.
         for listed in batch["episodes"][1:]:
