@@ -37,7 +37,7 @@ The owner has decided these:
 16. An episode keeps the margin that it was submitted with, and that margin is used each time it's
     planned.
 17. With no margin, or a margin of 0, an episode gets exactly the cuts that it got before there were
-    margins.
+    margins, given the same saved protected spans.
 18. Any member can be named as an artist.
 19. No allowed slicing with the same pins has a lower sum of squared shortfalls than a newly made
     plan.
@@ -47,7 +47,7 @@ The owner has decided these:
 
 ## Other rules
 - The join code is checked before the name and the password are read. A `Join-Code` header that's
-  sent twice is wrong, whatever it holds. Wrong guesses aren't limited.
+  sent twice is wrong, whatever it holds.
 - One invalid episode has its whole batch refused. A held episode is valid, and doesn't hold up the
   rest.
 - To free an episode that its balloons hold, submit it again with a higher limit or corrected

@@ -19,7 +19,12 @@ Give `JOIN_CODE` to the platform's own developers and artists, who need it to si
 server won't start. Changing it doesn't affect those who have joined. **With no `JOIN_CODE`, anyone
 can sign up, which is only for trying the server out.**
 
-A member's name may be an email address. As with any name, nothing checks that it's theirs.
+Membership has these limits:
+
+- Guesses at the join code aren't limited, so it has to be random, like the one above.
+- A name may be an email address. As with any name, nothing checks that it's theirs.
+- Names that only look alike, such as `mina` and `ｍｉｎａ`, are different members.
+- A member can't be removed, or change their password.
 
 ## An example
 
@@ -234,8 +239,8 @@ Only tested:
   saved data. The compiler checks that only src/join_code.stet unwraps the operator's code.
 - Which of two equally good plans is chosen, that a new episode gets the same cuts as it did before
   there were pins, and the order of a review's lists.
-- That with no margin, or a margin of 0, an episode gets the same cuts as it did before there were
-  margins.
+- That with no margin, or a margin of 0, an episode with the same saved spans gets the same cuts as
+  it did before there were margins.
 - Which row a refusal to pin names, and that each pin counts toward the quota.
 - That batches and a review's steps are safe to repeat under an `Idempotency-Key`.
 - That a flood of review steps has to wait (test/flood.py), and a review of a whole large batch

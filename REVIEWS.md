@@ -1,5 +1,8 @@
 # Reviews
 
+The bug below has since been fixed, and the owner has settled all six questions. README.md says what
+holds today.
+
 ## 2027-01-08, at dcde3c7
 
 **One bug found,** in looking where the review below didn't.
