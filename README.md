@@ -187,7 +187,7 @@ member is found by their name, even if it's an email address, is only tested.
 - Unless an episode is held, it has a cut at every pin.
 - No allowed slicing that has every pin is better than a newly made plan, in the order under "How
   cuts are chosen", with the margin that the episode was submitted with.
-- So none of them has a lower sum of squared shortfalls, which is also proved by itself.
+- In particular, no such slicing has a lower sum of squared shortfalls.
 - Apart from its pins, a newly made plan has no cut inside a balloon's margin, unless every allowed
   slicing with those pins has one.
 

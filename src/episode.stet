@@ -150,9 +150,9 @@ pub proof fn shaves_no_balloon_needlessly(episode: Episode, other: Slicing) {
   claim if episode.plan is :sliced(slices, _) { episode.is_clear_of_margins(slices) }
 
   :sliced(slices, _) = episode.plan else return
+  only_margins_fall_short(episode, other)  // Its sum is 0, so the plan's has to be too.
   leaves_the_most_room(episode, other)
   only_margins_fall_short(episode, slices)
-  only_margins_fall_short(episode, other)
 }
 
 proof fn only_margins_fall_short(episode: Episode, slices: Slicing) {
