@@ -8,45 +8,15 @@ import server/scenarios {
   start,
 }
 import server/two_worlds
-
-fn with_server(scenario: fn()) { scenarios.run(main, scenario) }
-
-// Runs a scenario with a developer, and with the artist whom the sample episode names.
-fn with_team(scenario: fn(TestClient, TestClient)) {
-  with_server(() => scenario(sign_up("dev"), sign_up("mina")))
+import ./scenes/bodies {
+  drawn_by, episode_with, held_episode, sample_episode, spans_json, with_margin,
+}
+import ./scenes/requests {
+  accept, approve, is_cut_in, is_refusal, log_in, pin, protect, protect_all, release, send_login,
+  sign_up, statuses_in, submit, submitted, with_team,
 }
 
-fn send_login(client: TestClient, path: Str, name: Str) -> Reply {
-  client.post(path, "name={name}&password={name}+password", :form)
-}
-
-fn sign_up(name: Str) -> TestClient {
-  as_user(name).with_login(send_login(anonymous(), "/join", name))
-}
-
-fn log_in(name: Str) -> TestClient {
-  as_user(name).with_login(send_login(anonymous(), "/login", name))
-}
-
-// The second panel is taller than a new slice, and has a balloon on it.
-const sample_episode = `{"title":"1화","artist":"mina","slice_heights":[1500,900],`
-  + `"panels":[{"top":0,"bottom":900},{"top":900,"bottom":2400}],`
-  + `"balloons":[{"top":1800,"bottom":2000}],`
-  + `"comments":[{"id":"c1","slice":1,"x":40,"y":450}]}`
-
-const usual_limits = `{"max_height":1000,"min_height":300}`
-
-fn submit(dev: TestClient, episodes: [Text], limits: Str = usual_limits) -> Reply {
-  dev.post("/batches", `{"limits":` + limits + `,"episodes":[` + episodes.join(",") + `]}`)
-}
-
-// Submits one episode, and returns its path.
-fn submitted(dev: TestClient, episode: Str = sample_episode, limits: Str = usual_limits) -> Text {
-  "/episodes/" + submit(dev, [episode], limits).text_at("episodes.0.id")
-}
-
-// Its balloon is taller than a new slice.
-const held_episode: Text = sample_episode.replace("1800", "999")
+pub fn with_server(scenario: fn()) { scenarios.run(main, scenario) }
 
 test "each episode of a batch is planned or held by itself" with scenarios {
   with_team((dev, _) => {
@@ -445,10 +415,6 @@ test "a review's idempotency key stores little, and its repeat shows the review 
   })
 }
 
-fn statuses_in(listing: Reply) -> List<Text> {
-  List.filled_by(listing.int_at("episodes.size"), i => listing.text_at("episodes.{i}.status"))
-}
-
 test "members list their own episodes, by batch, by status and in pages" with scenarios {
   with_team((dev, artist) => {
     batch = submit(dev, [held_episode, sample_episode]).text_at("id")
@@ -620,22 +586,6 @@ test "the join code is never in a reply, the log or the saved data" with scenari
   })
 }
 
-fn spans_json(spans: [(Int, Int)]) -> Text {
-  "[" + spans.map(((top, bottom)) => "\{\"top\":{top},\"bottom\":{bottom}}").join(",") + "]"
-}
-
-// An episode with one old slice, and these panels and balloons.
-fn episode_with(height: Int, panels: [(Int, Int)], balloons: [(Int, Int)] = []) -> Text {
-  `{"title":"1화","artist":"mina","comments":[],`
-    + "\"slice_heights\":[{height}],"
-    + "\"panels\":{spans_json(panels)},\"balloons\":{spans_json(balloons)}}"
-}
-
-fn is_cut_in(shown: Reply, gutters: [(Int, Int)]) -> Bool {
-  cuts = List.filled_by(shown.int_at("cuts.size"), i => shown.int_at("cuts.{i}"))
-  cuts.size == gutters.size and every i, cut in cuts { gutters[i].0 <= cut <= gutters[i].1 }
-}
-
 test "a gutter is cut in place of a seam, unless the artist protects it" with scenarios {
   with_team((dev, artist) => {
     episode = submitted(dev, episode_with(1500, [(0, 550), (650, 900), (900, 1500)]))
@@ -668,30 +618,6 @@ test "a cut on a seam is better than a tiny slice or a cut panel" with scenarios
     shown = dev.get(submitted(dev, sent))
     expect shown.json_at("cuts") == cuts and shown.text_at("status") == "ready"
   })
-}
-
-fn pin(artist: TestClient, episode: Str, cuts: [Int]) -> Reply {
-  artist.put("{episode}/pinned", json.object().put("cuts", cuts).finish())
-}
-
-fn approve(artist: TestClient, episode: Str, cuts: [Int]) -> Reply {
-  artist.post("{episode}/approvals", json.object().put("cuts", cuts).finish())
-}
-
-fn protect(artist: TestClient, episode: Str, top: Int, bottom: Int) -> Reply {
-  protect_all(artist, episode, [(top, bottom)])
-}
-
-fn protect_all(artist: TestClient, episode: Str, spans: [(Int, Int)]) -> Reply {
-  artist.put("{episode}/protected", "\{\"spans\":{spans_json(spans)}}")
-}
-
-fn release(artist: TestClient, episode: Str) -> Reply {
-  artist.put("{episode}/protected", `{"spans":[]}`)
-}
-
-fn is_refusal(reply: Reply, status: Int, code: Str) -> Bool {
-  reply.status() == status and reply.text_at("error") == code
 }
 
 test "the artist moves a cut by pinning it, which needs no approval" with scenarios {
@@ -878,8 +804,6 @@ test "whatever fails, pins are saved with their plan, and kept once they're ackn
   })
 }
 
-fn with_margin(margin: Str) -> Text { usual_limits.replace("}", ",\"balloon_margin\":{margin}}") }
-
 test "with no margin, or a margin of 0, a cut may be on a balloon's edge" with scenarios {
   with_team((dev, _) => {
     for episode in [submitted(dev), submitted(dev, limits: with_margin("0"))] {
@@ -1000,8 +924,6 @@ fn join_as(name: Str) -> Reply {
     .post("/join", json.object().put("name", name).put("password", "a long password").finish())
 }
 
-fn drawn_by(artist: Str) -> Text { sample_episode.replace(`"mina"`, json.quote(artist)) }
-
 test "any member can be named as an artist, even if another's name looks like hers" with scenarios {
   with_server(() => {
     dev = sign_up("dev")
@@ -1111,10 +1033,6 @@ test "joined spans can hold an episode, and an error names a span as it was sent
     expect refused.status() == 400 and refused.text_at("field") == "spans[2]"
     expect dev.get(episode).body == held.body
   })
-}
-
-fn accept(dev: TestClient, episode: Str, cuts: [Int]) -> Reply {
-  dev.post("{episode}/accept", json.object().put("cuts", cuts).finish())
 }
 
 test "an acceptance that gives cuts is refused unless they're exactly the episode's"
