@@ -9,11 +9,11 @@ import server/scenarios {
 }
 import server/two_worlds
 import ./scenes/bodies {
-  drawn_by, episode_with, held_episode, sample_episode, spans_json, with_margin,
+  credentials, drawn_by, face, episode_with, held_episode, sample_episode, spans_json, with_margin,
 }
 import ./scenes/requests {
-  accept, approve, is_cut_in, is_refusal, log_in, pin, protect, protect_all, release, send_login,
-  sign_up, statuses_in, submit, submitted, with_team,
+  accept, approve, is_cut_in, is_refusal, log_in, pin, protect, release, join, new_member,
+  statuses_in, submit, submitted, with_team,
 }
 
 pub fn with_server(scenario: fn()) { scenarios.run(main, scenario) }
@@ -43,7 +43,7 @@ test "an episode is shown to its artist, and hidden from other members" with sce
   with_team((dev, artist) => {
     episode = submitted(dev)
     expect artist.get(episode).status() == 200
-    expect sign_up("stranger").get(episode).status() == 404
+    expect new_member("stranger").get(episode).status() == 404
     expect anonymous().get(episode).status() == 401
   })
 }
@@ -122,13 +122,13 @@ test "the artist inspects the cuts through panels, and nobody else can approve t
       == `[{"row":1800,"is_approved":false,"is_pinned":false,"old_slice":1,"old_y":300}]`
     expect review.json_at("panels") == `[{"index":1,"top":900,"bottom":2400}]`
 
-    expect dev.post("{episode}/approvals", `{"cuts":[1800]}`).status() == 403
-    expect sign_up("stranger").post("{episode}/approvals", `{"cuts":[1800]}`).status() == 404
-    stray = artist.post("{episode}/approvals", `{"cuts":[1800,900]}`)
+    expect approve(dev, episode, [1800]).status() == 403
+    expect approve(new_member("stranger"), episode, [1800]).status() == 404
+    stray = approve(artist, episode, [1800, 900])
     expect stray.status() == 409 and stray.text_at("error") == "not_a_panel_cut"
     expect dev.get(episode).text_at("status") == "in_review"
 
-    approved = artist.post("{episode}/approvals", `{"cuts":[1800]}`)
+    approved = approve(artist, episode, [1800])
     expect approved.json_at("cuts")
       == `[{"row":1800,"is_approved":true,"is_pinned":false,"old_slice":1,"old_y":300}]`
     expect dev.get(episode).text_at("status") == "ready"
@@ -146,14 +146,12 @@ test "once its cuts are approved, the developer accepts an episode and gets its 
     with scenarios {
   with_team((dev, artist) => {
     episode = submitted(dev)
-    expect dev.post("{episode}/accept", "").text_at("error") == "in_review"
-    expect artist.post("{episode}/approvals", `{"cuts":[1800]}`).status() == 200
+    expect accept(dev, episode).text_at("error") == "in_review"
+    expect approve(artist, episode, [1800]).status() == 200
     expect dev.get("{episode}/manifest").text_at("error") == "not_accepted"
-    expect artist.post("{episode}/accept", "").status() == 403
+    expect accept(artist, episode).status() == 403
 
-    for _ in 0..2 {
-      expect dev.post("{episode}/accept", "").body == sample_manifest
-    }
+    for _ in 0..2 { expect accept(dev, episode).body == sample_manifest }
 
     expect artist.get("{episode}/manifest").body == sample_manifest
     expect dev.get(episode).text_at("status") == "accepted"
@@ -169,23 +167,23 @@ test "accepting can be repeated under one idempotency key, however large the man
       dev,
       sample_episode.replace(`"comments":[`, `"comments":[` + more_comments.join("")),
     )
-    expect artist.post("{episode}/approvals", `{"cuts":[1800]}`).status() == 200
+    expect approve(artist, episode, [1800]).status() == 200
 
     keyed = dev.with_header("idempotency-key", "k")
-    first = keyed.post("{episode}/accept", "")
+    first = accept(keyed, episode)
     expect first.status() == 200 and first.body.size > http.Config {}.max_kept_response
-    repeat = keyed.post("{episode}/accept", "")
+    repeat = accept(keyed, episode)
     expect repeat.status() == 200 and repeat.body == first.body
 
-    expect keyed.post("{submitted(dev)}/accept", "").text_at("error") == "key_reused"
+    expect accept(keyed, submitted(dev)).text_at("error") == "key_reused"
     expect dev.delete(episode).status() == 204
-    expect keyed.post("{episode}/accept", "").status() == 404
+    expect accept(keyed, episode).status() == 404
   })
 }
 
 test "a held episode can't be accepted" with scenarios {
   with_team((dev, _) => {
-    refused = dev.post("{submitted(dev, held_episode)}/accept", "")
+    refused = accept(dev, submitted(dev, held_episode))
     expect refused.status() == 409 and refused.text_at("error") == "held"
   })
 }
@@ -193,9 +191,8 @@ test "a held episode can't be accepted" with scenarios {
 test "whatever fails, an approval or an acceptance that was acknowledged is kept" with scenarios {
   with_team((dev, artist) => {
     episode = submitted(dev)
-    (approval, acceptance) = simulate(() => {
-      (artist.post("{episode}/approvals", `{"cuts":[1800]}`), dev.post("{episode}/accept", ""))
-    })
+    (approval, acceptance) =
+      simulate(() => { (approve(artist, episode, [1800]), accept(dev, episode)) })
 
     if approval.end is :status(200) { expect dev.get(episode).text_at("status") != "in_review" }
     if acceptance.end is :status(200) {
@@ -204,17 +201,14 @@ test "whatever fails, an approval or an acceptance that was acknowledged is kept
   })
 }
 
-// These rows are just above the sample's balloon, and take in its cut.
-const face = `{"spans":[{"top":1700,"bottom":1850}]}`
-
 test "the artist objects to a cut by protecting its rows" with scenarios {
   with_team((dev, artist) => {
     episode = submitted(dev)
-    expect dev.put("{episode}/protected", face).status() == 403
-    off_strip = artist.put("{episode}/protected", face.replace("1850", "2401"))
+    expect protect(dev, episode, [face]).status() == 403
+    off_strip = protect(artist, episode, [(1700, 2401)])
     expect off_strip.status() == 400 and off_strip.text_at("field") == "spans[0]"
 
-    review = artist.put("{episode}/protected", face)
+    review = protect(artist, episode, [face])
     expect review.json_at("cuts")
       == `[{"row":1700,"is_approved":false,"is_pinned":false,"old_slice":1,"old_y":200}]`
     expect dev.get(episode).json_at("protected") == `[{"top":1700,"bottom":1850}]`
@@ -224,27 +218,23 @@ test "the artist objects to a cut by protecting its rows" with scenarios {
 test "an approval that was taken back doesn't return with its cut" with scenarios {
   with_team((dev, artist) => {
     episode = submitted(dev)
-    expect artist.post("{episode}/approvals", `{"cuts":[1800]}`).status() == 200
-    expect artist.put("{episode}/protected", face).status() == 200
+    expect approve(artist, episode, [1800]).status() == 200
+    expect protect(artist, episode, [face]).status() == 200
 
-    review = artist.put("{episode}/protected", `{"spans":[{"top":10,"bottom":20}]}`)
+    review = protect(artist, episode, [(10, 20)])
     expect review.json_at("cuts")
       == `[{"row":1800,"is_approved":false,"is_pinned":false,"old_slice":1,"old_y":300}]`
-    expect dev.post("{episode}/accept", "").text_at("error") == "in_review"
+    expect accept(dev, episode).text_at("error") == "in_review"
   })
 }
 
 test "when the artist objects as the developer accepts, just one of them succeeds" with scenarios {
   with_team((dev, artist) => {
     episode = submitted(dev)
-    expect artist.post("{episode}/approvals", `{"cuts":[1800]}`).status() == 200
+    expect approve(artist, episode, [1800]).status() == 200
 
     statuses = simulate(only: [], () => tasks.map_index(2, i => {
-      reply = if i == 0 {
-        dev.post("{episode}/accept", "")
-      } else {
-        artist.put("{episode}/protected", face)
-      }
+      reply = if i == 0 { accept(dev, episode) } else { protect(artist, episode, [face]) }
 
       reply.status()
     }))
@@ -324,7 +314,7 @@ fn check_against_model(steps: [Step]) {
           if not model.is_accepted { model.pinned = [] }
         }
         :protect(rows) => {
-          reply = protect(artist, episode, rows.top, rows.bottom)
+          reply = protect(artist, episode, [(rows.top, rows.bottom)])
           expect reply.status() == if model.is_accepted { 409 } else { 200 }
           if not model.is_accepted {
             model.protected = rows
@@ -334,8 +324,7 @@ fn check_against_model(steps: [Step]) {
         }
         :accept => {
           if model.status() == "ready" { model.is_accepted = true }
-          expect dev.post("{episode}/accept", "").status()
-            == if model.is_accepted { 200 } else { 409 }
+          expect accept(dev, episode).status() == if model.is_accepted { 200 } else { 409 }
         }
         :accept_at(spot) => {
           reply = accept(dev, episode, [900, spot.row])
@@ -383,11 +372,11 @@ test "a late repeat of an approval doesn't undo taking it back" with scenarios {
   with_team((dev, artist) => {
     episode = submitted(dev)
     keyed = artist.with_header("idempotency-key", "k")
-    expect keyed.post("{episode}/approvals", `{"cuts":[1800]}`).status() == 200
-    expect artist.put("{episode}/protected", face).status() == 200
-    expect artist.put("{episode}/protected", `{"spans":[]}`).status() == 200
+    expect approve(keyed, episode, [1800]).status() == 200
+    expect protect(artist, episode, [face]).status() == 200
+    expect release(artist, episode).status() == 200
 
-    expect keyed.post("{episode}/approvals", `{"cuts":[1800]}`).status() == 200
+    expect approve(keyed, episode, [1800]).status() == 200
     expect dev.get(episode).text_at("status") == "in_review"
   })
 }
@@ -408,7 +397,7 @@ test "a review's idempotency key stores little, and its repeat shows the review 
     expect step.send().int_at("cuts.size") == 199
     expect stored_size() - size_before < 1_000
 
-    expect artist.post("{episode}/approvals", `{"cuts":[1000]}`).status() == 200
+    expect approve(artist, episode, [1000]).status() == 200
     expect step.send().body == artist.get("{episode}/review").body
     expect dev.delete(episode).status() == 204
     expect step.send().status() == 404
@@ -419,14 +408,14 @@ test "members list their own episodes, by batch, by status and in pages" with sc
   with_team((dev, artist) => {
     batch = submit(dev, [held_episode, sample_episode]).text_at("id")
     own_work = submitted(dev, sample_episode.replace("mina", "dev"))
-    expect dev.post("{own_work}/approvals", `{"cuts":[1800]}`).status() == 200
+    expect approve(dev, own_work, [1800]).status() == 200
 
     expect statuses_in(dev.get("/episodes")) == ["held", "in_review", "ready"]
     expect statuses_in(artist.get("/episodes")) == ["held", "in_review"]
     expect statuses_in(dev.get("/episodes?status=in_review")) == ["in_review"]
     expect statuses_in(dev.get("/episodes?batch={batch}")) == ["held", "in_review"]
     expect statuses_in(dev.get("/episodes?batch={batch}&status=held")) == ["held"]
-    expect statuses_in(sign_up("stranger").get("/episodes?batch={batch}")).is_empty()
+    expect statuses_in(new_member("stranger").get("/episodes?batch={batch}")).is_empty()
 
     next = dev.get("/episodes?limit=2").text_at("next")
     expect statuses_in(dev.get("/episodes?limit=2&from={next}")) == ["ready"]
@@ -449,7 +438,7 @@ test "whatever fails, a batch is saved whole or not at all, and a retry doesn't 
 test "only its developer can delete an episode" with scenarios {
   with_team((dev, artist) => {
     episode = submitted(dev)
-    expect sign_up("stranger").delete(episode).status() == 404
+    expect new_member("stranger").delete(episode).status() == 404
     expect artist.delete(episode).status() == 403
     expect dev.delete(episode).status() == 204
     expect dev.get(episode).status() == 404
@@ -459,13 +448,13 @@ test "only its developer can delete an episode" with scenarios {
 
 test "nobody else can tell that an episode exists" with scenarios {
   two_worlds.run(with_server, worlds => {
-    (dev, _, stranger) = (sign_up("dev"), sign_up("mina"), sign_up("stranger"))
+    (dev, _, stranger) = (new_member("dev"), new_member("mina"), new_member("stranger"))
     _ = submitted(stranger)
     batch = worlds.secretly(owner: dev, outsiders: [stranger, anonymous()], () => submit(dev, [
       sample_episode,
     ]))
     hidden = "/episodes/" + batch.text_at("episodes.0.id")
-    expect stranger.post("{hidden}/accept", "").status() == 404
+    expect accept(stranger, hidden).status() == 404
 
     id = batch.text_at("id")
     worlds.also_get(["/episodes?limit=1", "/episodes?status=in_review", "/episodes?batch={id}"])
@@ -474,15 +463,15 @@ test "nobody else can tell that an episode exists" with scenarios {
 
 // A customer is a developer and their artist.
 fn set_up_customer(name: Str) -> Customer {
-  (dev, spare, artist) = (sign_up(name), log_in(name), sign_up("{name}_artist"))
+  (dev, spare, artist) = (new_member(name), log_in(name), new_member("{name}_artist"))
   sent = sample_episode
     .replace("mina", "{name}_artist")
     .replace("1화", "{name}'s episode")
     .replace("c1", "{name}'s comment")
   episode = submitted(dev, sent)
-  expect artist.put("{episode}/protected", face).status() == 200
+  expect protect(artist, episode, [face]).status() == 200
   expect pin(artist, episode, [1700]).status() == 200
-  expect artist.post("{episode}/approvals", `{"cuts":[1700]}`).status() == 200
+  expect approve(artist, episode, [1700]).status() == 200
   expect accept(dev, episode, [900, 1700]).status() == 200
   _ = submitted(dev, sent, with_margin("20"))
   Customer { people: [dev, artist], leavers: [(spare, spare.new_request("POST", "/logout", ""))] }
@@ -506,36 +495,31 @@ fn with_join_code(scenario: fn()) {
   scenarios.run(main, settings: ["JOIN_CODE={platform_code}"], scenario)
 }
 
-fn try_to_join(name: Str, code: Str?) -> Reply {
-  client = if code is some(sent) { anonymous().with_header("Join-Code", sent) } else { anonymous() }
-  send_login(client, "/join", name)
-}
-
 test "joining needs exactly the platform's code, and a refusal doesn't say if the name is taken"
     with scenarios {
   wrong: Str? = each(none, "", "platform-code-202", "platform-code-20277", "PLATFORM-CODE-2027")
   with_join_code(() => {
-    refused = try_to_join("mina", wrong)
+    refused = join("mina", wrong)
     expect refused.status() == 403 and refused.text_at("error") == "bad_join_code"
-    expect send_login(anonymous(), "/login", "mina").status() == 401
+    expect anonymous().post("/login", credentials("mina")).status() == 401
 
-    mina = as_user("mina").with_login(try_to_join("mina", platform_code))
+    mina = new_member("mina", platform_code)
     expect mina.get("/episodes").status() == 200
 
-    again = try_to_join("mina", wrong)
+    again = join("mina", wrong)
     expect again.status() == 403 and again.body == refused.body
   })
 }
 
 test "a new join code shuts out the old one, and no member" with scenarios {
   with_join_code(() => {
-    mina = as_user("mina").with_login(try_to_join("mina", platform_code))
+    mina = new_member("mina", platform_code)
     start(["JOIN_CODE=another-code-for-2028"])
     expect mina.get("/episodes").status() == 200
     expect log_in("mina").get("/episodes").status() == 200
 
-    expect try_to_join("joon", platform_code).status() == 403
-    joon = as_user("joon").with_login(try_to_join("joon", "another-code-for-2028"))
+    expect join("joon", platform_code).status() == 403
+    joon = new_member("joon", "another-code-for-2028")
     expect joon.get("/episodes").status() == 200
   })
 }
@@ -543,13 +527,13 @@ test "a new join code shuts out the old one, and no member" with scenarios {
 test "without the code, nothing else about a request to join changes its refusal" with scenarios {
   with_join_code(() => {
     keyed = anonymous().with_header("idempotency-key", "k")
-    expect send_login(keyed.with_header("Join-Code", platform_code), "/join", "mina").status()
-      == 200
+    expect join("mina", platform_code, client: keyed).status() == 200
 
-    refused = try_to_join("joon", none)
+    refused = join("joon")
     for reply in [
-      send_login(keyed, "/join", "mina"),
-      send_login(log_in("mina"), "/join", "joon"),
+      join("mina", client: keyed),
+      join("joon", client: log_in("mina")),
+      anonymous().post("/join", "name=joon&password=joon+password", :form),
       anonymous().post("/join", "not JSON"),
       anonymous().post("/join", `{"name":"joon","password":"short"}`),
     ] {
@@ -558,16 +542,26 @@ test "without the code, nothing else about a request to join changes its refusal
   })
 }
 
+test "a member may join and log in with a form in place of JSON" with scenarios {
+  with_join_code(() => {
+    form = "name=mina&password=mina+password"
+    joined = anonymous().with_header("Join-Code", platform_code).post("/join", form, :form)
+    for reply in [joined, anonymous().post("/login", form, :form)] {
+      expect as_user("mina").with_login(reply).get("/episodes").status() == 200
+    }
+  })
+}
+
 test "with no join code, the header is ignored" with scenarios {
-  with_server(() => expect try_to_join("mina", "whatever").status() == 200)
+  with_server(() => expect join("mina", "whatever").status() == 200)
 }
 
 test "a join code may have 16 to 200 of any printable characters" with scenarios {
   printable = List.filled_by(94, i => "{Char(u8(33 + i))}").join("")
   code = each("x".repeat(16), "x".repeat(200), printable)
   scenarios.run(main, settings: ["JOIN_CODE={code}"], () => {
-    expect try_to_join("mina", code.first_bytes(code.size - 1)).status() == 403
-    expect try_to_join("mina", code).status() == 200
+    expect join("mina", code.first_bytes(code.size - 1)).status() == 403
+    expect join("mina", code).status() == 200
   })
 }
 
@@ -576,7 +570,7 @@ test "the join code is never in a reply, the log or the saved data" with scenari
     since = checkpoint()
     start(["JOIN_CODE={platform_code}"])
     for sent in [none, "{platform_code}7", platform_code, platform_code] {
-      expect not try_to_join("mina", sent).contains(platform_code)
+      expect not join("mina", sent).contains(platform_code)
     }
 
     send_sigterm()
@@ -592,11 +586,11 @@ test "a gutter is cut in place of a seam, unless the artist protects it" with sc
     shown = dev.get(episode)
     expect is_cut_in(shown, [(550, 650)]) and shown.text_at("status") == "ready"
 
-    review = artist.put("{episode}/protected", `{"spans":[{"top":500,"bottom":700}]}`)
+    review = protect(artist, episode, [(500, 700)])
     expect review.body == `{"status":"ready","cuts":[],"panels":[]}`
     expect dev.get(episode).json_at("cuts") == "[900]"
 
-    expect artist.put("{episode}/protected", `{"spans":[]}`).status() == 200
+    expect release(artist, episode).status() == 200
     expect is_cut_in(dev.get(episode), [(550, 650)])
   })
 }
@@ -635,8 +629,7 @@ test "the artist moves a cut by pinning it, which needs no approval" with scenar
     expect artist.get("{episode}/review").body == review.body
     expect dev.get(episode).body == shown.body
 
-    expect dev.post("{episode}/accept", "").json_at("comments")
-      == `[{"id":"c1","slice":2,"x":40,"y":450}]`
+    expect accept(dev, episode).json_at("comments") == `[{"id":"c1","slice":2,"x":40,"y":450}]`
     expect is_refusal(pin(artist, episode, [1500]), 409, "accepted")
   })
 }
@@ -668,12 +661,12 @@ test "refused pins change nothing, and a removed pin leaves no approval" with sc
     }
 
     expect is_refusal(pin(dev, episode, [1600]), 403, "wrong_role")
-    expect pin(sign_up("stranger"), episode, [1600]).status() == 404
+    expect pin(new_member("stranger"), episode, [1600]).status() == 404
     expect artist.put("{episode}/pinned", `{}`).status() == 400
     expect dev.get(episode).body == before
 
     expect pin(artist, episode, []).text_at("status") == "in_review"
-    expect is_refusal(dev.post("{episode}/accept", ""), 409, "in_review")
+    expect is_refusal(accept(dev, episode), 409, "in_review")
   })
 }
 
@@ -690,10 +683,10 @@ test "protecting rows removes a pin that would cross them, and it doesn't return
   with_team((dev, artist) => {
     episode = submitted(dev)
     expect pin(artist, episode, [1500]).status() == 200
-    expect protect(artist, episode, 1500, 1600).text_at("status") == "ready"
+    expect protect(artist, episode, [(1500, 1600)]).text_at("status") == "ready"
     expect dev.get(episode).json_at("cuts") == "[900,1500]"
 
-    expect protect(artist, episode, 1400, 1600).text_at("status") == "in_review"
+    expect protect(artist, episode, [(1400, 1600)]).text_at("status") == "in_review"
     expect dev.get(episode).json_at("pinned") == "[]"
     expect is_refusal(pin(artist, episode, [1500]), 409, "cannot_cut")
 
@@ -710,7 +703,7 @@ test "approved cuts stay when their pins go, and an objection moves only its own
     expect pin(artist, episode, []).text_at("status") == "ready"
     expect dev.get(episode).json_at("cuts") == "[800,1600]"
 
-    review = protect(artist, episode, 1550, 1650)
+    review = protect(artist, episode, [(1550, 1650)])
     expect review.json_at("cuts.0.is_approved") == "true"
     expect review.json_at("cuts.1.is_approved") == "false"
     shown = dev.get(episode)
@@ -746,7 +739,7 @@ test "a cut on a seam is better than another cut to approve" with scenarios {
 test "a held episode may be pinned, and its pins take effect when it's freed" with scenarios {
   with_team((dev, artist) => {
     episode = submitted(dev, episode_with(2400, []))
-    expect protect(artist, episode, 100, 1200).text_at("status") == "held"
+    expect protect(artist, episode, [(100, 1200)]).text_at("status") == "held"
     expect pin(artist, episode, [1700]).text_at("status") == "held"
     held = dev.get(episode)
     expect held.json_at("obstacles") == `[{"top":100,"bottom":1200}]`
@@ -776,7 +769,7 @@ test "when the artist removes a pin as the developer accepts, just one of them s
     expect pin(artist, episode, [1500]).status() == 200
 
     statuses = simulate(only: [], () => tasks.map_index(2, i => {
-      reply = if i == 0 { dev.post("{episode}/accept", "") } else { pin(artist, episode, []) }
+      reply = if i == 0 { accept(dev, episode) } else { pin(artist, episode, []) }
       reply.status()
     }))
 
@@ -879,13 +872,12 @@ test "a margin outlasts a restart, and protected rows have none" with scenarios 
     kill()
     start([])
 
-    expect protect(artist, episode, 1300, 1780).status() == 200
+    expect protect(artist, episode, [(1300, 1780)]).status() == 200
     shown = dev.get(episode)
     expect shown.json_at("cuts") == "[900,1780]" and shown.int_at("limits.balloon_margin") == 20
 
     expect approve(artist, episode, [1780]).status() == 200
-    expect dev.post("{episode}/accept", "").json_at("comments")
-      == `[{"id":"c1","slice":2,"x":40,"y":170}]`
+    expect accept(dev, episode).json_at("comments") == `[{"id":"c1","slice":2,"x":40,"y":170}]`
   })
 }
 
@@ -911,7 +903,7 @@ test "where one margin can't be kept, the others still are" with scenarios {
 test "protected rows can force a cut into a margin, until they're released" with scenarios {
   with_team((dev, artist) => {
     episode = submitted(dev, limits: with_margin("20"))
-    expect protect(artist, episode, 900, 1790).text_at("status") == "in_review"
+    expect protect(artist, episode, [(900, 1790)]).text_at("status") == "in_review"
     expect is_cut_in(dev.get(episode), [(900, 900), (1790, 1800)])
 
     expect release(artist, episode).status() == 200
@@ -919,19 +911,14 @@ test "protected rows can force a cut into a margin, until they're released" with
   })
 }
 
-fn join_as(name: Str) -> Reply {
-  anonymous()
-    .post("/join", json.object().put("name", name).put("password", "a long password").finish())
-}
-
 test "any member can be named as an artist, even if another's name looks like hers" with scenarios {
   with_server(() => {
-    dev = sign_up("dev")
+    dev = new_member("dev")
     names = [
       "mina", "mina@example.com", "mina@studio", "민아@스튜디오", "Mina @ Studio", "@mina",
       "ｍｉｎａ",
     ]
-    artists = names.map(name => as_user(name).with_login(join_as(name)))
+    artists = names.map(name => new_member(name))
     for i, name in names {
       batch = submit(dev, [drawn_by(name)])
       expect batch.status() == 201 and batch.text_at("episodes.0.artist") == name
@@ -942,7 +929,7 @@ test "any member can be named as an artist, even if another's name looks like he
 
 test "an email address is a name like any other" with scenarios {
   with_team((dev, mina) => {
-    artist = as_user("artist").with_login(join_as("mina@example.com"))
+    artist = new_member("mina@example.com")
     episode = submitted(dev, drawn_by("MINA@example.com"))
     expect artist.get("/episodes").text_at("episodes.0.artist") == "mina@example.com"
     expect approve(artist, episode, [1800]).text_at("status") == "ready"
@@ -975,7 +962,7 @@ test "a cut that can't stay out of the margins leaves each balloon as much room 
 test "protected rows or a pin can move a cut nearer to a balloon" with scenarios {
   with_team((dev, artist) => {
     protected = submitted(dev, close_balloons(), with_margin("20"))
-    expect protect(artist, protected, 710, 730).status() == 200
+    expect protect(artist, protected, [(710, 730)]).status() == 200
     expect dev.get(protected).json_at("cuts") == "[710]"
 
     pinned = submitted(dev, close_balloons(), with_margin("20"))
@@ -1007,7 +994,7 @@ test "protected spans that touch are one, but a cut is allowed where they touch 
     episode = submitted(dev)
     expect approve(artist, episode, [1800]).status() == 200
     expect pin(artist, episode, [1800]).status() == 200
-    expect protect_all(artist, episode, [(1800, 1900), (1700, 1800)]).status() == 200
+    expect protect(artist, episode, [(1800, 1900), (1700, 1800)]).status() == 200
 
     shown = dev.get(episode)
     expect is_cut_in(shown, [(900, 900), (1400, 1700)]) and shown.text_at("status") == "in_review"
@@ -1015,7 +1002,7 @@ test "protected spans that touch are one, but a cut is allowed where they touch 
     expect shown.json_at("pinned") == "[]"
     expect is_refusal(pin(artist, episode, [1800]), 409, "cannot_cut")
 
-    expect protect(artist, episode, 1300, 1800).text_at("status") == "in_review"
+    expect protect(artist, episode, [(1300, 1800)]).text_at("status") == "in_review"
     expect dev.get(episode).json_at("cuts") == "[900,1800]"
   })
 }
@@ -1023,13 +1010,13 @@ test "protected spans that touch are one, but a cut is allowed where they touch 
 test "joined spans can hold an episode, and an error names a span as it was sent" with scenarios {
   with_team((dev, artist) => {
     episode = submitted(dev)
-    expect protect_all(artist, episode, [(200, 900), (900, 1300), (1200, 1400)]).status() == 200
+    expect protect(artist, episode, [(200, 900), (900, 1300), (1200, 1400)]).status() == 200
     held = dev.get(episode)
     expect held.text_at("status") == "held"
     expect held.json_at("protected") == spans_json([(200, 1400)])
     expect held.json_at("obstacles") == spans_json([(200, 1400)])
 
-    refused = protect_all(artist, episode, [(0, 100), (100, 200), (200, 2401)])
+    refused = protect(artist, episode, [(0, 100), (100, 200), (200, 2401)])
     expect refused.status() == 400 and refused.text_at("field") == "spans[2]"
     expect dev.get(episode).body == held.body
   })
@@ -1065,7 +1052,7 @@ test "an acceptance that gives cuts is refused unless they're exactly the episod
 test "an acceptance's other refusals come before plan_changed" with scenarios {
   with_team((dev, artist) => {
     episode = submitted(dev)
-    expect accept(sign_up("stranger"), episode, [900]).status() == 404
+    expect accept(new_member("stranger"), episode, [900]).status() == 404
     expect is_refusal(accept(artist, episode, [900]), 403, "wrong_role")
     expect is_refusal(accept(dev, episode, [900]), 409, "in_review")
     expect is_refusal(accept(dev, submitted(dev, held_episode), [900]), 409, "held")

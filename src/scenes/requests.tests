@@ -1,24 +1,26 @@
 // The requests that the scenes make, and ways to read their replies.
-import json
 import server/scenarios { Reply, TestClient, anonymous, as_user }
 import /src/main { with_server }
-import ./bodies { sample_episode, spans_json, usual_limits }
+import ./bodies { credentials, cuts_json, sample_episode, spans_json, usual_limits }
 
 // Runs a scenario with a developer, and with the artist whom the sample episode names.
 pub fn with_team(scenario: fn(TestClient, TestClient)) {
-  with_server(() => scenario(sign_up("dev"), sign_up("mina")))
+  with_server(() => scenario(new_member("dev"), new_member("mina")))
 }
 
-pub fn send_login(client: TestClient, path: Str, name: Str) -> Reply {
-  client.post(path, "name={name}&password={name}+password", :form)
+// Asks to join, with the code in a header if there is one.
+pub fn join(name: Str, code: Str? = none, client: TestClient = anonymous()) -> Reply {
+  sender = if code is some(sent) { client.with_header("Join-Code", sent) } else { client }
+  sender.post("/join", credentials(name))
 }
 
-pub fn sign_up(name: Str) -> TestClient {
-  as_user(name).with_login(send_login(anonymous(), "/join", name))
+// Returns a client who has joined, and is signed in.
+pub fn new_member(name: Str, code: Str? = none) -> TestClient {
+  as_user(name).with_login(join(name, code))
 }
 
 pub fn log_in(name: Str) -> TestClient {
-  as_user(name).with_login(send_login(anonymous(), "/login", name))
+  as_user(name).with_login(anonymous().post("/login", credentials(name)))
 }
 
 pub fn submit(dev: TestClient, episodes: [Text], limits: Str = usual_limits) -> Reply {
@@ -35,27 +37,23 @@ pub fn submitted(
 }
 
 pub fn approve(artist: TestClient, episode: Str, cuts: [Int]) -> Reply {
-  artist.post("{episode}/approvals", json.object().put("cuts", cuts).finish())
+  artist.post("{episode}/approvals", cuts_json(cuts))
 }
 
-pub fn protect(artist: TestClient, episode: Str, top: Int, bottom: Int) -> Reply {
-  protect_all(artist, episode, [(top, bottom)])
-}
-
-pub fn protect_all(artist: TestClient, episode: Str, spans: [(Int, Int)]) -> Reply {
+pub fn protect(artist: TestClient, episode: Str, spans: [(Int, Int)]) -> Reply {
   artist.put("{episode}/protected", "\{\"spans\":{spans_json(spans)}}")
 }
 
-pub fn release(artist: TestClient, episode: Str) -> Reply {
-  artist.put("{episode}/protected", `{"spans":[]}`)
-}
+pub fn release(artist: TestClient, episode: Str) -> Reply { protect(artist, episode, []) }
 
 pub fn pin(artist: TestClient, episode: Str, cuts: [Int]) -> Reply {
-  artist.put("{episode}/pinned", json.object().put("cuts", cuts).finish())
+  artist.put("{episode}/pinned", cuts_json(cuts))
 }
 
-pub fn accept(dev: TestClient, episode: Str, cuts: [Int]) -> Reply {
-  dev.post("{episode}/accept", json.object().put("cuts", cuts).finish())
+// Without `cuts`, it sends no body.
+pub fn accept(dev: TestClient, episode: Str, cuts: List<Int>? = none) -> Reply {
+  body = if cuts is some(seen) { cuts_json(seen) } else { "" }
+  dev.post("{episode}/accept", body)
 }
 
 pub fn is_refusal(reply: Reply, status: Int, code: Str) -> Bool {
