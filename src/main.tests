@@ -18,100 +18,12 @@ import ./scenes/requests {
 
 pub fn with_server(scenario: fn()) { scenarios.run(main, scenario) }
 
-test "each episode of a batch is planned or held by itself" with scenarios {
-  with_team((dev, _) => {
-    batch = submit(dev, [held_episode, sample_episode])
-
-    held = dev.get("/episodes/" + batch.text_at("episodes.0.id"))
-    expect held.text_at("status") == "held" and not held.contains("cuts")
-    expect held.json_at("obstacles") == `[{"top":999,"bottom":2000}]`
-
-    planned = dev.get("/episodes/" + batch.text_at("episodes.1.id"))
-    expect planned.text_at("status") == "in_review" and planned.json_at("cuts") == "[900,1800]"
-  })
+pub fn with_join_code(code: Str, scenario: fn()) {
+  scenarios.run(main, settings: ["JOIN_CODE={code}"], scenario)
 }
 
-test "limits that are out of range or contradict each other are refused" with scenarios {
-  with_team((dev, _) => {
-    expect submit(dev, [sample_episode], `{"max_height":100,"min_height":100}`).status() == 201
-    expect submit(dev, [sample_episode], `{"max_height":100,"min_height":101}`).status() == 400
-    expect submit(dev, [sample_episode], `{"max_height":99,"min_height":1}`).status() == 400
-  })
-}
-
-test "an episode is shown to its artist, and hidden from other members" with scenarios {
-  with_team((dev, artist) => {
-    episode = submitted(dev)
-    expect artist.get(episode).status() == 200
-    expect new_member("stranger").get(episode).status() == 404
-    expect anonymous().get(episode).status() == 401
-  })
-}
-
-test "an episode is shown with its batch, its people, its height and its limits" with scenarios {
-  with_team((dev, artist) => {
-    batch = submit(dev, [sample_episode.replace("mina", "MINA")])
-    id = batch.text_at("episodes.0.id")
-    summary = `{"id":"`
-      + id
-      + `","batch":"`
-      + batch.text_at("id")
-      + `","title":"1화","developer":"dev","artist":"mina","status":"in_review"`
-    expect batch.json_at("episodes.0") == summary + `}`
-    expect artist.get("/episodes").json_at("episodes.0") == summary + `}`
-    expect artist.get("/episodes/{id}").body
-      == summary
-        + `,"height":2400,"limits":{"max_height":1000,"min_height":300,"balloon_margin":0}`
-        + `,"protected":[],"pinned":[],"cuts":[900,1800]}`
-  })
-}
-
-test "a batch is saved once for each idempotency key, even across a crash" with scenarios {
-  with_team((dev, _) => {
-    keyed = dev.with_header("idempotency-key", "k")
-    first = submit(keyed, [sample_episode])
-    expect first.status() == 201 and first.text_at("episodes.0.title") == "1화"
-
-    kill()
-    start([])
-    expect submit(keyed, [sample_episode]).body == first.body
-  })
-}
-
-test "a batch with an invalid episode is refused whole, with the field that's wrong"
-    with scenarios {
-  with_team((dev, _) => {
-    for (valid, invalid, field) in [
-      ("mina", "nobody", "artist"),
-      ("[1500,900]", "[]", "slice_heights"),
-      ("[1500,900]", "[1500,0,900]", "slice_heights[1]"),
-      ("[1500,900]", "[1500,999000]", "slice_heights"),
-      ("2400", "2401", "panels[1]"),
-      ("2000", "2401", "balloons[0]"),
-      ("2000", "1800", "balloons[0]"),
-      ("450", "900", "comments[0]"),
-      ("450", "-1", "comments[0].y"),
-      ("450", `450},{"id":"c1","slice":0,"x":0,"y":0`, "comments[1].id"),
-    ] {
-      reply = submit(dev, [sample_episode, sample_episode.replace(valid, invalid)])
-      expect reply.status() == 400 and reply.text_at("field") == "episodes[1].{field}"
-    }
-
-    expect dev.get("/episodes").int_at("episodes.size") == 0
-  })
-}
-
-test "an episode that leaves out its panels, balloons or comments is refused" with scenarios {
-  with_team((dev, _) => {
-    blank =
-      `{"title":"1화","artist":"mina","slice_heights":[9],"panels":[],"balloons":[],"comments":[]}`
-    expect submit(dev, [blank]).status() == 201
-    for list in ["panels", "balloons", "comments"] {
-      reply = submit(dev, [blank.replace(",\"{list}\":[]", "")])
-      expect reply.status() == 400 and reply.text_at("field") == "episodes[0].{list}"
-    }
-  })
-}
+// The scenario starts the server itself.
+pub fn with_stopped_server(scenario: fn()) { scenarios.run(main, autostart: false, scenario) }
 
 test "the artist inspects the cuts through panels, and nobody else can approve them"
     with scenarios {
@@ -404,48 +316,6 @@ test "a review's idempotency key stores little, and its repeat shows the review 
   })
 }
 
-test "members list their own episodes, by batch, by status and in pages" with scenarios {
-  with_team((dev, artist) => {
-    batch = submit(dev, [held_episode, sample_episode]).text_at("id")
-    own_work = submitted(dev, sample_episode.replace("mina", "dev"))
-    expect approve(dev, own_work, [1800]).status() == 200
-
-    expect statuses_in(dev.get("/episodes")) == ["held", "in_review", "ready"]
-    expect statuses_in(artist.get("/episodes")) == ["held", "in_review"]
-    expect statuses_in(dev.get("/episodes?status=in_review")) == ["in_review"]
-    expect statuses_in(dev.get("/episodes?batch={batch}")) == ["held", "in_review"]
-    expect statuses_in(dev.get("/episodes?batch={batch}&status=held")) == ["held"]
-    expect statuses_in(new_member("stranger").get("/episodes?batch={batch}")).is_empty()
-
-    next = dev.get("/episodes?limit=2").text_at("next")
-    expect statuses_in(dev.get("/episodes?limit=2&from={next}")) == ["ready"]
-  })
-}
-
-test "whatever fails, a batch is saved whole or not at all, and a retry doesn't repeat it"
-    with scenarios {
-  with_team((dev, _) => {
-    keyed = dev.with_header("idempotency-key", "k")
-    reply = simulate(() => submit(keyed, [held_episode, sample_episode]))
-    saved = dev.get("/episodes").int_at("episodes.size")
-    expect saved == 2 or (saved == 0 and reply.end is not :status(201))
-
-    expect submit(keyed, [held_episode, sample_episode]).status() == 201
-    expect dev.get("/episodes").int_at("episodes.size") == 2
-  })
-}
-
-test "only its developer can delete an episode" with scenarios {
-  with_team((dev, artist) => {
-    episode = submitted(dev)
-    expect new_member("stranger").delete(episode).status() == 404
-    expect artist.delete(episode).status() == 403
-    expect dev.delete(episode).status() == 204
-    expect dev.get(episode).status() == 404
-    expect statuses_in(artist.get("/episodes")).is_empty()
-  })
-}
-
 test "nobody else can tell that an episode exists" with scenarios {
   two_worlds.run(with_server, worlds => {
     (dev, _, stranger) = (new_member("dev"), new_member("mina"), new_member("stranger"))
@@ -487,97 +357,6 @@ test "each route keeps customers apart" with scenarios {
 // This fails if a generated request breaks a rule in state.stet, causes a panic or gets a 500.
 test "no sequence of requests breaks a rule" (seed: request_search.Seed) with scenarios {
   request_search.run(with_server, seed, set_up_customer)
-}
-
-const platform_code = "platform-code-2027"
-
-fn with_join_code(scenario: fn()) {
-  scenarios.run(main, settings: ["JOIN_CODE={platform_code}"], scenario)
-}
-
-test "joining needs exactly the platform's code, and a refusal doesn't say if the name is taken"
-    with scenarios {
-  wrong: Str? = each(none, "", "platform-code-202", "platform-code-20277", "PLATFORM-CODE-2027")
-  with_join_code(() => {
-    refused = join("mina", wrong)
-    expect refused.status() == 403 and refused.text_at("error") == "bad_join_code"
-    expect anonymous().post("/login", credentials("mina")).status() == 401
-
-    mina = new_member("mina", platform_code)
-    expect mina.get("/episodes").status() == 200
-
-    again = join("mina", wrong)
-    expect again.status() == 403 and again.body == refused.body
-  })
-}
-
-test "a new join code shuts out the old one, and no member" with scenarios {
-  with_join_code(() => {
-    mina = new_member("mina", platform_code)
-    start(["JOIN_CODE=another-code-for-2028"])
-    expect mina.get("/episodes").status() == 200
-    expect log_in("mina").get("/episodes").status() == 200
-
-    expect join("joon", platform_code).status() == 403
-    joon = new_member("joon", "another-code-for-2028")
-    expect joon.get("/episodes").status() == 200
-  })
-}
-
-test "without the code, nothing else about a request to join changes its refusal" with scenarios {
-  with_join_code(() => {
-    keyed = anonymous().with_header("idempotency-key", "k")
-    expect join("mina", platform_code, client: keyed).status() == 200
-
-    refused = join("joon")
-    for reply in [
-      join("mina", client: keyed),
-      join("joon", client: log_in("mina")),
-      anonymous().post("/join", "name=joon&password=joon+password", :form),
-      anonymous().post("/join", "not JSON"),
-      anonymous().post("/join", `{"name":"joon","password":"short"}`),
-    ] {
-      expect reply.status() == 403 and reply.body == refused.body
-    }
-  })
-}
-
-test "a member may join and log in with a form in place of JSON" with scenarios {
-  with_join_code(() => {
-    form = "name=mina&password=mina+password"
-    joined = anonymous().with_header("Join-Code", platform_code).post("/join", form, :form)
-    for reply in [joined, anonymous().post("/login", form, :form)] {
-      expect as_user("mina").with_login(reply).get("/episodes").status() == 200
-    }
-  })
-}
-
-test "with no join code, the header is ignored" with scenarios {
-  with_server(() => expect join("mina", "whatever").status() == 200)
-}
-
-test "a join code may have 16 to 200 of any printable characters" with scenarios {
-  printable = List.filled_by(94, i => "{Char(u8(33 + i))}").join("")
-  code = each("x".repeat(16), "x".repeat(200), printable)
-  scenarios.run(main, settings: ["JOIN_CODE={code}"], () => {
-    expect join("mina", code.first_bytes(code.size - 1)).status() == 403
-    expect join("mina", code).status() == 200
-  })
-}
-
-test "the join code is never in a reply, the log or the saved data" with scenarios {
-  scenarios.run(main, autostart: false, () => {
-    since = checkpoint()
-    start(["JOIN_CODE={platform_code}"])
-    for sent in [none, "{platform_code}7", platform_code, platform_code] {
-      expect not join("mina", sent).contains(platform_code)
-    }
-
-    send_sigterm()
-    expect since.was_logged("/join") and since.places_reached(platform_code).is_empty()
-    expect not since.output().contains(platform_code)
-    expect count_writes_containing("mina") > 0 and count_writes_containing(platform_code) == 0
-  })
 }
 
 test "a gutter is cut in place of a seam, unless the artist protects it" with scenarios {
@@ -908,35 +687,6 @@ test "protected rows can force a cut into a margin, until they're released" with
 
     expect release(artist, episode).status() == 200
     expect is_cut_in(dev.get(episode), [(900, 900), (1400, 1780)])
-  })
-}
-
-test "any member can be named as an artist, even if another's name looks like hers" with scenarios {
-  with_server(() => {
-    dev = new_member("dev")
-    names = [
-      "mina", "mina@example.com", "mina@studio", "민아@스튜디오", "Mina @ Studio", "@mina",
-      "ｍｉｎａ",
-    ]
-    artists = names.map(name => new_member(name))
-    for i, name in names {
-      batch = submit(dev, [drawn_by(name)])
-      expect batch.status() == 201 and batch.text_at("episodes.0.artist") == name
-      expect artists[i].get("/episodes").json_at("episodes") == batch.json_at("episodes")
-    }
-  })
-}
-
-test "an email address is a name like any other" with scenarios {
-  with_team((dev, mina) => {
-    artist = new_member("mina@example.com")
-    episode = submitted(dev, drawn_by("MINA@example.com"))
-    expect artist.get("/episodes").text_at("episodes.0.artist") == "mina@example.com"
-    expect approve(artist, episode, [1800]).text_at("status") == "ready"
-    expect mina.get(episode).status() == 404
-
-    refused = submit(dev, [drawn_by("nobody@example.com")])
-    expect refused.status() == 400 and refused.text_at("field") == "episodes[0].artist"
   })
 }
 
