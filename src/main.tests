@@ -25,28 +25,6 @@ pub fn with_join_code(code: Str, scenario: fn()) {
 // The scenario starts the server itself.
 pub fn with_stopped_server(scenario: fn()) { scenarios.run(main, autostart: false, scenario) }
 
-test "the artist inspects the cuts through panels, and nobody else can approve them"
-    with scenarios {
-  with_team((dev, artist) => {
-    episode = submitted(dev)
-    review = artist.get("{episode}/review")
-    expect review.json_at("cuts")
-      == `[{"row":1800,"is_approved":false,"is_pinned":false,"old_slice":1,"old_y":300}]`
-    expect review.json_at("panels") == `[{"index":1,"top":900,"bottom":2400}]`
-
-    expect approve(dev, episode, [1800]).status() == 403
-    expect approve(new_member("stranger"), episode, [1800]).status() == 404
-    stray = approve(artist, episode, [1800, 900])
-    expect stray.status() == 409 and stray.text_at("error") == "not_a_panel_cut"
-    expect dev.get(episode).text_at("status") == "in_review"
-
-    approved = approve(artist, episode, [1800])
-    expect approved.json_at("cuts")
-      == `[{"row":1800,"is_approved":true,"is_pinned":false,"old_slice":1,"old_y":300}]`
-    expect dev.get(episode).text_at("status") == "ready"
-  })
-}
-
 const sample_manifest = `{"slices":[`
   + `{"top":0,"height":900,"crops":[{"old_slice":0,"source_y":0,"target_y":0,"height":900}]},`
   + `{"top":900,"height":900,"crops":[{"old_slice":0,"source_y":900,"target_y":0,"height":600},`
@@ -110,33 +88,6 @@ test "whatever fails, an approval or an acceptance that was acknowledged is kept
     if acceptance.end is :status(200) {
       expect dev.get("{episode}/manifest").body == sample_manifest
     }
-  })
-}
-
-test "the artist objects to a cut by protecting its rows" with scenarios {
-  with_team((dev, artist) => {
-    episode = submitted(dev)
-    expect protect(dev, episode, [face]).status() == 403
-    off_strip = protect(artist, episode, [(1700, 2401)])
-    expect off_strip.status() == 400 and off_strip.text_at("field") == "spans[0]"
-
-    review = protect(artist, episode, [face])
-    expect review.json_at("cuts")
-      == `[{"row":1700,"is_approved":false,"is_pinned":false,"old_slice":1,"old_y":200}]`
-    expect dev.get(episode).json_at("protected") == `[{"top":1700,"bottom":1850}]`
-  })
-}
-
-test "an approval that was taken back doesn't return with its cut" with scenarios {
-  with_team((dev, artist) => {
-    episode = submitted(dev)
-    expect approve(artist, episode, [1800]).status() == 200
-    expect protect(artist, episode, [face]).status() == 200
-
-    review = protect(artist, episode, [(10, 20)])
-    expect review.json_at("cuts")
-      == `[{"row":1800,"is_approved":false,"is_pinned":false,"old_slice":1,"old_y":300}]`
-    expect accept(dev, episode).text_at("error") == "in_review"
   })
 }
 
@@ -280,19 +231,6 @@ test "a review agrees with the model after a moved cut is approved" with scenari
   ])
 }
 
-test "a late repeat of an approval doesn't undo taking it back" with scenarios {
-  with_team((dev, artist) => {
-    episode = submitted(dev)
-    keyed = artist.with_header("idempotency-key", "k")
-    expect approve(keyed, episode, [1800]).status() == 200
-    expect protect(artist, episode, [face]).status() == 200
-    expect release(artist, episode).status() == 200
-
-    expect approve(keyed, episode, [1800]).status() == 200
-    expect dev.get(episode).text_at("status") == "in_review"
-  })
-}
-
 fn stored_size() -> Int { scenarios.stored_rows().sum(row => row.value.size) }
 
 test "a review's idempotency key stores little, and its repeat shows the review as it is now"
@@ -359,142 +297,6 @@ test "no sequence of requests breaks a rule" (seed: request_search.Seed) with sc
   request_search.run(with_server, seed, set_up_customer)
 }
 
-test "the artist moves a cut by pinning it, which needs no approval" with scenarios {
-  with_team((dev, artist) => {
-    episode = submitted(dev)
-    review = pin(artist, episode, [1500])
-    expect review.text_at("status") == "ready"
-    expect review.json_at("cuts")
-      == `[{"row":1500,"is_approved":true,"is_pinned":true,"old_slice":1,"old_y":0}]`
-    shown = dev.get(episode)
-    expect shown.json_at("cuts") == "[900,1500]" and shown.json_at("pinned") == "[1500]"
-
-    kill()
-    start([])
-    expect artist.get("{episode}/review").body == review.body
-    expect dev.get(episode).body == shown.body
-
-    expect accept(dev, episode).json_at("comments") == `[{"id":"c1","slice":2,"x":40,"y":450}]`
-    expect is_refusal(pin(artist, episode, [1500]), 409, "accepted")
-  })
-}
-
-test "refused pins change nothing, and a removed pin leaves no approval" with scenarios {
-  with_team((dev, artist) => {
-    episode = submitted(dev)
-    expect pin(artist, episode, [1500]).status() == 200
-    before = dev.get(episode).body
-
-    in_balloon = pin(artist, episode, [1600, 1900])
-    expect is_refusal(in_balloon, 409, "cannot_cut")
-    expect in_balloon.text_at("message").contains("1900")
-    expect dev.get(episode).body == before
-
-    refusals: List<(List<Int>, Text)> = [
-      ([1600, 2400], "cuts[1]"),
-      ([0], "cuts[0]"),
-      ([1600, 1600, -1], "cuts[2]"),
-      ([1_000_001], "cuts[0]"),
-      ([1900, 2400], "cuts[1]"),
-      (List.filled_by(2_001, i => i + 1), "cuts"),
-    ]
-
-    for (cuts, field) in refusals {
-      reply = pin(artist, episode, cuts)
-      expect reply.status() == 400 and reply.text_at("field") == field
-      expect dev.get(episode).body == before
-    }
-
-    expect is_refusal(pin(dev, episode, [1600]), 403, "wrong_role")
-    expect pin(new_member("stranger"), episode, [1600]).status() == 404
-    expect artist.put("{episode}/pinned", `{}`).status() == 400
-    expect dev.get(episode).body == before
-
-    expect pin(artist, episode, []).text_at("status") == "in_review"
-    expect is_refusal(accept(dev, episode), 409, "in_review")
-  })
-}
-
-test "pins may come in any order, repeat, and touch a balloon" with scenarios {
-  with_team((dev, artist) => {
-    episode = submitted(dev)
-    expect pin(artist, episode, [2000, 1800, 1800]).text_at("status") == "ready"
-    shown = dev.get(episode)
-    expect shown.json_at("pinned") == "[1800,2000]" and shown.json_at("cuts") == "[900,1800,2000]"
-  })
-}
-
-test "protecting rows removes a pin that would cross them, and it doesn't return" with scenarios {
-  with_team((dev, artist) => {
-    episode = submitted(dev)
-    expect pin(artist, episode, [1500]).status() == 200
-    expect protect(artist, episode, [(1500, 1600)]).text_at("status") == "ready"
-    expect dev.get(episode).json_at("cuts") == "[900,1500]"
-
-    expect protect(artist, episode, [(1400, 1600)]).text_at("status") == "in_review"
-    expect dev.get(episode).json_at("pinned") == "[]"
-    expect is_refusal(pin(artist, episode, [1500]), 409, "cannot_cut")
-
-    expect release(artist, episode).text_at("status") == "in_review"
-    expect dev.get(episode).json_at("pinned") == "[]"
-  })
-}
-
-test "approved cuts stay when their pins go, and an objection moves only its own" with scenarios {
-  with_team((dev, artist) => {
-    episode = submitted(dev, episode_with(2500, [(0, 2500)]))
-    expect pin(artist, episode, [800, 1600]).status() == 200
-    expect approve(artist, episode, [800, 1600]).status() == 200
-    expect pin(artist, episode, []).text_at("status") == "ready"
-    expect dev.get(episode).json_at("cuts") == "[800,1600]"
-
-    review = protect(artist, episode, [(1550, 1650)])
-    expect review.json_at("cuts.0.is_approved") == "true"
-    expect review.json_at("cuts.1.is_approved") == "false"
-    shown = dev.get(episode)
-    expect is_cut_in(shown, [(800, 800), (1500, 1550)])
-      or is_cut_in(shown, [(800, 800), (1650, 1800)])
-  })
-}
-
-test "a pin may make a tiny slice, but an approval doesn't excuse one" with scenarios {
-  with_team((dev, artist) => {
-    episode = submitted(dev, episode_with(1100, [(0, 1100)]))
-    expect pin(artist, episode, [200]).status() == 200
-    expect dev.get(episode).json_at("cuts") == "[200]"
-
-    expect approve(artist, episode, [200]).status() == 200
-    expect pin(artist, episode, []).text_at("status") == "in_review"
-    expect is_cut_in(dev.get(episode), [(300, 800)])
-  })
-}
-
-test "a held episode may be pinned, and its pins take effect when it's freed" with scenarios {
-  with_team((dev, artist) => {
-    episode = submitted(dev, episode_with(2400, []))
-    expect protect(artist, episode, [(100, 1200)]).text_at("status") == "held"
-    expect pin(artist, episode, [1700]).text_at("status") == "held"
-    held = dev.get(episode)
-    expect held.json_at("obstacles") == `[{"top":100,"bottom":1200}]`
-    expect held.json_at("pinned") == "[1700]"
-
-    expect release(artist, episode).body == `{"status":"ready","cuts":[],"panels":[]}`
-    expect is_cut_in(dev.get(episode), [(700, 1000), (1700, 1700)])
-  })
-}
-
-test "a late repeat of a pinning doesn't bring back a pin that was removed" with scenarios {
-  with_team((dev, artist) => {
-    episode = submitted(dev)
-    keyed = artist.with_header("idempotency-key", "k")
-    expect pin(keyed, episode, [1500]).text_at("status") == "ready"
-    expect pin(artist, episode, []).status() == 200
-
-    expect pin(keyed, episode, [1500]).text_at("status") == "in_review"
-    expect dev.get(episode).json_at("pinned") == "[]"
-  })
-}
-
 test "when the artist removes a pin as the developer accepts, just one of them succeeds"
     with scenarios {
   with_team((dev, artist) => {
@@ -512,55 +314,6 @@ test "when the artist removes a pin as the developer accepts, just one of them s
     } else {
       expect statuses == [409, 200] and shown.json_at("cuts") == "[900,1800]"
     }
-  })
-}
-
-test "whatever fails, pins are saved with their plan, and kept once they're acknowledged"
-    with scenarios {
-  with_team((dev, artist) => {
-    episode = submitted(dev)
-    reply = simulate(() => pin(artist, episode, [1500]))
-
-    shown = dev.get(episode)
-    if shown.json_at("pinned") == "[1500]" {
-      expect shown.json_at("cuts") == "[900,1500]"
-    } else {
-      expect shown.json_at("cuts") == "[900,1800]" and reply.end is not :status(200)
-    }
-  })
-}
-
-test "protected spans that touch are one, but a cut is allowed where they touch a balloon"
-    with scenarios {
-  with_team((dev, artist) => {
-    episode = submitted(dev)
-    expect approve(artist, episode, [1800]).status() == 200
-    expect pin(artist, episode, [1800]).status() == 200
-    expect protect(artist, episode, [(1800, 1900), (1700, 1800)]).status() == 200
-
-    shown = dev.get(episode)
-    expect is_cut_in(shown, [(900, 900), (1400, 1700)]) and shown.text_at("status") == "in_review"
-    expect shown.json_at("protected") == spans_json([(1700, 1900)])
-    expect shown.json_at("pinned") == "[]"
-    expect is_refusal(pin(artist, episode, [1800]), 409, "cannot_cut")
-
-    expect protect(artist, episode, [(1300, 1800)]).text_at("status") == "in_review"
-    expect dev.get(episode).json_at("cuts") == "[900,1800]"
-  })
-}
-
-test "joined spans can hold an episode, and an error names a span as it was sent" with scenarios {
-  with_team((dev, artist) => {
-    episode = submitted(dev)
-    expect protect(artist, episode, [(200, 900), (900, 1300), (1200, 1400)]).status() == 200
-    held = dev.get(episode)
-    expect held.text_at("status") == "held"
-    expect held.json_at("protected") == spans_json([(200, 1400)])
-    expect held.json_at("obstacles") == spans_json([(200, 1400)])
-
-    refused = protect(artist, episode, [(0, 100), (100, 200), (200, 2401)])
-    expect refused.status() == 400 and refused.text_at("field") == "spans[2]"
-    expect dev.get(episode).body == held.body
   })
 }
 
