@@ -1,7 +1,7 @@
 // The developer makes a plan final, and gets its manifest.
 import tasks
 import server/http
-import server/scenarios
+import server/scenarios { Reply, TestClient }
 import ./bodies { episode_with, face, held_episode, sample_episode }
 import ./requests { accept, approve, is_refusal, new_member, pin, protect, submitted, with_team }
 
@@ -144,23 +144,40 @@ test "whatever fails, an approval or an acceptance that was acknowledged is kept
   })
 }
 
+// Sends both requests at once, in any order. Just one may succeed, and the cuts have to be its own.
+fn check_race(
+  dev: TestClient,
+  episode: Str,
+  acceptance: concurrent fn() -> Reply,
+  change: concurrent fn() -> Reply,
+  cuts_if_accepted: Str,
+  cuts_if_changed: Str,
+) {
+  statuses = simulate(only: [], () => tasks.map_index(2, i => {
+    reply = if i == 0 { acceptance() } else { change() }
+    reply.status()
+  }))
+
+  shown = dev.get(episode)
+  if shown.text_at("status") == "accepted" {
+    expect statuses == [200, 409] and shown.json_at("cuts") == cuts_if_accepted
+  } else {
+    expect statuses == [409, 200] and shown.json_at("cuts") == cuts_if_changed
+  }
+}
+
 test "when the artist objects as the developer accepts, just one of them succeeds" with scenarios {
   with_team((dev, artist) => {
     episode = submitted(dev)
     expect approve(artist, episode, [1800]).status() == 200
-
-    statuses = simulate(only: [], () => tasks.map_index(2, i => {
-      reply = if i == 0 { accept(dev, episode) } else { protect(artist, episode, [face]) }
-
-      reply.status()
-    }))
-
-    shown = dev.get(episode)
-    if shown.text_at("status") == "accepted" {
-      expect statuses == [200, 409] and shown.json_at("cuts") == "[900,1800]"
-    } else {
-      expect statuses == [409, 200] and shown.json_at("cuts") == "[900,1700]"
-    }
+    check_race(
+      dev,
+      episode,
+      acceptance: () => accept(dev, episode),
+      change: () => protect(artist, episode, [face]),
+      cuts_if_accepted: "[900,1800]",
+      cuts_if_changed: "[900,1700]",
+    )
   })
 }
 
@@ -169,18 +186,14 @@ test "when the artist removes a pin as the developer accepts, just one of them s
   with_team((dev, artist) => {
     episode = submitted(dev)
     expect pin(artist, episode, [1500]).status() == 200
-
-    statuses = simulate(only: [], () => tasks.map_index(2, i => {
-      reply = if i == 0 { accept(dev, episode) } else { pin(artist, episode, []) }
-      reply.status()
-    }))
-
-    shown = dev.get(episode)
-    if shown.text_at("status") == "accepted" {
-      expect statuses == [200, 409] and shown.json_at("cuts") == "[900,1500]"
-    } else {
-      expect statuses == [409, 200] and shown.json_at("cuts") == "[900,1800]"
-    }
+    check_race(
+      dev,
+      episode,
+      acceptance: () => accept(dev, episode),
+      change: () => pin(artist, episode, []),
+      cuts_if_accepted: "[900,1500]",
+      cuts_if_changed: "[900,1800]",
+    )
   })
 }
 
@@ -189,17 +202,13 @@ test "when the artist moves a pin as the developer accepts its cut, just one of 
   with_team((dev, artist) => {
     episode = submitted(dev)
     expect pin(artist, episode, [1500]).status() == 200
-
-    statuses = simulate(only: [], () => tasks.map_index(2, i => {
-      reply = if i == 0 { accept(dev, episode, [900, 1500]) } else { pin(artist, episode, [1600]) }
-      reply.status()
-    }))
-
-    shown = dev.get(episode)
-    if shown.text_at("status") == "accepted" {
-      expect statuses == [200, 409] and shown.json_at("cuts") == "[900,1500]"
-    } else {
-      expect statuses == [409, 200] and shown.json_at("cuts") == "[900,1600]"
-    }
+    check_race(
+      dev,
+      episode,
+      acceptance: () => accept(dev, episode, [900, 1500]),
+      change: () => pin(artist, episode, [1600]),
+      cuts_if_accepted: "[900,1500]",
+      cuts_if_changed: "[900,1600]",
+    )
   })
 }
