@@ -35,6 +35,20 @@ test "a held episode can't be accepted" with scenarios {
   })
 }
 
+test "an accepted episode refuses every step as accepted, whatever else is wrong with it"
+    with scenarios {
+  with_team((dev, artist) => {
+    episode = submitted(dev)
+    expect pin(artist, episode, [1500]).status() == 200
+    expect accept(dev, episode).status() == 200
+
+    expect is_refusal(pin(artist, episode, [1900]), 409, "accepted")
+    expect is_refusal(pin(artist, episode, [2400]), 409, "accepted")
+    expect is_refusal(protect(artist, episode, [(0, 2401)]), 409, "accepted")
+    expect is_refusal(approve(artist, episode, [900]), 409, "accepted")
+  })
+}
+
 test "an acceptance that gives cuts is refused unless they're exactly the episode's"
     with scenarios {
   with_team((dev, artist) => {

@@ -13,6 +13,10 @@ pub const face: (Int, Int) = (1700, 1850)
 // Its balloon is taller than a new slice.
 pub const held_episode: Text = sample_episode.replace("1800", "999")
 
+pub fn copies_of_sample(count: Size) -> List<Text> {
+  List.filled_by(count, _ => copy sample_episode)
+}
+
 pub fn drawn_by(artist: Str) -> Text { sample_episode.replace(`"mina"`, json.quote(artist)) }
 
 // An episode with one old slice, and these panels and balloons.

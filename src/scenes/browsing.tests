@@ -1,6 +1,6 @@
 // Showing, listing and deleting episodes.
 import server/scenarios { anonymous }
-import ./bodies { held_episode, sample_episode }
+import ./bodies { copies_of_sample, held_episode, sample_episode }
 import ./requests { approve, new_member, statuses_in, submit, submitted, with_team }
 
 test "an episode is shown with its batch, its people, its height and its limits" with scenarios {
@@ -45,6 +45,24 @@ test "members list their own episodes, by batch, by status and in pages" with sc
 
     next = dev.get("/episodes?limit=2").text_at("next")
     expect statuses_in(dev.get("/episodes?limit=2&from={next}")) == ["ready"]
+  })
+}
+
+test "a page has 100 episodes, or up to 200 if that's asked for" with scenarios {
+  with_team((dev, _) => {
+    expect submit(dev, copies_of_sample(100)).status() == 201
+    last = submit(dev, [sample_episode])
+
+    first_page = dev.get("/episodes")
+    expect first_page.int_at("episodes.size") == 100
+    second_page = dev.get("/episodes?from=" + first_page.text_at("next"))
+    expect second_page.json_at("episodes") == last.json_at("episodes")
+    expect second_page.json_at("next") == "null"
+
+    expect dev.get("/episodes?limit=200").int_at("episodes.size") == 101
+    for query in ["limit=0", "limit=201", "status=done"] {
+      expect dev.get("/episodes?{query}").status() == 400
+    }
   })
 }
 

@@ -2,14 +2,15 @@
 import server/scenarios { kill, start }
 import ./bodies { episode_with, held_episode, sample_episode, with_margin }
 import ./requests {
-  accept, approve, is_cut_in, is_refusal, pin, protect, release, submit, submitted, with_team,
+  accept, approve, is_cut_in, is_invalid, is_refusal, pin, protect, release, submit, submitted,
+  with_team,
 }
 
 test "a margin that isn't a whole number from 0 to 200 is refused" with scenarios {
   with_team((dev, _) => {
     for margin in ["-1", "201", "1.5", "1e30", "99999999999999999999", "null", `"20"`] {
       reply = submit(dev, [sample_episode], with_margin(margin))
-      expect reply.status() == 400 and reply.text_at("field") == "limits.balloon_margin"
+      expect is_invalid(reply, "limits.balloon_margin")
     }
 
     expect dev.get("/episodes").int_at("episodes.size") == 0
@@ -101,6 +102,17 @@ test "two cuts share the room around a balloon" with scenarios {
     for margin in ["5", "6", "10", "20", "200"] {
       expect dev.get(submitted(dev, sent, with_margin(margin))).json_at("cuts") == "[495,1495]"
     }
+  })
+}
+
+test "a pin on one edge of a balloon leaves the other cut all of the room" with scenarios {
+  with_team((dev, artist) => {
+    episode = submitted(dev, episode_with(2000, [], balloons: [(500, 1490)]), with_margin("20"))
+    expect pin(artist, episode, [500]).status() == 200
+    expect dev.get(episode).json_at("cuts") == "[500,1500]"
+
+    expect pin(artist, episode, []).status() == 200
+    expect dev.get(episode).json_at("cuts") == "[495,1495]"
   })
 }
 

@@ -92,3 +92,13 @@ test "a member may join and log in with a form in place of JSON" with scenarios 
     }
   })
 }
+
+test "logging out ends one session, and leaves the member's others" with scenarios {
+  with_server(() => {
+    expect join("mina").status() == 200
+    (first, second) = (log_in("mina"), log_in("mina"))
+    expect first.post("/logout", "").status() == 204
+    expect first.get("/episodes").status() == 401
+    expect second.get("/episodes").status() == 200
+  })
+}

@@ -2,7 +2,8 @@
 import server/scenarios { kill, start }
 import ./bodies { episode_with }
 import ./requests {
-  accept, approve, is_cut_in, is_refusal, new_member, pin, protect, release, submitted, with_team,
+  accept, approve, is_cut_in, is_invalid, is_refusal, new_member, pin, protect, release, submitted,
+  with_team,
 }
 
 test "the artist moves a cut by pinning it, which needs no approval" with scenarios {
@@ -34,6 +35,18 @@ test "pins may come in any order, repeat, and touch a balloon" with scenarios {
   })
 }
 
+test "a repeated row makes one pin, but counts toward the 2,000 in a list" with scenarios {
+  with_team((dev, artist) => {
+    episode = submitted(dev)
+    expect pin(artist, episode, List.filled(2_000, 1500)).status() == 200
+    shown = dev.get(episode)
+    expect shown.json_at("pinned") == "[1500]"
+
+    expect is_invalid(pin(artist, episode, List.filled(2_001, 1600)), "cuts")
+    expect dev.get(episode).body == shown.body
+  })
+}
+
 test "refused pins change nothing, and a removed pin leaves no approval" with scenarios {
   with_team((dev, artist) => {
     episode = submitted(dev)
@@ -56,7 +69,7 @@ test "refused pins change nothing, and a removed pin leaves no approval" with sc
 
     for (cuts, field) in refusals {
       reply = pin(artist, episode, cuts)
-      expect reply.status() == 400 and reply.text_at("field") == field
+      expect is_invalid(reply, field)
       expect dev.get(episode).body == before
     }
 

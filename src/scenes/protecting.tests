@@ -1,14 +1,14 @@
 // The artist sets the rows that mustn't be cut.
 import server/scenarios
 import ./bodies { face, spans_json }
-import ./requests { approve, is_cut_in, is_refusal, pin, protect, submitted, with_team }
+import ./requests { approve, is_cut_in, is_invalid, is_refusal, pin, protect, submitted, with_team }
 
 test "the artist objects to a cut by protecting its rows" with scenarios {
   with_team((dev, artist) => {
     episode = submitted(dev)
     expect protect(dev, episode, [face]).status() == 403
     off_strip = protect(artist, episode, [(1700, 2401)])
-    expect off_strip.status() == 400 and off_strip.text_at("field") == "spans[0]"
+    expect is_invalid(off_strip, "spans[0]")
 
     review = protect(artist, episode, [face])
     expect review.json_at("cuts")
@@ -46,7 +46,19 @@ test "joined spans can hold an episode, and an error names a span as it was sent
     expect held.json_at("obstacles") == spans_json([(200, 1400)])
 
     refused = protect(artist, episode, [(0, 100), (100, 200), (200, 2401)])
-    expect refused.status() == 400 and refused.text_at("field") == "spans[2]"
+    expect is_invalid(refused, "spans[2]")
     expect dev.get(episode).body == held.body
+  })
+}
+
+test "a repeated span is kept once, but counts toward the 2,000 in a list" with scenarios {
+  with_team((dev, artist) => {
+    episode = submitted(dev)
+    expect protect(artist, episode, List.filled(2_000, (10, 20))).status() == 200
+    shown = dev.get(episode)
+    expect shown.json_at("protected") == spans_json([(10, 20)])
+
+    expect is_invalid(protect(artist, episode, List.filled(2_001, (30, 40))), "spans")
+    expect dev.get(episode).body == shown.body
   })
 }

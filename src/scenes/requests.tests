@@ -60,6 +60,10 @@ pub fn is_refusal(reply: Reply, status: Int, code: Str) -> Bool {
   reply.status() == status and reply.text_at("error") == code
 }
 
+pub fn is_invalid(reply: Reply, field: Str) -> Bool {
+  reply.status() == 400 and reply.text_at("field") == field
+}
+
 pub fn is_cut_in(shown: Reply, gutters: [(Int, Int)]) -> Bool {
   cuts = List.filled_by(shown.int_at("cuts.size"), i => shown.int_at("cuts.{i}"))
   cuts.size == gutters.size and every i, cut in cuts { gutters[i].0 <= cut <= gutters[i].1 }

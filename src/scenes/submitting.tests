@@ -1,8 +1,8 @@
 // Submitting a batch: what is saved, and what is refused.
 import server/scenarios { kill, start }
 import /src/main { with_server }
-import ./bodies { drawn_by, held_episode, sample_episode }
-import ./requests { approve, new_member, submit, submitted, with_team }
+import ./bodies { copies_of_sample, drawn_by, held_episode, sample_episode }
+import ./requests { approve, is_invalid, new_member, submit, submitted, with_team }
 
 test "each episode of a batch is planned or held by itself" with scenarios {
   with_team((dev, _) => {
@@ -42,7 +42,7 @@ test "an email address is a name like any other" with scenarios {
     expect mina.get(episode).status() == 404
 
     refused = submit(dev, [drawn_by("nobody@example.com")])
-    expect refused.status() == 400 and refused.text_at("field") == "episodes[0].artist"
+    expect is_invalid(refused, "episodes[0].artist")
   })
 }
 
@@ -51,6 +51,32 @@ test "limits that are out of range or contradict each other are refused" with sc
     expect submit(dev, [sample_episode], `{"max_height":100,"min_height":100}`).status() == 201
     expect submit(dev, [sample_episode], `{"max_height":100,"min_height":101}`).status() == 400
     expect submit(dev, [sample_episode], `{"max_height":99,"min_height":1}`).status() == 400
+  })
+}
+
+test "a batch has 1 to 100 episodes" with scenarios {
+  with_team((dev, _) => {
+    for count in [0, 101] {
+      expect is_invalid(submit(dev, copies_of_sample(count)), "episodes")
+    }
+  })
+}
+
+test "a title has 1 to 200 characters" with scenarios {
+  with_team((dev, _) => {
+    for title in ["", "화".repeat(201)] {
+      expect is_invalid(submit(dev, [sample_episode.replace("1화", title)]), "episodes[0].title")
+    }
+  })
+}
+
+test "a comment's id has 1 to 64 bytes" with scenarios {
+  with_team((dev, _) => {
+    expect submit(dev, [sample_episode.replace("c1", "화".repeat(21))]).status() == 201
+    for id in ["", "화".repeat(22)] {
+      reply = submit(dev, [sample_episode.replace("c1", id)])
+      expect is_invalid(reply, "episodes[0].comments[0].id")
+    }
   })
 }
 
@@ -70,7 +96,7 @@ test "a batch with an invalid episode is refused whole, with the field that's wr
       ("450", `450},{"id":"c1","slice":0,"x":0,"y":0`, "comments[1].id"),
     ] {
       reply = submit(dev, [sample_episode, sample_episode.replace(valid, invalid)])
-      expect reply.status() == 400 and reply.text_at("field") == "episodes[1].{field}"
+      expect is_invalid(reply, "episodes[1].{field}")
     }
 
     expect dev.get("/episodes").int_at("episodes.size") == 0
@@ -84,7 +110,7 @@ test "an episode that leaves out its panels, balloons or comments is refused" wi
     expect submit(dev, [blank]).status() == 201
     for list in ["panels", "balloons", "comments"] {
       reply = submit(dev, [blank.replace(",\"{list}\":[]", "")])
-      expect reply.status() == 400 and reply.text_at("field") == "episodes[0].{list}"
+      expect is_invalid(reply, "episodes[0].{list}")
     }
   })
 }
