@@ -3,7 +3,8 @@
 import time
 import urllib.error
 
-from largest import LIMITS, call, episode, join, start
+from harness import call, join, serving, stop, submitted
+from samples import LIMITS, episode
 
 
 def check_flood(method, route, body, others_go_on):
@@ -12,8 +13,7 @@ def check_flood(method, route, body, others_go_on):
     member = join(name)
     comments = [{"id": f"{i:064}", "slice": 0, "x": 0, "y": 0} for i in range(50_000)]
     sent = {**episode(0), "artist": name, "panels": [], "comments": comments}
-    batch = call(member, "POST", "/batches", {"limits": LIMITS, "episodes": [sent]})
-    path = f"/episodes/{batch['episodes'][0]['id']}/{route}"
+    path = f"{submitted(member, sent, LIMITS)}/{route}"
 
     began, saved = time.monotonic(), 0
     for _ in range(100):
@@ -30,12 +30,10 @@ def check_flood(method, route, body, others_go_on):
 
 
 def main():
-    server = start()
-    try:
+    with serving() as server:
         dev = join("dev")
         sent = {**episode(50_000), "artist": "dev", "panels": []}
-        batch = call(dev, "POST", "/batches", {"limits": LIMITS, "episodes": [sent]})
-        path = "/episodes/" + batch["episodes"][0]["id"]
+        path = submitted(dev, sent, LIMITS)
 
         for step in [
             ("POST", "approvals", {"cuts": []}),
@@ -45,10 +43,7 @@ def main():
         ]:
             check_flood(*step, others_go_on=lambda: call(dev, "POST", path + "/accept"))
 
-        server.terminate()
-        assert server.wait(30) == 0, "the server didn't stop cleanly"
-    finally:
-        server.kill()
+        stop(server)
 
 
 main()

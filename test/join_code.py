@@ -1,10 +1,10 @@
 #!/usr/bin/env python3
 """Gives the built server join codes, and headers, that a simulated one can't be given."""
-import http.client
 import json
-import os
 import pathlib
 import subprocess
+
+from harness import connect, credentials, launched, serving, stop
 
 CODE = b"platform-code-2027"
 MALFORMED = [
@@ -22,12 +22,6 @@ MALFORMED = [
 ]
 
 
-def launch(code):
-    env = {**os.environb, b"JOIN_CODE": code}
-    pipe = subprocess.PIPE
-    return subprocess.Popen([os.environ["PROGRAM"]], env=env, stdout=pipe, stderr=pipe)
-
-
 def files():
     return {
         path: (path.stat().st_mtime_ns, path.is_file() and path.read_bytes())
@@ -38,20 +32,17 @@ def files():
 def check_malformed_codes():
     before = files()
     for code in MALFORMED:
-        server = launch(code)
-        try:
+        with launched(code, log=subprocess.PIPE) as server:
             output, log = server.communicate(timeout=30)
-        finally:
-            server.kill()
         assert server.returncode == 2 and not output and b"JOIN_CODE" in log, (code, log)
         assert not code.strip() or code.strip() not in log, log
         assert files() == before, f"{code} changed the data"
 
 
-def join(codes):
+def join_with(codes):
     """Sends a Join-Code line for each of the codes, and returns the status and the error."""
-    body = json.dumps({"name": "mina", "password": "a long password"}).encode()
-    connection = http.client.HTTPConnection(os.environ["URL"].removeprefix("http://"), timeout=60)
+    body = json.dumps(credentials("mina")).encode()
+    connection = connect()
     connection.putrequest("POST", "/join")
     connection.putheader("content-type", "application/json")
     connection.putheader("content-length", len(body))
@@ -63,18 +54,13 @@ def join(codes):
 
 
 def check_odd_headers():
-    server = launch(CODE)
-    try:
-        assert server.stdout.readline(), "the server didn't start"
+    with serving(code=CODE, log=subprocess.PIPE) as server:
         for codes in [[], [CODE + b"\xff"], [CODE, b"wrong"], [b"wrong", CODE], [CODE, CODE]]:
-            assert join(codes) == (403, "bad_join_code"), codes
-        assert join([CODE]) == (200, None)
+            assert join_with(codes) == (403, "bad_join_code"), codes
+        assert join_with([CODE]) == (200, None)
 
-        server.terminate()
-        output, log = server.communicate(timeout=30)
-        assert server.returncode == 0 and CODE not in output + log
-    finally:
-        server.kill()
+        output, log = stop(server)
+        assert CODE not in output + log
 
 
 check_malformed_codes()

@@ -1,67 +1,14 @@
 #!/usr/bin/env python3
 """Runs the largest inputs through every route of the built server, and across a kill."""
-import http.client
 import itertools
-import json
-import os
 import statistics
-import subprocess
 import time
-import urllib.request
 
-HEIGHT = 1_000_000
-OLD_HEIGHT = 100
-LIMITS = {"max_height": 100, "min_height": 30}
-JOIN_CODE = "c" * 200
+from harness import call, connect, join, serving, stop, submitted
+from samples import HEIGHT, LIMITS, OLD_HEIGHT, bands, episode
+
+KEYED = {"idempotency-key": "accept"}
 PINS = list(range(20, HEIGHT, 500))
-
-
-def start():
-    began = time.monotonic()
-    env = {**os.environ, "JOIN_CODE": JOIN_CODE}
-    server = subprocess.Popen([os.environ["PROGRAM"]], env=env, stdout=subprocess.PIPE)
-    assert server.stdout.readline(), "the server didn't start"
-    print(f"{time.monotonic() - began:6.2f} s  start")
-    return server
-
-
-def call(token, method, path, body=None, key=None):
-    data = None if body is None else json.dumps(body, separators=(",", ":")).encode()
-    headers = {"content-type": "application/json"}
-    if token:
-        headers["authorization"] = f"Bearer {token}"
-    if path == "/join":
-        headers["join-code"] = JOIN_CODE
-    if key:
-        headers["idempotency-key"] = key
-    began = time.monotonic()
-    request = urllib.request.Request(os.environ["URL"] + path, data, headers, method=method)
-    with urllib.request.urlopen(request, timeout=120) as reply:
-        answer = reply.read()
-    print(f"{time.monotonic() - began:6.2f} s  {method} {path}, {len(data or b'')} bytes")
-    return json.loads(answer) if answer else None
-
-
-def join(name):
-    return call(None, "POST", "/join", {"name": name, "password": "a long password"})["token"]
-
-
-def bands(offset, height):
-    return [{"top": top, "bottom": top + height} for top in range(offset, HEIGHT, 500)]
-
-
-def episode(comment_count):
-    return {
-        "title": "화" * 200,
-        "artist": "mina",
-        "slice_heights": [OLD_HEIGHT] * (HEIGHT // OLD_HEIGHT),
-        "panels": bands(0, 490),
-        "balloons": bands(50, 90),
-        "comments": [
-            {"id": str(i), "slice": i // 5, "x": i % 7, "y": i * 37 % OLD_HEIGHT}
-            for i in range(comment_count)
-        ],
-    }
 
 
 def check_manifest(manifest, sent, protected):
@@ -95,8 +42,7 @@ def review(artist, path, protected):
 
 def cuts_with_margin(dev, artist, sent, protected, margin):
     limits = {**LIMITS, "balloon_margin": margin}
-    batch = call(dev, "POST", "/batches", {"limits": limits, "episodes": [sent]})
-    path = "/episodes/" + batch["episodes"][0]["id"]
+    path = submitted(dev, sent, limits)
     review(artist, path, protected)
     shown = call(dev, "GET", path)
     check_manifest(call(dev, "POST", path + "/accept", {"cuts": shown["cuts"]}), sent, protected)
@@ -115,8 +61,7 @@ def check_margins(dev, artist, sent, protected):
 def check_blank_strip(dev, artist):
     sent = {**episode(0), "slice_heights": [HEIGHT], "panels": [], "balloons": []}
     limits = {"max_height": 100, "min_height": 100}
-    batch = call(dev, "POST", "/batches", {"limits": limits, "episodes": [sent]})
-    path = "/episodes/" + batch["episodes"][0]["id"]
+    path = submitted(dev, sent, limits)
 
     call(artist, "PUT", path + "/protected", {"spans": bands(0, 500)[::-1]})
     assert call(dev, "GET", path)["protected"] == [{"top": 0, "bottom": HEIGHT}]
@@ -128,7 +73,7 @@ def check_blank_strip(dev, artist):
 
 def check_hidden(stranger, method, path):
     """Refusing someone else's episode takes about as long as refusing one that doesn't exist."""
-    connection = http.client.HTTPConnection(os.environ["URL"].removeprefix("http://"), timeout=120)
+    connection = connect()
 
     def time_to_refuse(target):
         began = time.monotonic()
@@ -142,8 +87,7 @@ def check_hidden(stranger, method, path):
 
 
 def main():
-    server = start()
-    try:
+    with serving():
         dev, artist = join("dev"), join("mina")
 
         # The first episode is at every limit, and the batch comes close to the limit on a body.
@@ -157,9 +101,9 @@ def main():
 
         protected = bands(200, 60)
         review(artist, path, protected)
-        manifest = call(dev, "POST", path + "/accept", key="accept")
+        manifest = call(dev, "POST", path + "/accept", headers=KEYED)
         check_manifest(manifest, largest, protected)
-        assert call(dev, "POST", path + "/accept", key="accept") == manifest
+        assert call(dev, "POST", path + "/accept", headers=KEYED) == manifest
 
         check_margins(dev, artist, largest, protected)
         check_blank_strip(dev, artist)
@@ -169,24 +113,19 @@ def main():
             review(artist, f"/episodes/{listed['id']}", protected)
             call(dev, "POST", f"/episodes/{listed['id']}/accept")
 
-        server.kill()
-        server.wait()
-        server = start()
+    # The first server has been killed, with no chance to save anything more.
+    with serving() as server:
         shown = call(dev, "GET", path)
         assert shown["status"] == "accepted" and shown["pinned"] == PINS
         assert call(dev, "GET", path + "/manifest") == manifest
-        assert call(dev, "POST", path + "/accept", key="accept") == manifest
+        assert call(dev, "POST", path + "/accept", headers=KEYED) == manifest
 
         stranger = join("stranger")
         check_hidden(stranger, "GET", path)
         check_hidden(stranger, "DELETE", path)
         call(dev, "DELETE", path)
 
-        server.terminate()
-        assert server.wait(30) == 0, "the server didn't stop cleanly"
-    finally:
-        server.kill()
+        stop(server)
 
 
-if __name__ == "__main__":
-    main()
+main()

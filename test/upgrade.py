@@ -5,12 +5,10 @@ In each folder, `dev` has submitted episodes of `mina`'s, at limits of 1000 and 
 scene, since those can't check a real password.
 """
 import contextlib
-import json
-import os
 import pathlib
 import shutil
-import subprocess
-import urllib.request
+
+from harness import call, log_in, serving
 
 OLD_CUTS = [[900], [900], [900, 1500, 2500]]
 OLD_MANIFEST = {
@@ -24,20 +22,6 @@ OLD_MANIFEST = {
     ],
     "comments": [],
 }
-
-
-def call(token, method, path, body=None):
-    data = None if body is None else json.dumps(body).encode()
-    headers = {"content-type": "application/json"}
-    if token:
-        headers["authorization"] = f"Bearer {token}"
-    request = urllib.request.Request(os.environ["URL"] + path, data, headers, method=method)
-    with urllib.request.urlopen(request, timeout=60) as reply:
-        return json.load(reply)
-
-
-def log_in(name):
-    return call(None, "POST", "/login", {"name": name, "password": f"{name} password"})["token"]
 
 
 def check_old_episodes(dev, artist):
@@ -118,25 +102,20 @@ def check_email_name(dev):
 
 
 @contextlib.contextmanager
-def serving(folder):
+def team_from(folder):
+    """Serves a copy of the folder, since opening saved data may upgrade it."""
     shutil.copytree(pathlib.Path(__file__).with_name(folder), folder)
-    env = {**os.environ, "DATA": folder, "JOIN_CODE": "platform-code-2027"}
-    server = subprocess.Popen([os.environ["PROGRAM"]], env=env, stdout=subprocess.PIPE)
-    try:
-        assert server.stdout.readline(), "the server didn't start"
+    with serving(data=folder):
         yield log_in("dev"), log_in("mina")
-    finally:
-        server.kill()
-        server.wait()
 
 
 def main():
     # This is from the last release that took a seam for blank space.
-    with serving("old_data") as (dev, artist):
+    with team_from("old_data") as (dev, artist):
         check_old_episodes(dev, artist)
 
     # This is from the last one that didn't join protected spans. `mina@example.com` is a member.
-    with serving("split_span_data") as (dev, artist):
+    with team_from("split_span_data") as (dev, artist):
         paths = [f"/episodes/{it['id']}" for it in call(dev, "GET", "/episodes")["episodes"]]
         check_split_spans(dev, artist, paths[:3])
         check_shaved_balloon(dev, artist, paths[3])
