@@ -24,7 +24,7 @@ OLD_MANIFEST = {
 }
 
 
-def check_old_episodes(dev, artist):
+def check_cuts_on_seams(dev, artist):
     """Each of the three has the panels 0-550, 650-900 and 900-1500, and the first is accepted.
 
     The third also has the panel 1500-3000, whose cut is approved.
@@ -111,11 +111,11 @@ def team_from(folder):
 
 def main():
     # This is from the last release that took a seam for blank space.
-    with team_from("old_data") as (dev, artist):
-        check_old_episodes(dev, artist)
+    with team_from("before_seams") as (dev, artist):
+        check_cuts_on_seams(dev, artist)
 
     # This is from the last one that didn't join protected spans. `mina@example.com` is a member.
-    with team_from("split_span_data") as (dev, artist):
+    with team_from("before_joined_spans") as (dev, artist):
         paths = [f"/episodes/{it['id']}" for it in call(dev, "GET", "/episodes")["episodes"]]
         check_split_spans(dev, artist, paths[:3])
         check_shaved_balloon(dev, artist, paths[3])
