@@ -77,89 +77,106 @@ pub State is saved_state.Stored {
   keeps_members = true
 
   fn rules(before: State, after: State, edit tx: Tx) {
-    State { episodes } = after  // A new table won't compile until it's listed here.
+    State { episodes: _ } = after  // A new table won't compile until it's listed here.
 
-    by_developer = episodes.all_changes(before.episodes, (_, was, now) => match (was, now) {
-      (some(row), none) | (none, some(row)) => row.developer_id() == tx.user_id
-      else => true
-    })
+    may_add_or_remove = only_developer_adds_or_removes(before, after, tx.user_id)
+    is_unreviewed = all_added(before, after, starts_unreviewed)
+    is_as_submitted = all_edits(before, after, stays_as_submitted)
+    may_review = all_edits(before, after, (was, now) => only_artist_reviews(was, now, tx.user_id))
+    may_accept =
+      all_edits(before, after, (was, now) => only_developer_accepts(was, now, tx.user_id))
+    is_final = all_edits(before, after, is_final_once_accepted)
 
-    kept_by_developer =
-      tx.keeps_rule("only its developer can add or remove an episode", by_developer)
-    proved require kept_by_developer
+    tx.guard_rule("only its developer can add or remove an episode", may_add_or_remove)
+    tx.guard_rule("a new episode hasn't been reviewed", is_unreviewed)
+    tx.guard_rule("what was submitted never changes", is_as_submitted)
+    tx.guard_rule("only its artist can review an episode", may_review)
+    tx.guard_rule("only its developer can accept an episode", may_accept)
+    tx.guard_rule("an accepted episode never changes", is_final)
 
-    // Otherwise a developer could supply their artist's approvals along with the episode.
-    starts_unreviewed = episodes.all_changes(before.episodes, (_, was, now) => {
-      (none, some(row)) = (was, now) else return true
-      row.for_rules().episode.is_unreviewed()
-    })
+    // Those are checked on every change, and this proves that no route could break one. Only the
+    // tests that break them on purpose skip it. It has to be here, and not in a helper, for the
+    // proof to see what each route has changed.
+    if not tx.skips_proof {
+      proved require may_add_or_remove,
+        is_unreviewed,
+        is_as_submitted,
+        may_review,
+        may_accept,
+        is_final
+    }
 
-    kept_starts_unreviewed = tx.keeps_rule("a new episode hasn't been reviewed", starts_unreviewed)
-    proved require kept_starts_unreviewed
-
-    is_as_submitted = all_edits(before, after, (was, now) => {
-      (a, b) = (was.for_rules(), now.for_rules())
-      was.developer_id() == now.developer_id()
-        and was.artist_id == now.artist_id
-        and a.label == b.label
-        and a.episode.strip == b.episode.strip
-        and a.episode.limits == b.episode.limits
-    })
-
-    kept_is_as_submitted = tx.keeps_rule("what was submitted never changes", is_as_submitted)
-    proved require kept_is_as_submitted
-
-    by_artist = all_edits(before, after, (was, now) => {
-      (a, b) = (was.for_rules().episode, now.for_rules().episode)
-      tx.user_id == was.artist_id
-        or (a.approved_cuts == b.approved_cuts
-          and a.protected == b.protected
-          and a.pins == b.pins
-          and a.plan == b.plan)
-    })
-
-    kept_by_artist = tx.keeps_rule("only its artist can review an episode", by_artist)
-    proved require kept_by_artist
-
-    accepted_by_developer = all_edits(before, after, (was, now) => {
-      tx.user_id == was.developer_id() or not now.for_rules().episode.is_accepted
-    })
-
-    kept_accepted_by_developer =
-      tx.keeps_rule("only its developer can accept an episode", accepted_by_developer)
-    proved require kept_accepted_by_developer
-
-    is_final =
-      all_edits(before, after, (was, now) => not was.for_rules().episode.is_accepted or now == was)
-    kept_is_final = tx.keeps_rule("an accepted episode never changes", is_final)
-    proved require kept_is_final
-
-    adds_within_quota = episodes.all_changes(before.episodes, (_, was, now) => {
-      (none, some(row)) = (was, now) else return true
-      after.items_of(row.developer_id()) <= max_items_per_developer
-    })
-
-    tx.guard_rule(
-      "a developer stays within their quota",
-      adds_within_quota,
-      message: "Your account is full. Delete the episodes that you've finished with.",
-    )
-
-    edits_within_ceiling = all_edits(before, after, (_, row) => {
-      developer_id = row.developer_id()
-      after.items_of(developer_id) <= max(max_items_with_reviews, before.items_of(developer_id))
-    })
-
-    tx.guard_rule(
-      "reviews don't grow an account past its ceiling",
-      edits_within_ceiling,
-      message: "The developer's account is full. Ask them to delete some episodes.",
-    )
+    guard_quotas(before, after, edit tx)
   }
+}
+
+fn only_developer_adds_or_removes(before: State, after: State, user_id: Str) -> Bool {
+  after.episodes.all_changes(before.episodes, (_, was, now) => match (was, now) {
+    (some(row), none) | (none, some(row)) => row.developer_id() == user_id
+    else => true
+  })
+}
+
+// Otherwise a developer could supply their artist's approvals along with the episode.
+fn starts_unreviewed(row: EpisodeRow) -> Bool { row.for_rules().episode.is_unreviewed() }
+
+fn stays_as_submitted(was: EpisodeRow, now: EpisodeRow) -> Bool {
+  (a, b) = (was.for_rules(), now.for_rules())
+  was.developer_id() == now.developer_id()
+    and was.artist_id == now.artist_id
+    and a.label == b.label
+    and a.episode.strip == b.episode.strip
+    and a.episode.limits == b.episode.limits
+}
+
+fn only_artist_reviews(was: EpisodeRow, now: EpisodeRow, user_id: Str) -> Bool {
+  (a, b) = (was.for_rules().episode, now.for_rules().episode)
+  user_id == was.artist_id
+    or (a.approved_cuts == b.approved_cuts
+      and a.protected == b.protected
+      and a.pins == b.pins
+      and a.plan == b.plan)
+}
+
+fn only_developer_accepts(was: EpisodeRow, now: EpisodeRow, user_id: Str) -> Bool {
+  user_id == was.developer_id() or not now.for_rules().episode.is_accepted
+}
+
+fn is_final_once_accepted(was: EpisodeRow, now: EpisodeRow) -> Bool {
+  not was.for_rules().episode.is_accepted or now == was
+}
+
+// An honest request can break these rules, so they can't be proved. It gets 409 with the message.
+fn guard_quotas(before: State, after: State, edit tx: Tx) {
+  adds_within_quota =
+    all_added(before, after, row => after.items_of(row.developer_id()) <= max_items_per_developer)
+  tx.guard_rule(
+    "a developer stays within their quota",
+    adds_within_quota,
+    message: "Your account is full. Delete the episodes that you've finished with.",
+  )
+
+  edits_within_ceiling = all_edits(before, after, (_, row) => {
+    developer_id = row.developer_id()
+    after.items_of(developer_id) <= max(max_items_with_reviews, before.items_of(developer_id))
+  })
+
+  tx.guard_rule(
+    "reviews don't grow an account past its ceiling",
+    edits_within_ceiling,
+    message: "The developer's account is full. Ask them to delete some episodes.",
+  )
 }
 
 fn State.items_of(self, developer_id: Str) -> Size {
   @episodes.sum_by(it => it.items_by_developer, developer_id)
+}
+
+// Tests each row that a change has added.
+fn all_added(before: State, after: State, rule: fn(EpisodeRow) -> Bool) -> Bool {
+  after.episodes.all_changes(before.episodes, (_, was, now) => {
+    if was is none and now is some(row) { rule(row) } else { true }
+  })
 }
 
 // Tests each row that a change has edited, as it was and as it is now.
