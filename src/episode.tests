@@ -1,7 +1,4 @@
-import server/private_rows { Private }
-import server/saved_state
 import ./samples { span, stacked }
-import ./state { EpisodeRow, Label, State, Submission }
 
 fn planned(panels: [Span], balloons: [Span] = []) -> Episode {
   Episode(Strip(stacked([3000]), panels, balloons), Limits { max_height: 1100, min_height: 300 })
@@ -153,21 +150,5 @@ test "protecting rows removes the pins inside them for good, even if that holds 
   expect episode.pins == Set<Row>.of([500, 2000])
 }
 
-// This is here and not in state.tests, since only this module can change a plan by itself.
-test "only its artist can change an episode's plan" {
-  user = each("dev", "artist", "stranger")
-  was = planned([])
-  now = Episode { ..was, plan: :sliced(stacked([1000, 1000, 1000]), Set()) }
-
-  var before = State {}, tx = saved_state.fake_tx(user, Moment.epoch())
-  before.episodes.put("first", row_of(was))
-  var after = copy before
-  after.episodes.put("first", row_of(now))
-  saved_state.run_rules(before, after, edit tx)
-  expect (tx.broken_rule is none) == (user == "artist")
-}
-
-fn row_of(episode: Episode) -> EpisodeRow {
-  label = Label { batch: "batch", title: "1화", developer: "Dev", artist: "Mina" }
-  EpisodeRow { artist_id: "artist", submission: Private("dev", Submission { label, episode }) }
-}
+// For state.tests, since only this module can change a plan by itself.
+pub fn with_plan(episode: Episode, plan: Plan) -> Episode { Episode { ..episode, plan } }

@@ -1,5 +1,6 @@
 // These tests break each rule in `State.rules` on purpose. The routes never do, so nothing else
 // would notice if a rule were weakened or removed.
+import ./episode { with_plan }
 import ./planner { Limits }
 import ./samples { span, stacked }
 import ./slicing { Height, Row }
@@ -24,6 +25,17 @@ fn add_episode(edit state: State, id: Str) { state.episodes.put(id, row_of(in_re
 // Its one panel is cut at row 60.
 fn in_review() -> Episode {
   Episode(Strip(stacked([100]), [span(0, 100)]), Limits { max_height: 60, min_height: 10 })
+}
+
+// Its cut is in blank space.
+fn ready() -> Episode {
+  Episode(Strip(stacked([100])), Limits { max_height: 60, min_height: 10 })
+}
+
+fn accepted() -> Episode {
+  var episode = ready()
+  episode.accept()
+  episode
 }
 
 const usual_label = Label { batch: "batch", title: "1화", developer: "Dev", artist: "Mina" }
@@ -114,15 +126,11 @@ test "only its artist can add or remove a pin, even if the plan stays the same" 
   }
 }
 
-// Its cut is in blank space.
-fn ready() -> Episode {
-  Episode(Strip(stacked([100])), Limits { max_height: 60, min_height: 10 })
-}
-
-fn accepted() -> Episode {
-  var episode = ready()
-  episode.accept()
-  episode
+test "only its artist can change an episode's plan" {
+  user = each("dev", "artist", "stranger")
+  moved = with_plan(ready(), :sliced(stacked([50, 50]), Set()))
+  may_move = is_allowed(user, state => state.episodes.put("first", row_of(moved)), ready())
+  expect may_move == (user == "artist")
 }
 
 test "only its developer can accept an episode" {
@@ -182,9 +190,10 @@ test "protecting or pinning can't go on growing an account that's far over its q
   add_episode(edit full, "first")
   for i in 0..20 { full.episodes.insert("{i}", large) }
 
-  protected.protect(List.filled(2_000, span(0, 1)))
+  protected.protect([span(0, 1)])
   pinned.pin([60])
   for grown in [protected, pinned] {
+    expect items_in(grown) == items_in(in_review()) + 1
     expect not is_allowed_from(full, "artist", state => state.episodes.put("first", row_of(grown)))
   }
 }
