@@ -107,7 +107,6 @@ fn model_cost(
   balloons: [Span],
   limits: Limits,
   marks: Marks,
-  margin: Int,
 ) -> ModelCost? {
   heights = List.filled_by(edges.size - 1, i => edges[i + 1] - edges[i])
   if heights.any(height => height > limits.max_height) { return none }
@@ -115,8 +114,9 @@ fn model_cost(
   if marks.pinned.any(pin => not edges.has(pin)) { return none }
 
   tiny = heights.filter(height => height < limits.min_height)
-  squares =
-    edges[1..edges.size - 1].sum(cut => model_shortfall(balloons, margin, marks, cut).pow(2))
+  squares = edges[1..edges.size - 1].sum(
+    cut => model_shortfall(balloons, limits.balloon_margin, marks, cut).pow(2)
+  )
   panel_cuts = edges.count(edge => model_crosses(panels, edge))
   missing = tiny.sum(height => limits.min_height - height)
   awaiting = edges.count(edge => model_awaits_approval(panels, marks, edge))
@@ -143,14 +143,18 @@ fn model_least_cost(
   balloons: [Span],
   limits: Limits,
   marks: Marks,
-  margin: Int,
 ) -> ModelCost? {
   var least: List<ModelCost?> = [(0, 0, 0, 0, 0, 0, 0)]
   for bottom in 1..=height {
     least.push(none)
     if model_crosses(balloons, bottom) { continue }
 
-    shortfall = if bottom < height { model_shortfall(balloons, margin, marks, bottom) } else { 0 }
+    shortfall = if bottom < height {
+      model_shortfall(balloons, limits.balloon_margin, marks, bottom)
+    } else {
+      0
+    }
+
     panel_cuts = if model_crosses(panels, bottom) { 1 } else { 0 }
     awaiting = if model_awaits_approval(panels, marks, bottom) { 1 } else { 0 }
     seam_cuts = if model_is_seam(panels, bottom) { 1 } else { 0 }
@@ -214,18 +218,17 @@ test "no slicing of a small strip is better, and it has an obstacle only if none
     panels = random_spans(edit rng, height, most_panels, tallest_panel)
     balloons = random_spans(edit rng, height)
     max_height = 1 + rng.below(7)
-    limits = Limits { max_height, min_height: 1 + rng.below(max_height) }
+    min_height = 1 + rng.below(max_height)
     marks = random_marks(edit rng, height, balloons, most_approved: 6, most_pinned: 3)
-    margin = if has_margin { 1 + rng.below(4) } else { 0 }
+    balloon_margin = if has_margin { 1 + rng.below(4) } else { 0 }
+    limits = Limits { max_height, min_height, balloon_margin }
 
-    least =
-      slicings.filter_map(edges => model_cost(edges, panels, balloons, limits, marks, margin)).min()
-    expect model_least_cost(height, panels, balloons, limits, marks, margin) == least
+    least = slicings.filter_map(edges => model_cost(edges, panels, balloons, limits, marks)).min()
+    expect model_least_cost(height, panels, balloons, limits, marks) == least
     expect obstacles.find(height, balloons, max_height).is_empty() == (least is not none)
     if least is not none {
-      with_margin = Limits { ..limits, balloon_margin: margin }
-      chosen = best_slicing(height, panels, balloons, with_margin, marks, balloons)
-      expect model_cost(chosen.edges, panels, balloons, limits, marks, margin) == least
+      chosen = best_slicing(height, panels, balloons, limits, marks, balloons)
+      expect model_cost(chosen.edges, panels, balloons, limits, marks) == least
     }
   }
 }
@@ -251,18 +254,18 @@ test "no slicing is better at the service's own heights and limits" {
   for _ in 0..tries {
     height = tallest_strip - rng.below(tallest_strip / 2)
     max_height = least_limit + rng.below(least_limit)
-    limits = Limits { max_height, min_height: 1 + rng.below(max_height) }
+    min_height = 1 + rng.below(max_height)
     panels = random_panels(edit rng, height, max_height * 3 / 2)
     balloons = random_spans(edit rng, height, most: 20, tallest: max_height * 2 / 3)
     marks = random_marks(edit rng, height, balloons, most_approved: height / 30, most_pinned: 20)
-    margin = if has_margin { 1 + rng.below(min(max_height / 3, 200)) } else { 0 }
+    balloon_margin = if has_margin { 1 + rng.below(min(max_height / 3, 200)) } else { 0 }
+    limits = Limits { max_height, min_height, balloon_margin }
 
-    least = model_least_cost(height, panels, balloons, limits, marks, margin)
+    least = model_least_cost(height, panels, balloons, limits, marks)
     expect obstacles.find(height, balloons, max_height).is_empty() == (least is not none)
     if least is not none {
-      with_margin = Limits { ..limits, balloon_margin: margin }
-      chosen = best_slicing(height, panels, balloons, with_margin, marks, balloons)
-      expect model_cost(chosen.edges, panels, balloons, limits, marks, margin) == least
+      chosen = best_slicing(height, panels, balloons, limits, marks, balloons)
+      expect model_cost(chosen.edges, panels, balloons, limits, marks) == least
       sliced += 1
     }
   }
