@@ -3,7 +3,7 @@ import server/store
 import ./cuts { Marks }
 import ./manifest { Manifest }
 import ./obstacles { covers_every_obstacle, is_obstacle }
-import ./planner { Limits }
+import ./planner { Limits, Problem }
 import ./slicing { Row, Slicing }
 import ./spans {
   Span, are_apart, covers, crossed_edges, crossed_rows, crosses_any, runs_through, stay_whole,
@@ -61,34 +61,35 @@ spec fn cuts_at_every_pin(plan: Plan, pins: Set<Row>) -> Bool {
 }
 
 // By `obstacles.no_way_around`, a strip with a real obstacle can't be sliced in any way.
-spec fn is_held_only_if_stuck(plan: Plan, strip: Strip, limits: Limits, protected: [Span]) -> Bool {
+spec fn is_held_only_if_stuck(plan: Plan, problem: Problem) -> Bool {
   :held(found) = plan else return true
+  (uncuttable, max_height) = (problem.balloons + problem.protected, problem.limits.max_height)
   not found.is_empty()
-    and covers_every_obstacle(found, strip.height(), strip.balloons + protected, limits.max_height)
+    and covers_every_obstacle(found, problem.height, uncuttable, max_height)
     and every obstacle in found {
-      obstacle.bottom <= strip.height()
-        and is_obstacle(obstacle, strip.balloons + protected, limits.max_height)
+      obstacle.bottom <= problem.height and is_obstacle(obstacle, uncuttable, max_height)
     }
 }
 
 // The plan has the best slicing there is, or else there's none.
-spec fn is_best_plan(
-  plan: Plan,
-  strip: Strip,
-  limits: Limits,
-  protected: [Span],
-  marks: Marks,
-) -> Bool {
-  :sliced(slices, _) = plan else return is_held_only_if_stuck(plan, strip, limits, protected)
-  planner.is_best(slices, strip.panels, strip.balloons + protected, limits, marks, strip.balloons)
+spec fn is_best_plan(plan: Plan, problem: Problem) -> Bool {
+  :sliced(slices, _) = plan else return is_held_only_if_stuck(plan, problem)
+  planner.is_best(slices, problem)
 }
 
-pub spec fn Episode.has_best_plan(self) -> Bool {
-  is_best_plan(@plan, @strip, @limits, @protected, Marks {
-    approved: @approved_cuts,
-    pinned: @pins,
-  })
+// What a plan is judged by. The code builds its own, or a slip there would change the claims too.
+spec fn Episode.problem(self) -> Problem {
+  Problem {
+    height: @strip.height(),
+    limits: @limits,
+    panels: @strip.panels,
+    balloons: @strip.balloons,
+    protected: @protected,
+    marks: Marks { approved: @approved_cuts, pinned: @pins },
+  }
 }
+
+pub spec fn Episode.has_best_plan(self) -> Bool { is_best_plan(@plan, @problem()) }
 
 pub proof fn keeps_its_promises(episode: Episode) {
   claim if episode.plan is :sliced(slices, _) {
@@ -109,32 +110,22 @@ pub proof fn keeps_its_promises(episode: Episode) {
   }
 }
 
-// The slicing keeps the rules, and has every pin.
-spec fn Episode.allows(self, slices: Slicing) -> Bool {
-  slices.height() == @strip.height()
-    and slices.fits(@limits.max_height)
-    and every edge in slices.edges { not crosses_any(@strip.balloons + @protected, edge) }
-    and every pin in @pins { slices.edges.has(pin) }
-}
-
 spec fn Episode.squared_shortfalls(self, slices: Slicing) -> Int {
   cuts.sum_of_squared_shortfalls(@strip.balloons, @limits.balloon_margin, @pins, slices.cuts())
 }
 
 // No allowed slicing leaves the balloons more room than a new plan does.
 pub proof fn leaves_the_most_room(episode: Episode, other: Slicing) {
-  require episode.has_best_plan() and episode.allows(other)
+  require episode.has_best_plan() and episode.problem().allows(other)
   claim if episode.plan is :sliced(slices, _) {
     episode.squared_shortfalls(slices) <= episode.squared_shortfalls(other)
   }
 
   :sliced(slices, _) = episode.plan else return
-  (strip, limits) = (episode.strip, episode.limits)
-  marks = Marks { approved: episode.approved_cuts, pinned: episode.pins }
-  planner.shortfalls_come_first(slices.edges, strip.panels, strip.balloons, marks, limits)
-  planner.shortfalls_come_first(other.edges, strip.panels, strip.balloons, marks, limits)
-  prove slices.edges[1..] == slices.cuts() + [Row(strip.height())]
-  prove other.edges[1..] == other.cuts() + [Row(strip.height())]
+  planner.shortfalls_come_first(slices.edges, episode.problem())
+  planner.shortfalls_come_first(other.edges, episode.problem())
+  prove slices.edges[1..] == slices.cuts() + [Row(episode.strip.height())]
+  prove other.edges[1..] == other.cuts() + [Row(episode.strip.height())]
 }
 
 spec fn Episode.is_clear_of_margins(self, slices: Slicing) -> Bool {
@@ -145,7 +136,7 @@ spec fn Episode.is_clear_of_margins(self, slices: Slicing) -> Bool {
 
 // If any allowed slicing leaves the balloons their room, a new plan does too.
 pub proof fn shaves_no_balloon_needlessly(episode: Episode, other: Slicing) {
-  require episode.has_best_plan() and episode.allows(other)
+  require episode.has_best_plan() and episode.problem().allows(other)
   require episode.is_clear_of_margins(other)
   claim if episode.plan is :sliced(slices, _) { episode.is_clear_of_margins(slices) }
 
@@ -156,7 +147,7 @@ pub proof fn shaves_no_balloon_needlessly(episode: Episode, other: Slicing) {
 }
 
 proof fn only_margins_fall_short(episode: Episode, slices: Slicing) {
-  require episode.allows(slices)
+  require episode.problem().allows(slices)
   claim episode.is_clear_of_margins(slices) == (episode.squared_shortfalls(slices) <= 0)
 
   (strip, margin) = (episode.strip, episode.limits.balloon_margin)
@@ -175,7 +166,7 @@ pub fn Episode.new(take strip: Strip, limits: Limits) -> Episode {
   claim result.pins.is_empty()
   claim result.has_best_plan()
 
-  plan = plan_for(strip, limits, protected: [], marks: Marks {})
+  plan = plan_for(Problem.of(strip, limits))
   Episode { strip, limits, plan }
 }
 
@@ -183,27 +174,33 @@ pub fn Episode.is_unreviewed(self) -> Bool {
   @approved_cuts.is_empty() and @protected.is_empty() and @pins.is_empty() and not @is_accepted
 }
 
-fn plan_for(strip: Strip, limits: Limits, protected: [Span], marks: Marks) -> Plan {
-  require every span in protected { span.bottom <= strip.height() }
-  require marks.are_within(strip.height())
-  proved require every pin in marks.pinned {
-    not crosses_any(strip.balloons, pin) and not crosses_any(protected, pin)
+// What to give the planner, once the episode has these protected spans and these pins.
+fn Episode.problem_with(self, new_spans: [Span], new_pins: Set<Row>) -> Problem {
+  marks = Marks { approved: @approved_cuts, pinned: new_pins }
+  Problem { ..Problem.of(@strip, @limits), protected: new_spans, marks }
+}
+
+fn plan_for(problem: Problem) -> Plan {
+  require problem.is_on_strip()
+  proved require every pin in problem.marks.pinned {
+    not crosses_any(problem.balloons, pin) and not crosses_any(problem.protected, pin)
   }
 
-  claim is_sound(result, strip, limits, protected) and lists_only_its_own_cuts(result)
-  claim cuts_at_every_pin(result, marks.pinned)
-  claim is_best_plan(result, strip, limits, protected, marks)
+  claim is_best_plan(result, problem)
+  claim if result is :sliced(slices, panel_cuts) {
+    problem.allows(slices) and every row: Row {
+      panel_cuts.has(row) == (slices.edges.has(row) and crosses_any(problem.panels, row))
+    }
+  }
 
-  uncuttable = strip.balloons + protected
-  found = obstacles.find(strip.height(), uncuttable, limits.max_height)
+  found = obstacles.find(problem.height, problem.uncuttable(), problem.limits.max_height)
   if not found.is_empty() { return :held(found) }
 
-  slices =
-    planner.best_slicing(strip.height(), strip.panels, uncuttable, limits, marks, strip.balloons)
-  is_in_panel = crossed_edges(strip.panels, slices)
+  slices = planner.best_slicing(problem)
+  is_in_panel = crossed_edges(problem.panels, slices)
   var panel_cuts = Set<Row>()
   for i, edge in slices.edges {
-    invariant every cut in panel_cuts { slices.edges.has(cut) and crosses_any(strip.panels, cut) }
+    invariant every cut in panel_cuts { slices.edges.has(cut) and crosses_any(problem.panels, cut) }
     invariant every done in 0..i { panel_cuts.has(slices.edges[done]) or not is_in_panel[done] }
 
     if is_in_panel[i] { panel_cuts.add(edge) }
@@ -338,7 +335,7 @@ pub fn Episode.protect(edit self, protected: [Span]) {
   is_protected = crossed_rows(@protected + joined, @strip.height())
   @approved_cuts.retain(cut => not is_protected[cut])
   @pins.retain(pin => not is_protected[pin])
-  @plan = plan_for(@strip, @limits, joined, Marks { approved: @approved_cuts, pinned: @pins })
+  @plan = plan_for(@problem_with(joined, @pins))
   @protected = joined
 }
 
@@ -380,7 +377,7 @@ pub fn Episode.pin(edit self, cuts: [Row]) {
 
   pins = Set.of(cuts)
   if @plan is :sliced(slices, _) {
-    plan = plan_for(@strip, @limits, @protected, Marks { approved: @approved_cuts, pinned: pins })
+    plan = plan_for(@problem_with(@protected, pins))
     prove plan is :sliced(_, _) by {
       if plan is :held(found) {
         obstacles.no_way_around(found[0], @strip.balloons + @protected, @limits.max_height, slices)

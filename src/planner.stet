@@ -9,7 +9,7 @@ import ./cuts { CutKind, Marks }
 import ./obstacles { has_room_to_cut }
 import ./slicing { Height, Row, Slicing }
 import ./spans { Span, crossed_rows, crosses_any }
-import ./strip { Margin }
+import ./strip { Margin, Strip }
 
 // No slice may be taller than `max_height`. One that's shorter than `min_height` is tiny.
 pub data Limits { max_height: Height, min_height: Height, balloon_margin: Margin = 0 }
@@ -17,35 +17,44 @@ pub data Limits { max_height: Height, min_height: Height, balloon_margin: Margin
 
 pub Limits is Json
 
-// What's bad about a slicing. Costs are compared field by field, so the worst fault comes first.
-// There's one for each row, so narrow counts make planning faster.
-data Cost {
-  squared_shortfalls: Int = 0,  // Squaring them makes two cuts share the room around a balloon.
-  panel_cuts: i32 = 0,
-  tiny_slices: i32 = 0,
-  missing_rows: Int = 0,  // by how much the tiny slices fall short, in all
-  cuts_to_approve: i32 = 0,
-  seam_cuts: i32 = 0,
-  slices: i32 = 0,
+// Everything that the choice of cuts depends on.
+pub data Problem {
+  height: Height,
+  limits: Limits,
+  panels: List<Span>,
+  balloons: List<Span>,
+  protected: List<Span> = [],
+  marks: Marks = Marks {},
 }
 
-Cost is Ordered
+pub fn Problem.of(strip: Strip, limits: Limits) -> Problem {
+  Problem { height: strip.height(), limits, panels: strip.panels, balloons: strip.balloons }
+}
 
-// A way to slice everything above some row, whose last slice starts at `top`.
-data Choice { top: Row, cost: Cost }
+pub fn Problem.is_on_strip(self) -> Bool {
+  @panels.all(span => span.bottom <= @height)
+    and @balloons.all(span => span.bottom <= @height)
+    and @protected.all(span => span.bottom <= @height)
+    and @marks.are_within(@height)
+}
+
+// What no cut may cross. A margin is only a cost, so it isn't among these.
+pub fn Problem.uncuttable(self) -> List<Span> { @balloons + @protected }
+
+// The slicing keeps the rules, and has every pin.
+pub spec fn Problem.allows(self, slices: Slicing) -> Bool {
+  slices.height() == @height
+    and slices.fits(@limits.max_height)
+    and every edge in slices.edges { not crosses_any(@balloons + @protected, edge) }
+    and every pin in @marks.pinned { slices.edges.has(pin) }
+}
 
 // How bad the slicing with these edges is, as one number.
-pub spec fn penalty(
-  edges: [Row],
-  panels: [Span],
-  balloons: [Span],
-  marks: Marks,
-  limits: Limits,
-) -> Int {
+pub spec fn Problem.penalty(self, edges: [Row]) -> Int {
   if edges.size < 2 { return 0 }
-  square = cuts.squared_shortfall_at(balloons, limits.balloon_margin, marks.pinned, edges[1])
-  slice_penalty(edges[1] - edges[0], cuts.kind_at(panels, marks, edges[1]), square, limits)
-    + penalty(edges[1..], panels, balloons, marks, limits)
+  square = cuts.squared_shortfall_at(@balloons, @limits.balloon_margin, @marks.pinned, edges[1])
+  slice_penalty(edges[1] - edges[0], cuts.kind_at(@panels, @marks, edges[1]), square, @limits)
+    + @penalty(edges[1..])
 }
 
 // The weights are so far apart that one fault outweighs all the lesser ones that a strip can have.
@@ -59,74 +68,37 @@ spec fn slice_penalty(height: Int, end: CutKind, squared_shortfall: Int, limits:
   for_shortfall + for_panel_cut + for_being_tiny + for_approval + for_seam_cut + 1
 }
 
-// No slicing that keeps the rules and has every pin has a lower penalty.
-pub spec fn is_best(
-  slices: Slicing,
-  panels: [Span],
-  uncuttable: [Span],
-  limits: Limits,
-  marks: Marks,
-  balloons: [Span],
-) -> Bool {
+// No allowed slicing has a lower penalty.
+pub spec fn is_best(slices: Slicing, problem: Problem) -> Bool {
   every other: Slicing {
-    if other.height() == slices.height()
-        and other.fits(limits.max_height)
-        and every edge in other.edges { not crosses_any(uncuttable, edge) }
-        and every pin in marks.pinned { other.edges.has(pin) } {
-      penalty(slices.edges, panels, balloons, marks, limits)
-        <= penalty(other.edges, panels, balloons, marks, limits)
+    if problem.allows(other) {
+      problem.penalty(slices.edges) <= problem.penalty(other.edges)
     }
   }
 }
 
-// No cut crosses `uncuttable`, and `balloons` keep as much of their margin as they can.
-pub fn best_slicing(
-  height: Height,
-  panels: [Span],
-  uncuttable: [Span],
-  limits: Limits,
-  marks: Marks = Marks {},
-  balloons: [Span] = [],
-) -> Slicing {
-  require every span in panels { span.bottom <= height }
-  require every span in uncuttable { span.bottom <= height }
-  require marks.are_within(height)
-  proved require every pin in marks.pinned { not crosses_any(uncuttable, pin) }
-  proved require has_room_to_cut(height, uncuttable, limits.max_height)
+pub fn best_slicing(problem: Problem) -> Slicing {
+  require problem.is_on_strip()
+  spec uncuttable = problem.balloons + problem.protected
+  proved require every pin in problem.marks.pinned { not crosses_any(uncuttable, pin) }
+  proved require has_room_to_cut(problem.height, uncuttable, problem.limits.max_height)
   claim never panics
   claim terminates
-  claim result.height() == height and result.fits(limits.max_height)
-  claim every edge in result.edges { not crosses_any(uncuttable, edge) }
-  claim every pin in marks.pinned { result.edges.has(pin) }
-  claim is_best(result, panels, uncuttable, limits, marks, balloons)
+  claim problem.allows(result)
+  claim is_best(result, problem)
 
-  (kinds, is_blocked) = (cuts.kinds_by_row(panels, marks, height), crossed_rows(uncuttable, height))
+  Problem { height, limits, panels, balloons, marks, .. } = problem
+  kinds = cuts.kinds_by_row(panels, marks, height)
+  is_blocked = crossed_rows(problem.uncuttable(), height)
   squared_shortfalls =
     cuts.squared_shortfalls_by_row(balloons, limits.balloon_margin, marks.pinned, height)
   is_pinned = pinned_rows(marks.pinned, height)
   prove every pin in marks.pinned { is_pinned[pin] }
   choices = best_choices(kinds, squared_shortfalls, is_blocked, is_pinned, limits)
   prove every other: Slicing {
-    if other.height() == height
-        and other.fits(limits.max_height)
-        and every edge in other.edges { not crosses_any(uncuttable, edge) }
-        and every pin in marks.pinned { other.edges.has(pin) } {
-      weight_at(choices, height) <= penalty(other.edges, panels, balloons, marks, limits)
-    }
+    if problem.allows(other) { weight_at(choices, height) <= problem.penalty(other.edges) }
   } by {
-    nothing_is_cheaper(
-      other,
-      0,
-      choices,
-      panels,
-      balloons,
-      marks,
-      kinds,
-      squared_shortfalls,
-      is_blocked,
-      is_pinned,
-      limits,
-    )
+    nothing_is_cheaper(other, 0, choices, problem, kinds, squared_shortfalls, is_blocked, is_pinned)
   }
 
   var edges: List<Row> = [height], row: Row = height
@@ -138,7 +110,7 @@ pub fn best_slicing(
     invariant choices[row] is not none  // So the panic below is never reached.
     invariant every edge in edges { edge <= height and not is_blocked[edge] }
     invariant every pin in marks.pinned { pin < row or edges.has(pin) }
-    invariant weight_at(choices, row) + penalty(edges.reversed(), panels, balloons, marks, limits)
+    invariant weight_at(choices, row) + problem.penalty(edges.reversed())
       == weight_at(choices, height)
 
     row = choices[row]?.top else panic("the strip has an obstacle")
@@ -162,6 +134,9 @@ fn pinned_rows(pins: Set<Row>, height: Height) -> List<Bool> {
 
   is_pinned
 }
+
+// A way to slice everything above some row, whose last slice starts at `top`.
+data Choice { top: Row, cost: Cost }
 
 // Returns the cheapest choice for each row, or none where no slice can end.
 fn best_choices(
@@ -292,6 +267,20 @@ spec fn is_allowed(
     and not is_blocked[top]
     and not is_blocked[row]
 }
+
+// What's bad about a slicing. Costs are compared field by field, so the worst fault comes first.
+// There's one for each row, so narrow counts make planning faster.
+data Cost {
+  squared_shortfalls: Int = 0,  // Squaring them makes two cuts share the room around a balloon.
+  panel_cuts: i32 = 0,
+  tiny_slices: i32 = 0,
+  missing_rows: Int = 0,  // by how much the tiny slices fall short, in all
+  cuts_to_approve: i32 = 0,
+  seam_cuts: i32 = 0,
+  slices: i32 = 0,
+}
+
+Cost is Ordered
 
 fn Cost.with_slice(self) -> Cost { Cost { ..self, slices: @slices + 1 } }
 

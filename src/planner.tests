@@ -6,39 +6,49 @@ import ./strip { Strip }
 
 const usual = Limits { max_height: 1000, min_height: 300 }
 
+fn edges_of(
+  height: Height,
+  panels: [Span] = [],
+  balloons: [Span] = [],
+  marks: Marks = Marks {},
+  limits: Limits = usual,
+) -> List<Row> {
+  best_slicing(Problem { height, limits, panels, balloons, marks }).edges
+}
+
 test "a strip that fits is one slice, however short" {
   height = each(1, 299, 1000)
-  expect best_slicing(height, [], [], usual).edges == [0, height]
+  expect edges_of(height) == [0, height]
 }
 
 test "cuts go in the blank space between panels" {
   panels = [span(0, 600), span(650, 1400), span(1450, 2000)]
-  expect best_slicing(2000, panels, [], usual).edges == [0, 650, 1450, 2000]
+  expect edges_of(2000, panels) == [0, 650, 1450, 2000]
 }
 
 test "an earlier cut moves up so that the last slice isn't tiny" {
-  expect best_slicing(2010, [], [], usual).edges == [0, 1000, 1710, 2010]
+  expect edges_of(2010) == [0, 1000, 1710, 2010]
 }
 
 test "a tiny slice is better than a cut panel, and is as tall as it can be" {
   panels = [span(0, 990), span(1030, 2020)]
-  expect best_slicing(2020, panels, [], usual).edges == [0, 990, 1030, 2020]
+  expect edges_of(2020, panels) == [0, 990, 1030, 2020]
 }
 
 test "a panel that's too tall is cut clear of its balloon" {
-  expect best_slicing(1500, [span(0, 1500)], [span(800, 1100)], usual).edges == [0, 800, 1500]
+  expect edges_of(1500, [span(0, 1500)], balloons: [span(800, 1100)]) == [0, 800, 1500]
 }
 
 test "an approved cut is kept, but not at the price of a tiny slice or another cut panel" {
   (approved, edges): (Row, List<Row>) = each((500, [0, 500, 1100]), (200, [0, 800, 1100]))
   marks = Marks { approved: Set.of([approved]) }
-  expect best_slicing(1100, [span(0, 1100)], [], usual, marks).edges == edges
-  expect best_slicing(1100, [span(0, 700)], [], usual, marks).edges == [0, 800, 1100]
+  expect edges_of(1100, [span(0, 1100)], marks: marks) == edges
+  expect edges_of(1100, [span(0, 700)], marks: marks) == [0, 800, 1100]
 }
 
 test "there's a cut at every pin, even if it cuts a panel or makes a tiny slice" {
   marks = Marks { pinned: Set<Row>.of([1, 2, 1500, 1999]) }
-  expect best_slicing(2000, [span(0, 600), span(700, 2000)], [], usual, marks).edges
+  expect edges_of(2000, [span(0, 600), span(700, 2000)], marks: marks)
     == [0, 1, 2, 700, 1500, 1999, 2000]
 }
 
@@ -50,7 +60,7 @@ fn edges_around(
   marks: Marks = Marks {},
 ) -> List<Row> {
   limits = Limits { ..usual, balloon_margin: 20 }
-  best_slicing(height, panels, [balloon], limits, marks, [balloon]).edges
+  edges_of(height, panels, [balloon], marks, limits)
 }
 
 test "a cut may touch a margin, and leaves it even if that cuts a panel or makes a tiny slice" {
@@ -227,7 +237,7 @@ test "no slicing of a small strip is better, and it has an obstacle only if none
     expect model_least_cost(height, panels, balloons, limits, marks) == least
     expect obstacles.find(height, balloons, max_height).is_empty() == (least is not none)
     if least is not none {
-      chosen = best_slicing(height, panels, balloons, limits, marks, balloons)
+      chosen = best_slicing(Problem { height, limits, panels, balloons, marks })
       expect model_cost(chosen.edges, panels, balloons, limits, marks) == least
     }
   }
@@ -264,7 +274,7 @@ test "no slicing is better at the service's own heights and limits" {
     least = model_least_cost(height, panels, balloons, limits, marks)
     expect obstacles.find(height, balloons, max_height).is_empty() == (least is not none)
     if least is not none {
-      chosen = best_slicing(height, panels, balloons, limits, marks, balloons)
+      chosen = best_slicing(Problem { height, limits, panels, balloons, marks })
       expect model_cost(chosen.edges, panels, balloons, limits, marks) == least
       sliced += 1
     }
@@ -284,7 +294,7 @@ test "a new episode gets the same cuts as it did before approvals counted" {
     balloons = random_spans(edit rng, height, most: 10, tallest: max_height / 2)
     if not obstacles.find(height, balloons, max_height).is_empty() { continue }
 
-    for edge in best_slicing(height, panels, balloons, limits).edges {
+    for edge in best_slicing(Problem { height, limits, panels, balloons }).edges {
       checksum = (checksum * 5_003 + edge) % 1_000_000_007
     }
   }

@@ -147,22 +147,25 @@ proof fn nothing_is_cheaper(
   other: Slicing,
   i: Int,
   choices: [Choice?],
-  panels: [Span],
-  balloons: [Span],
-  marks: Marks,
+  problem: Problem,
   kinds: [CutKind],
   squared_shortfalls: [u16],
   is_blocked: [Bool],
   is_pinned: [Bool],
-  limits: Limits,
 ) {
+  spec limits = problem.limits
+
   require 0 <= i < other.edges.size and choices.size == other.height() + 1
   require are_cheapest(choices, kinds, squared_shortfalls, is_blocked, is_pinned, limits)
   require every row, choice in choices { is_blocked[row] or choice is not none }
-  require every row in 0..choices.size { kinds[row] == cuts.kind_at(panels, marks, row) }
   require every row in 0..choices.size {
-    squared_shortfalls[row]
-      == cuts.squared_shortfall_at(balloons, limits.balloon_margin, marks.pinned, row)
+    kinds[row] == cuts.kind_at(problem.panels, problem.marks, row)
+  }
+
+  require every row in 0..choices.size {
+    squared_shortfalls[row] == cuts.squared_shortfall_at(
+      problem.balloons, limits.balloon_margin, problem.marks.pinned, row,
+    )
   }
 
   require is_pinned.size == choices.size and every row in 0..choices.size {
@@ -171,9 +174,10 @@ proof fn nothing_is_cheaper(
 
   require other.fits(limits.max_height)
     and every edge in other.edges { edge < choices.size and not is_blocked[edge] }
+
   claim weight_at(choices, other.height())
-    <= weight_at(choices, other.edges[i])
-      + penalty(other.edges[i..], panels, balloons, marks, limits)
+    <= weight_at(choices, other.edges[i]) + problem.penalty(other.edges[i..])
+
   decreases other.edges.size - i
 
   if i + 1 < other.edges.size {
@@ -183,36 +187,26 @@ proof fn nothing_is_cheaper(
       other,
       i + 1,
       choices,
-      panels,
-      balloons,
-      marks,
+      problem,
       kinds,
       squared_shortfalls,
       is_blocked,
       is_pinned,
-      limits,
     )
   }
 }
 
 // The least difference in squared shortfalls outweighs all else that can be wrong with a slicing.
-pub proof fn shortfalls_come_first(
-  edges: [Row],
-  panels: [Span],
-  balloons: [Span],
-  marks: Marks,
-  limits: Limits,
-) {
+pub proof fn shortfalls_come_first(edges: [Row], problem: Problem) {
   require edges.size >= 1
 
+  spec margin = problem.limits.balloon_margin
   spec squares =
-    cuts.sum_of_squared_shortfalls(balloons, limits.balloon_margin, marks.pinned, edges[1..])
-  spec rest = penalty(edges, panels, balloons, marks, limits) - squares * (1 << 384)
+    cuts.sum_of_squared_shortfalls(problem.balloons, margin, problem.marks.pinned, edges[1..])
+  spec rest = problem.penalty(edges) - squares * (1 << 384)
   claim 0 <= rest <= edges.size * (1 << 321)
 
   decreases edges.size
 
-  if edges.size >= 2 {
-    shortfalls_come_first(edges[1..], panels, balloons, marks, limits)
-  }
+  if edges.size >= 2 { shortfalls_come_first(edges[1..], problem) }
 }
