@@ -85,6 +85,10 @@ fn model_crosses(spans: [Span], cut: Int) -> Bool {
   spans.any(band => band.top <= cut - 1 and cut <= band.bottom - 1)
 }
 
+fn model_is_blocked(problem: Problem, cut: Int) -> Bool {
+  model_crosses(problem.balloons, cut) or model_crosses(problem.protected, cut)
+}
+
 fn model_is_seam(panels: [Span], cut: Int) -> Bool {
   panels.any(panel => panel.bottom == cut)
     and panels.any(panel => panel.top == cut)
@@ -95,15 +99,15 @@ fn model_awaits_approval(panels: [Span], marks: Marks, cut: Row) -> Bool {
   model_crosses(panels, cut) and not marks.approved.has(cut) and not marks.pinned.has(cut)
 }
 
-fn model_shortfall(balloons: [Span], margin: Int, marks: Marks, cut: Row) -> Int {
-  if marks.pinned.has(cut) { return 0 }
+fn model_shortfall(problem: Problem, cut: Row) -> Int {
+  if problem.marks.pinned.has(cut) { return 0 }
 
-  var room = margin
-  for balloon in balloons {
+  var room: Int = problem.limits.balloon_margin
+  for balloon in problem.balloons {
     room = min(room, min((balloon.top - cut).abs(), (balloon.bottom - cut).abs()))
   }
 
-  margin - room
+  problem.limits.balloon_margin - room
 }
 
 // The cuts' squared shortfalls, cuts through panels, tiny slices, the rows that those lack, cuts
@@ -111,22 +115,15 @@ fn model_shortfall(balloons: [Span], margin: Int, marks: Marks, cut: Row) -> Int
 type ModelCost = (Int, Int, Int, Int, Int, Int, Int)
 
 // Returns none if these edges aren't allowed.
-fn model_cost(
-  edges: [Row],
-  panels: [Span],
-  balloons: [Span],
-  limits: Limits,
-  marks: Marks,
-) -> ModelCost? {
+fn model_cost(edges: [Row], problem: Problem) -> ModelCost? {
+  Problem { limits, panels, marks, .. } = problem
   heights = List.filled_by(edges.size - 1, i => edges[i + 1] - edges[i])
   if heights.any(height => height > limits.max_height) { return none }
-  if edges.any(edge => model_crosses(balloons, edge)) { return none }
+  if edges.any(edge => model_is_blocked(problem, edge)) { return none }
   if marks.pinned.any(pin => not edges.has(pin)) { return none }
 
   tiny = heights.filter(height => height < limits.min_height)
-  squares = edges[1..edges.size - 1].sum(
-    cut => model_shortfall(balloons, limits.balloon_margin, marks, cut).pow(2)
-  )
+  squares = edges[1..edges.size - 1].sum(cut => model_shortfall(problem, cut).pow(2))
   panel_cuts = edges.count(edge => model_crosses(panels, edge))
   missing = tiny.sum(height => limits.min_height - height)
   awaiting = edges.count(edge => model_awaits_approval(panels, marks, edge))
@@ -147,24 +144,14 @@ fn every_slicing(height: Height) -> List<List<Row>> {
 }
 
 // The least cost of any slicing, found by trying every start for the slice that ends at each row.
-fn model_least_cost(
-  height: Height,
-  panels: [Span],
-  balloons: [Span],
-  limits: Limits,
-  marks: Marks,
-) -> ModelCost? {
+fn model_least_cost(problem: Problem) -> ModelCost? {
+  Problem { height, limits, panels, marks, .. } = problem
   var least: List<ModelCost?> = [(0, 0, 0, 0, 0, 0, 0)]
   for bottom in 1..=height {
     least.push(none)
-    if model_crosses(balloons, bottom) { continue }
+    if model_is_blocked(problem, bottom) { continue }
 
-    shortfall = if bottom < height {
-      model_shortfall(balloons, limits.balloon_margin, marks, bottom)
-    } else {
-      0
-    }
-
+    shortfall = if bottom < height { model_shortfall(problem, bottom) } else { 0 }
     panel_cuts = if model_crosses(panels, bottom) { 1 } else { 0 }
     awaiting = if model_awaits_approval(panels, marks, bottom) { 1 } else { 0 }
     seam_cuts = if model_is_seam(panels, bottom) { 1 } else { 0 }
@@ -188,6 +175,19 @@ fn model_least_cost(
   least[height]
 }
 
+// The strip has an obstacle just if the model has no `least` cost, and otherwise its plan costs
+// that.
+fn check_against_model(problem: Problem, least: ModelCost?) {
+  expect can_be_sliced(problem) == (least is not none)
+  if least is not none {
+    expect model_cost(best_slicing(problem).edges, problem) == least
+  }
+}
+
+fn can_be_sliced(problem: Problem) -> Bool {
+  obstacles.find(problem.height, problem.uncuttable(), problem.limits.max_height).is_empty()
+}
+
 fn random_spans(
   edit rng: random.Rng,
   height: Height,
@@ -198,6 +198,18 @@ fn random_spans(
     top = rng.below(height)
     span(top, top + 1 + rng.below(min(height - top, tallest)))
   })
+}
+
+// Panels one below another, with narrow gutters or none, so that good cuts are scarce.
+fn random_panels(edit rng: random.Rng, height: Height, tallest: Int) -> List<Span> {
+  var panels = List<Span>(), top = 0
+  while top < height {
+    bottom = min(top + 1 + rng.below(tallest), height)
+    panels.push(span(top, bottom))
+    top = bottom + rng.below(2) * rng.below(tallest / 4)
+  }
+
+  panels
 }
 
 // Returns up to `most` rows, or none for half of the strips.
@@ -218,6 +230,21 @@ fn random_marks(
   Marks { approved, pinned: pinned.filter(pin => not model_crosses(balloons, pin)) }
 }
 
+// A strip that's like a real one, with no marks and no margin. The checksums below depend on the
+// order in which this draws its numbers.
+fn random_problem(
+  edit rng: random.Rng,
+  height: Height,
+  max_height: Height,
+  most_balloons: Int,
+  tallest_balloon: Int,
+) -> Problem {
+  limits = Limits { max_height, min_height: 1 + rng.below(max_height) }
+  panels = random_panels(edit rng, height, max_height * 3 / 2)
+  balloons = random_spans(edit rng, height, most_balloons, tallest_balloon)
+  Problem { height, limits, panels, balloons }
+}
+
 test "no slicing of a small strip is better, and it has an obstacle only if none is allowed" {
   var rng = random.new(1)
   height = each(1..=12)
@@ -232,27 +259,12 @@ test "no slicing of a small strip is better, and it has an obstacle only if none
     marks = random_marks(edit rng, height, balloons, most_approved: 6, most_pinned: 3)
     balloon_margin = if has_margin { 1 + rng.below(4) } else { 0 }
     limits = Limits { max_height, min_height, balloon_margin }
+    problem = Problem { height, limits, panels, balloons, marks }
 
-    least = slicings.filter_map(edges => model_cost(edges, panels, balloons, limits, marks)).min()
-    expect model_least_cost(height, panels, balloons, limits, marks) == least
-    expect obstacles.find(height, balloons, max_height).is_empty() == (least is not none)
-    if least is not none {
-      chosen = best_slicing(Problem { height, limits, panels, balloons, marks })
-      expect model_cost(chosen.edges, panels, balloons, limits, marks) == least
-    }
+    least = slicings.filter_map(edges => model_cost(edges, problem)).min()
+    expect model_least_cost(problem) == least
+    check_against_model(problem, least)
   }
-}
-
-// Panels one below another, with narrow gutters or none, so that good cuts are scarce.
-fn random_panels(edit rng: random.Rng, height: Height, tallest: Int) -> List<Span> {
-  var panels = List<Span>(), top = 0
-  while top < height {
-    bottom = min(top + 1 + rng.below(tallest), height)
-    panels.push(span(top, bottom))
-    top = bottom + rng.below(2) * rng.below(tallest / 4)
-  }
-
-  panels
 }
 
 test "no slicing is better at the service's own heights and limits" {
@@ -264,64 +276,62 @@ test "no slicing is better at the service's own heights and limits" {
   for _ in 0..tries {
     height = tallest_strip - rng.below(tallest_strip / 2)
     max_height = least_limit + rng.below(least_limit)
-    min_height = 1 + rng.below(max_height)
-    panels = random_panels(edit rng, height, max_height * 3 / 2)
-    balloons = random_spans(edit rng, height, most: 20, tallest: max_height * 2 / 3)
-    marks = random_marks(edit rng, height, balloons, most_approved: height / 30, most_pinned: 20)
-    balloon_margin = if has_margin { 1 + rng.below(min(max_height / 3, 200)) } else { 0 }
-    limits = Limits { max_height, min_height, balloon_margin }
-
-    least = model_least_cost(height, panels, balloons, limits, marks)
-    expect obstacles.find(height, balloons, max_height).is_empty() == (least is not none)
-    if least is not none {
-      chosen = best_slicing(Problem { height, limits, panels, balloons, marks })
-      expect model_cost(chosen.edges, panels, balloons, limits, marks) == least
-      sliced += 1
+    tallest_balloon = max_height * 2 / 3
+    var problem = random_problem(edit rng, height, max_height, most_balloons: 20, tallest_balloon)
+    problem.marks =
+      random_marks(edit rng, height, problem.balloons, most_approved: height / 30, most_pinned: 20)
+    if has_margin {
+      problem.limits.balloon_margin = 1 + rng.below(min(max_height / 3, 200))
     }
+
+    least = model_least_cost(problem)
+    check_against_model(problem, least)
+    if least is not none { sliced += 1 }
   }
 
   expect sliced * 2 >= tries  // A held strip has no plan to compare.
 }
 
-// The checksum comes from the last release without pins, and covers how ties are broken.
-test "a new episode gets the same cuts as it did before approvals counted" {
-  var rng = random.new(1), checksum = 0
+// A checksum of the edges that `plan` gives 200 strips, which covers how ties are broken.
+fn checksum_of(seed: u64, plan: fn(Problem, edit random.Rng) -> List<Row>) -> Int {
+  var rng = random.new(seed), checksum = 0
   for _ in 0..200 {
     height = 1 + rng.below(5_000)
     max_height = 100 + rng.below(400)
-    limits = Limits { max_height, min_height: 1 + rng.below(max_height) }
-    panels = random_panels(edit rng, height, max_height * 3 / 2)
-    balloons = random_spans(edit rng, height, most: 10, tallest: max_height / 2)
-    if not obstacles.find(height, balloons, max_height).is_empty() { continue }
-
-    for edge in best_slicing(Problem { height, limits, panels, balloons }).edges {
-      checksum = (checksum * 5_003 + edge) % 1_000_000_007
-    }
+    tallest_balloon = max_height / 2
+    problem = random_problem(edit rng, height, max_height, most_balloons: 10, tallest_balloon)
+    for edge in plan(problem, edit rng) { checksum = (checksum * 5_003 + edge) % 1_000_000_007 }
   }
+
+  checksum
+}
+
+// The checksum comes from the last release without pins.
+test "a new episode gets the same cuts as it did before approvals counted" {
+  checksum = checksum_of(seed: 1, (problem, _) => {
+    if can_be_sliced(problem) { best_slicing(problem).edges } else { [] }
+  })
 
   expect checksum == 46_322_470
 }
 
 // The checksum comes from the last release without margins.
 test "with no margin, a strip with approvals and pins gets the same cuts as it did before" {
-  var rng = random.new(2), checksum = 0
-  for _ in 0..200 {
-    height = 1 + rng.below(5_000)
-    max_height = 100 + rng.below(400)
-    limits = Limits { max_height, min_height: 1 + rng.below(max_height) }
-    panels = random_panels(edit rng, height, max_height * 3 / 2)
-    balloons = random_spans(edit rng, height, most: 10, tallest: max_height / 2)
-    protected = random_spans(edit rng, height, most: 3, tallest: max_height / 2)
-    pins = random_rows(edit rng, height, most: 5)
-
-    var episode = Episode(Strip(stacked([height]), panels, balloons), limits)
-    episode.pin(pins.keys().filter(pin => pin > 0 and not model_crosses(balloons, pin)))
-    :sliced(_, panel_cuts) = episode.plan else continue
-    episode.approve(panel_cuts.keys())
-    episode.protect(protected)
-    :sliced(slices, _) = episode.plan else continue
-    for edge in slices.edges { checksum = (checksum * 5_003 + edge) % 1_000_000_007 }
-  }
-
+  checksum = checksum_of(seed: 2, (problem, rng) => edges_after_a_review(problem, edit rng))
   expect checksum == 445_752_367
+}
+
+// Pins, approves and protects some rows. Returns no edges if the episode is held.
+fn edges_after_a_review(problem: Problem, edit rng: random.Rng) -> List<Row> {
+  Problem { height, limits, panels, balloons, .. } = problem
+  protected = random_spans(edit rng, height, most: 3, tallest: limits.max_height / 2)
+  pins = random_rows(edit rng, height, most: 5)
+
+  var episode = Episode(Strip(stacked([height]), panels, balloons), limits)
+  episode.pin(pins.keys().filter(pin => pin > 0 and not model_crosses(balloons, pin)))
+  :sliced(_, panel_cuts) = episode.plan else return []
+  episode.approve(panel_cuts.keys())
+  episode.protect(protected)
+  :sliced(slices, _) = episode.plan else return []
+  slices.edges
 }
