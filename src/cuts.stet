@@ -69,6 +69,18 @@ pub fn kinds_by_row(panels: [Span], marks: Marks, height: Height) -> List<CutKin
   kinds
 }
 
+// Says for each row from 0 through `height` whether it's one of the pins.
+pub fn pinned_rows(pins: Set<Row>, height: Height) -> List<Bool> {
+  require every pin in pins { pin <= height }
+  claim result.size == height + 1
+  claim every row in 0..result.size { result[row] == pins.has(row) }
+
+  var is_pinned = List.filled(height + 1, false)
+  for pin in pins { is_pinned[pin] = true }
+
+  is_pinned
+}
+
 // How many rows a cut takes from the margin of the nearest balloon. A pin takes none.
 pub spec fn shortfall_at(balloons: [Span], margin: Margin, pins: Set<Row>, cut: Row) -> Int {
   claim 0 <= result <= margin

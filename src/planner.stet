@@ -87,18 +87,14 @@ pub fn best_slicing(problem: Problem) -> Slicing {
   claim problem.allows(result)
   claim is_best(result, problem)
 
-  Problem { height, limits, panels, balloons, marks, .. } = problem
-  kinds = cuts.kinds_by_row(panels, marks, height)
-  is_blocked = crossed_rows(problem.uncuttable(), height)
-  squared_shortfalls =
-    cuts.squared_shortfalls_by_row(balloons, limits.balloon_margin, marks.pinned, height)
-  is_pinned = pinned_rows(marks.pinned, height)
-  prove every pin in marks.pinned { is_pinned[pin] }
-  choices = best_choices(kinds, squared_shortfalls, is_blocked, is_pinned, limits)
+  height = problem.height
+  rows = Rows.of(problem)
+  prove every pin in problem.marks.pinned { rows.is_pinned[pin] }
+  choices = best_choices(rows, problem.limits)
   prove every other: Slicing {
     if problem.allows(other) { weight_at(choices, height) <= problem.penalty(other.edges) }
   } by {
-    nothing_is_cheaper(other, 0, choices, problem, kinds, squared_shortfalls, is_blocked, is_pinned)
+    nothing_is_cheaper(other, 0, choices, problem, rows)
   }
 
   var edges: List<Row> = [height], row: Row = height
@@ -108,8 +104,8 @@ pub fn best_slicing(problem: Problem) -> Slicing {
       and edges[0] == height
       and edges[edges.size - 1] == row
     invariant choices[row] is not none  // So the panic below is never reached.
-    invariant every edge in edges { edge <= height and not is_blocked[edge] }
-    invariant every pin in marks.pinned { pin < row or edges.has(pin) }
+    invariant every edge in edges { edge <= height and not rows.is_blocked[edge] }
+    invariant every pin in problem.marks.pinned { pin < row or edges.has(pin) }
     invariant weight_at(choices, row) + problem.penalty(edges.reversed())
       == weight_at(choices, height)
 
@@ -123,58 +119,65 @@ pub fn best_slicing(problem: Problem) -> Slicing {
   Slicing.of_edges(edges)
 }
 
-// Says for each row from 0 through `height` whether it's one of the pins.
-fn pinned_rows(pins: Set<Row>, height: Height) -> List<Bool> {
-  require every pin in pins { pin <= height }
-  claim result.size == height + 1
-  claim every row in 0..result.size { result[row] == pins.has(row) }
+// What a cut would mean at each row, from 0 through the strip's height.
+type Rows {
+  kinds: List<CutKind>,
+  squared_shortfalls: List<u16>,
+  is_blocked: List<Bool>,
+  is_pinned: List<Bool>,
+} where kinds.size == squared_shortfalls.size == is_blocked.size == is_pinned.size
 
-  var is_pinned = List.filled(height + 1, false)
-  for pin in pins { is_pinned[pin] = true }
-
-  is_pinned
+fn Rows.of(problem: Problem) -> Rows {
+  Problem { height, limits, panels, balloons, marks, .. } = problem
+  margin = limits.balloon_margin
+  Rows {
+    kinds: cuts.kinds_by_row(panels, marks, height),
+    is_blocked: crossed_rows(problem.uncuttable(), height),
+    squared_shortfalls: cuts.squared_shortfalls_by_row(balloons, margin, marks.pinned, height),
+    is_pinned: cuts.pinned_rows(marks.pinned, height),
+  }
 }
 
 // A way to slice everything above some row, whose last slice starts at `top`.
 data Choice { top: Row, cost: Cost }
 
 // Returns the cheapest choice for each row, or none where no slice can end.
-fn best_choices(
-  kinds: [CutKind],
-  squared_shortfalls: [u16],
-  is_blocked: [Bool],
-  is_pinned: [Bool],
-  limits: Limits,
-) -> List<Choice?> {
-  require 1 <= is_blocked.size <= slicing.max_strip_height + 1
-  require kinds.size == squared_shortfalls.size == is_blocked.size == is_pinned.size
-    and not is_blocked[0]
-  proved require every row in 0..is_blocked.size { not (is_pinned[row] and is_blocked[row]) }
-  proved require every row in 1..is_blocked.size {
-    any top in 0..row { row - top <= limits.max_height and not is_blocked[top] }
+fn best_choices(rows: Rows, limits: Limits) -> List<Choice?> {
+  require 1 <= rows.is_blocked.size <= slicing.max_strip_height + 1
+  require not rows.is_blocked[0]
+  proved require every row in 0..rows.is_blocked.size {
+    not (rows.is_pinned[row] and rows.is_blocked[row])
   }
 
-  claim result.size == is_blocked.size
-  claim every row, choice in result { is_allowed(choice, row, is_blocked, is_pinned, limits) }
-  claim every row, choice in result { is_blocked[row] or choice is not none }
-  claim are_cheapest(result, kinds, squared_shortfalls, is_blocked, is_pinned, limits)
+  proved require every row in 1..rows.is_blocked.size {
+    any top in 0..row { row - top <= limits.max_height and not rows.is_blocked[top] }
+  }
+
+  claim result.size == rows.is_blocked.size
+  claim every row, choice in result { is_allowed(choice, row, rows, limits) }
+  claim every row, choice in result { rows.is_blocked[row] or choice is not none }
+  claim are_cheapest(result, rows, limits)
 
   var choices: List<Choice?> = [Choice { top: 0, cost: Cost {} }]
-  choices.reserve(is_blocked.size)
+  choices.reserve(rows.is_blocked.size)
 
   // Where a slice that ends at this row could start, to be of full size or to be tiny.
   var full_starts = Window {}, tiny_starts = Window {}
   var last_pin = 0
-  for row in 1..is_blocked.size {
-    invariant choices.size == row and last_pin == pin_above(is_pinned, row - 1)
-    invariant every above, choice in choices {
-      is_allowed(choice, above, is_blocked, is_pinned, limits)
+  for row in 1..rows.is_blocked.size {
+    invariant choices.size == row and last_pin == pin_above(rows.is_pinned, row - 1)
+    invariant every above, choice in choices { is_allowed(choice, above, rows, limits) }
+
+    invariant every start in full_starts.starts {
+      start.top < row and not rows.is_blocked[start.top]
     }
 
-    invariant every start in full_starts.starts { start.top < row and not is_blocked[start.top] }
-    invariant every start in tiny_starts.starts { start.top < row and not is_blocked[start.top] }
-    invariant every above, choice in choices { is_blocked[above] or choice is not none }
-    invariant are_cheapest(choices, kinds, squared_shortfalls, is_blocked, is_pinned, limits)
+    invariant every start in tiny_starts.starts {
+      start.top < row and not rows.is_blocked[start.top]
+    }
+
+    invariant every above, choice in choices { rows.is_blocked[above] or choice is not none }
+    invariant are_cheapest(choices, rows, limits)
     invariant full_starts.stands_for(
       choices,
       max(row - limits.max_height, last_pin),
@@ -211,13 +214,13 @@ fn best_choices(
     }
 
     // No slice may run past a pin, so every plan has a cut at each.
-    if is_pinned[row - 1] { last_pin = row - 1 }
+    if rows.is_pinned[row - 1] { last_pin = row - 1 }
     first_full_start = max(row - limits.max_height, last_pin)
     first_tiny_start = max(last_full_start + 1, last_pin)
 
     prove full_starts.stands_for(choices, first_full_start, last_full_start + 1, false)
     prove tiny_starts.stands_for(choices, first_tiny_start, row, true)
-    if is_blocked[row] {
+    if rows.is_blocked[row] {
       choices.push(none)
       continue
     }
@@ -233,16 +236,18 @@ fn best_choices(
     if edit tiny is some(choice) { choice.cost.missing_rows -= last_full_start }
 
     var best = cheaper(full, tiny)
-    prove is_cheapest(best, row, choices, :in_blank, 0, is_blocked, is_pinned, limits)
-    if edit best is some(choice) { choice.cost.add_cut(kinds[row], squared_shortfalls[row]) }
+    prove is_cheapest(best, row, choices, :in_blank, 0, rows, limits)
+    if edit best is some(choice) {
+      choice.cost.add_cut(rows.kinds[row], rows.squared_shortfalls[row])
+    }
+
     prove is_cheapest(
       best,
       row,
       choices,
-      kinds[row],
-      squared_shortfalls[row],
-      is_blocked,
-      is_pinned,
+      rows.kinds[row],
+      rows.squared_shortfalls[row],
+      rows,
       limits,
     )
 
@@ -252,20 +257,14 @@ fn best_choices(
   choices
 }
 
-spec fn is_allowed(
-  choice: Choice?,
-  row: Int,
-  is_blocked: [Bool],
-  is_pinned: [Bool],
-  limits: Limits,
-) -> Bool {
+spec fn is_allowed(choice: Choice?, row: Int, rows: Rows, limits: Limits) -> Bool {
   top = choice?.top else return true
   (top < row or top == row == 0)
-    and row < is_blocked.size
+    and row < rows.is_blocked.size
     and row - top <= limits.max_height
-    and top >= pin_above(is_pinned, row)
-    and not is_blocked[top]
-    and not is_blocked[row]
+    and top >= pin_above(rows.is_pinned, row)
+    and not rows.is_blocked[top]
+    and not rows.is_blocked[row]
 }
 
 // What's bad about a slicing. Costs are compared field by field, so the worst fault comes first.

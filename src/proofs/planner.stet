@@ -39,27 +39,17 @@ spec fn pin_above(is_pinned: [Bool], row: Int) -> Int {
   if row <= is_pinned.size and is_pinned[row - 1] { row - 1 } else { pin_above(is_pinned, row - 1) }
 }
 
-spec fn are_cheapest(
-  choices: [Choice?],
-  kinds: [CutKind],
-  squared_shortfalls: [u16],
-  is_blocked: [Bool],
-  is_pinned: [Bool],
-  limits: Limits,
-) -> Bool {
-  choices.size <= kinds.size
-    and choices.size <= squared_shortfalls.size
-    and choices.size <= is_blocked.size
+spec fn are_cheapest(choices: [Choice?], rows: Rows, limits: Limits) -> Bool {
+  choices.size <= rows.is_blocked.size
     and weight_at(choices, 0) == 0
     and every row in 1..choices.size {
       is_cheapest(
         choices[row],
         row,
         choices,
-        kinds[row],
-        squared_shortfalls[row],
-        is_blocked,
-        is_pinned,
+        rows.kinds[row],
+        rows.squared_shortfalls[row],
+        rows,
         limits,
       )
     }
@@ -73,8 +63,7 @@ spec fn is_cheapest(
   choices: [Choice?],
   end: CutKind,
   squared_shortfall: Int,
-  is_blocked: [Bool],
-  is_pinned: [Bool],
+  rows: Rows,
   limits: Limits,
 ) -> Bool {
   choice = best else return true
@@ -82,9 +71,9 @@ spec fn is_cheapest(
     and choice.cost.weight()
       == weight_at(choices, choice.top)
         + slice_penalty(row - choice.top, end, squared_shortfall, limits)
-    and every top in 0..is_blocked.size {
-      if max(row - limits.max_height, pin_above(is_pinned, row)) <= top < row
-          and not is_blocked[top] {
+    and every top in 0..rows.is_blocked.size {
+      if max(row - limits.max_height, pin_above(rows.is_pinned, row)) <= top < row
+          and not rows.is_blocked[top] {
         choice.cost.weight()
           <= weight_at(choices, top) + slice_penalty(row - top, end, squared_shortfall, limits)
       }
@@ -148,32 +137,29 @@ proof fn nothing_is_cheaper(
   i: Int,
   choices: [Choice?],
   problem: Problem,
-  kinds: [CutKind],
-  squared_shortfalls: [u16],
-  is_blocked: [Bool],
-  is_pinned: [Bool],
+  rows: Rows,
 ) {
   spec limits = problem.limits
 
   require 0 <= i < other.edges.size and choices.size == other.height() + 1
-  require are_cheapest(choices, kinds, squared_shortfalls, is_blocked, is_pinned, limits)
-  require every row, choice in choices { is_blocked[row] or choice is not none }
+  require are_cheapest(choices, rows, limits)
+  require every row, choice in choices { rows.is_blocked[row] or choice is not none }
   require every row in 0..choices.size {
-    kinds[row] == cuts.kind_at(problem.panels, problem.marks, row)
+    rows.kinds[row] == cuts.kind_at(problem.panels, problem.marks, row)
   }
 
   require every row in 0..choices.size {
-    squared_shortfalls[row] == cuts.squared_shortfall_at(
+    rows.squared_shortfalls[row] == cuts.squared_shortfall_at(
       problem.balloons, limits.balloon_margin, problem.marks.pinned, row,
     )
   }
 
-  require is_pinned.size == choices.size and every row in 0..choices.size {
-    if is_pinned[row] { other.edges.has(row) }
+  require rows.is_pinned.size == choices.size and every row in 0..choices.size {
+    if rows.is_pinned[row] { other.edges.has(row) }
   }
 
   require other.fits(limits.max_height)
-    and every edge in other.edges { edge < choices.size and not is_blocked[edge] }
+    and every edge in other.edges { edge < choices.size and not rows.is_blocked[edge] }
 
   claim weight_at(choices, other.height())
     <= weight_at(choices, other.edges[i]) + problem.penalty(other.edges[i..])
@@ -182,17 +168,8 @@ proof fn nothing_is_cheaper(
 
   if i + 1 < other.edges.size {
     prove every edge in other.edges { edge <= other.edges[i] or edge >= other.edges[i + 1] }
-    prove pin_above(is_pinned, other.edges[i + 1]) <= other.edges[i]
-    nothing_is_cheaper(
-      other,
-      i + 1,
-      choices,
-      problem,
-      kinds,
-      squared_shortfalls,
-      is_blocked,
-      is_pinned,
-    )
+    prove pin_above(rows.is_pinned, other.edges[i + 1]) <= other.edges[i]
+    nothing_is_cheaper(other, i + 1, choices, problem, rows)
   }
 }
 
