@@ -145,126 +145,93 @@ data Choice { top: Row, cost: Cost }
 fn best_choices(rows: Rows, limits: Limits) -> List<Choice?> {
   require 1 <= rows.is_blocked.size <= slicing.max_strip_height + 1
   require not rows.is_blocked[0]
-  proved require every row in 0..rows.is_blocked.size {
-    not (rows.is_pinned[row] and rows.is_blocked[row])
-  }
-
-  proved require every row in 1..rows.is_blocked.size {
-    any top in 0..row { row - top <= limits.max_height and not rows.is_blocked[top] }
-  }
-
+  proved require rows.can_be_sliced(limits)
   claim result.size == rows.is_blocked.size
-  claim every row, choice in result { is_allowed(choice, row, rows, limits) }
-  claim every row, choice in result { rows.is_blocked[row] or choice is not none }
+  claim are_allowed(result, rows, limits)
   claim are_cheapest(result, rows, limits)
 
   var choices: List<Choice?> = [Choice { top: 0, cost: Cost {} }]
   choices.reserve(rows.is_blocked.size)
 
-  // Where a slice that ends at this row could start, to be of full size or to be tiny.
-  var full_starts = Window {}, tiny_starts = Window {}
-  var last_pin = 0
+  var starts = Starts {}
   for row in 1..rows.is_blocked.size {
-    invariant choices.size == row and last_pin == pin_above(rows.is_pinned, row - 1)
-    invariant every above, choice in choices { is_allowed(choice, above, rows, limits) }
+    invariant choices.size == row and are_allowed(choices, rows, limits)
+    invariant are_cheapest(choices, rows, limits) and cannot_overflow(choices)
+    invariant starts.are_for(row - 1, choices, rows, limits)
 
-    invariant every start in full_starts.starts {
-      start.top < row and not rows.is_blocked[start.top]
-    }
-
-    invariant every start in tiny_starts.starts {
-      start.top < row and not rows.is_blocked[start.top]
-    }
-
-    invariant every above, choice in choices { rows.is_blocked[above] or choice is not none }
-    invariant are_cheapest(choices, rows, limits)
-    invariant full_starts.stands_for(
-      choices,
-      max(row - limits.max_height, last_pin),
-      row - limits.min_height,
-      false,
-    )
-    invariant tiny_starts.stands_for(
-      choices,
-      max(row - limits.min_height + 1, last_pin),
-      row - 1,
-      true,
-    )
-
-    // No cost overflows.
-    invariant every above, choice in choices {
-      if choice is some(c) { c.cost.is_within(2 * above) }
-    }
-
-    invariant every start in full_starts.starts { start.cost.is_within(2 * start.top + 1) }
-    invariant every start in tiny_starts.starts { start.cost.is_within(2 * start.top + 1) }
-
-    last_full_start = row - limits.min_height
-    if last_full_start >= 0 and choices[last_full_start] is some(above) {
-      full_starts.add(Choice { top: last_full_start, cost: above.cost.with_slice() })
-    }
-
-    // A tiny slice misses `top - last_full_start` rows. Only `top` differs from one start to the
-    // next, so the window ranks them by that, and the rest is taken off the winner.
-    if choices[row - 1] is some(above) {
-      tiny_starts.add(Choice {
-        top: row - 1,
-        cost: above.cost.with_tiny_slice(missing_rows: row - 1),
-      })
-    }
-
-    // No slice may run past a pin, so every plan has a cut at each.
-    if rows.is_pinned[row - 1] { last_pin = row - 1 }
-    first_full_start = max(row - limits.max_height, last_pin)
-    first_tiny_start = max(last_full_start + 1, last_pin)
-
-    prove full_starts.stands_for(choices, first_full_start, last_full_start + 1, false)
-    prove tiny_starts.stands_for(choices, first_tiny_start, row, true)
+    starts.move_down_to(row, choices, rows, limits)
     if rows.is_blocked[row] {
       choices.push(none)
       continue
     }
 
-    full = full_starts.cheapest_from(first_full_start)
-    var tiny = tiny_starts.cheapest_from(first_tiny_start)
-    prove is_cheapest_start(full, choices, first_full_start, last_full_start + 1, false)
-    prove is_cheapest_start(tiny, choices, first_tiny_start, row, true)
-    prove full_starts.stands_for(choices, first_full_start, last_full_start + 1, false)
-    prove tiny_starts.stands_for(choices, first_tiny_start, row, true)
-    prove if full is some(start) { start.cost.is_within(2 * row - 1) }
-    prove if tiny is some(start) { start.cost.is_within(2 * row - 1) }
-    if edit tiny is some(choice) { choice.cost.missing_rows -= last_full_start }
-
-    var best = cheaper(full, tiny)
-    prove is_cheapest(best, row, choices, :in_blank, 0, rows, limits)
-    if edit best is some(choice) {
-      choice.cost.add_cut(rows.kinds[row], rows.squared_shortfalls[row])
-    }
-
-    prove is_cheapest(
-      best,
-      row,
-      choices,
-      rows.kinds[row],
-      rows.squared_shortfalls[row],
-      rows,
-      limits,
-    )
-
+    var best = starts.best_choice(row, choices, rows, limits)
+    (kind, squared_shortfall) = (rows.kinds[row], rows.squared_shortfalls[row])
+    if edit best is some(choice) { choice.cost.add_cut(kind, squared_shortfall) }
+    prove is_cheapest(best, row, choices, kind, squared_shortfall, rows, limits)
     choices.push(best)
   }
 
   choices
 }
 
-spec fn is_allowed(choice: Choice?, row: Int, rows: Rows, limits: Limits) -> Bool {
-  top = choice?.top else return true
-  (top < row or top == row == 0)
-    and row < rows.is_blocked.size
-    and row - top <= limits.max_height
-    and top >= pin_above(rows.is_pinned, row)
-    and not rows.is_blocked[top]
-    and not rows.is_blocked[row]
+// Where a slice that ends at the current row could start, to be of full size or to be tiny. Its
+// methods are inline because they run for every row.
+type Starts { full: Window = Window {}, tiny: Window = Window {}, last_pin: Int = 0 }
+
+// Adds the starts that come within reach when the slice's end moves down one row.
+inline fn Starts.move_down_to(edit self, row: Row, choices: [Choice?], rows: Rows, limits: Limits) {
+  proved require are_made_above(row, choices, rows, limits)
+  proved require @are_for(row - 1, choices, rows, limits)
+  claim @are_for(row, choices, rows, limits)
+
+  last_full_start = row - limits.min_height
+  if last_full_start >= 0 and choices[last_full_start] is some(above) {
+    @full.add(Choice { top: last_full_start, cost: above.cost.with_slice() })
+  }
+
+  // A tiny slice misses `top - last_full_start` rows. Only `top` differs from one start to the
+  // next, so the window ranks them by that, and `best_choice` takes the rest off the winner.
+  if choices[row - 1] is some(above) {
+    @tiny.add(Choice { top: row - 1, cost: above.cost.with_tiny_slice(missing_rows: row - 1) })
+  }
+
+  if rows.is_pinned[row - 1] { @last_pin = row - 1 }
+}
+
+// Returns the cheapest way to end a slice at this row, before the cost of the cut there. Only the
+// proof reads `_choices`.
+inline fn Starts.best_choice(
+  edit self,
+  row: Row,
+  _choices: [Choice?],
+  rows: Rows,
+  limits: Limits,
+) -> Choice? {
+  proved require are_made_above(row, _choices, rows, limits)
+  proved require @are_for(row, _choices, rows, limits)
+  proved require rows.can_be_sliced(limits) and not rows.is_blocked[row]
+  claim @are_for(row, _choices, rows, limits)
+  claim result is some(choice) and choice.cost.is_within(2 * row)
+  claim is_allowed(result, row, rows, limits)
+  claim is_cheapest(result, row, _choices, :in_blank, squared_shortfall: 0, rows, limits)
+
+  // No slice may run past a pin, so every plan has a cut at each.
+  first_full_start = max(row - limits.max_height, @last_pin)
+  last_full_start = row - limits.min_height
+  first_tiny_start = max(last_full_start + 1, @last_pin)
+
+  full = @full.cheapest_from(first_full_start)
+  var tiny = @tiny.cheapest_from(first_tiny_start)
+  prove is_cheapest_start(full, _choices, first_full_start, last_full_start + 1, :full)
+  prove is_cheapest_start(tiny, _choices, first_tiny_start, row, :tiny)
+  prove @full.stands_for(_choices, first_full_start, last_full_start + 1, :full)
+  prove @tiny.stands_for(_choices, first_tiny_start, row, :tiny)
+  prove if full is some(start) { start.cost.is_within(2 * row - 1) }
+  prove if tiny is some(start) { start.cost.is_within(2 * row - 1) }
+  if edit tiny is some(choice) { choice.cost.missing_rows -= last_full_start }
+
+  cheaper(full, tiny)
 }
 
 // What's bad about a slicing. Costs are compared field by field, so the worst fault comes first.

@@ -39,6 +39,45 @@ spec fn pin_above(is_pinned: [Bool], row: Int) -> Int {
   if row <= is_pinned.size and is_pinned[row - 1] { row - 1 } else { pin_above(is_pinned, row - 1) }
 }
 
+// No pin is blocked, and above every row there's somewhere to cut within the height of one slice.
+spec fn Rows.can_be_sliced(self, limits: Limits) -> Bool {
+  every row in 0..@is_blocked.size { not (@is_pinned[row] and @is_blocked[row]) }
+    and every row in 1..@is_blocked.size {
+      any top in 0..row { row - top <= limits.max_height and not @is_blocked[top] }
+    }
+}
+
+// Each row that isn't blocked has a choice, whose last slice keeps the rules.
+spec fn are_allowed(choices: [Choice?], rows: Rows, limits: Limits) -> Bool {
+  choices.size <= rows.is_blocked.size
+    and every row, choice in choices { is_allowed(choice, row, rows, limits) }
+    and every row, choice in choices { rows.is_blocked[row] or choice is not none }
+}
+
+spec fn is_allowed(choice: Choice?, row: Int, rows: Rows, limits: Limits) -> Bool {
+  top = choice?.top else return true
+  (top < row or top == row == 0)
+    and row < rows.is_blocked.size
+    and row - top <= limits.max_height
+    and top >= pin_above(rows.is_pinned, row)
+    and not rows.is_blocked[top]
+    and not rows.is_blocked[row]
+}
+
+spec fn cannot_overflow(choices: [Choice?]) -> Bool {
+  every row, choice in choices {
+    if choice is some(made) { made.cost.is_within(2 * row) }
+  }
+}
+
+// The search has got as far as this row.
+spec fn are_made_above(row: Int, choices: [Choice?], rows: Rows, limits: Limits) -> Bool {
+  1 <= row < rows.is_blocked.size
+    and choices.size == row
+    and are_allowed(choices, rows, limits)
+    and cannot_overflow(choices)
+}
+
 spec fn are_cheapest(choices: [Choice?], rows: Rows, limits: Limits) -> Bool {
   choices.size <= rows.is_blocked.size
     and weight_at(choices, 0) == 0
@@ -80,23 +119,45 @@ spec fn is_cheapest(
     }
 }
 
+// Which of the two windows is meant.
+spec type SliceSize = full | tiny
+
+// The windows stand for every row at which a slice that ends at `row` could start.
+spec fn Starts.are_for(self, row: Int, choices: [Choice?], rows: Rows, limits: Limits) -> Bool {
+  first_tiny_start = row - limits.min_height + 1
+  @last_pin == pin_above(rows.is_pinned, row)
+    and @full.is_usable_at(row, rows)
+    and @tiny.is_usable_at(row, rows)
+    and @full.stands_for(choices, max(row - limits.max_height, @last_pin), first_tiny_start, :full)
+    and @tiny.stands_for(choices, max(first_tiny_start, @last_pin), row, :tiny)
+}
+
+// Its starts are above the row and aren't blocked, and their costs can't overflow.
+spec fn Window.is_usable_at(self, row: Int, rows: Rows) -> Bool {
+  every start in @starts {
+    start.top < row < rows.is_blocked.size
+      and not rows.is_blocked[start.top]
+      and start.cost.is_within(2 * start.top + 1)
+  }
+}
+
 // Of the rows from `first` up to `end` at which a slice could start, `found` has the lowest rank.
 spec fn is_cheapest_start(
   found: Choice?,
   choices: [Choice?],
   first: Int,
   end: Int,
-  is_tiny: Bool,
+  size: SliceSize,
 ) -> Bool {
   is_one_of_them = match found {
     some(start) =>
-      first <= start.top < end and start.cost.weight() == rank(choices, start.top, is_tiny)
+      first <= start.top < end and start.cost.weight() == rank(choices, start.top, size)
     none => true
   }
 
   is_one_of_them and every top, choice in choices {
     if first <= top < end and choice is not none {
-      found is some(start) and start.cost.weight() <= rank(choices, top, is_tiny)
+      found is some(start) and start.cost.weight() <= rank(choices, top, size)
     }
   }
 }
@@ -112,20 +173,20 @@ spec fn Window.holds(self, start: Choice) -> Bool {
 }
 
 // What a window ranks the start at `top` by.
-spec fn rank(choices: [Choice?], top: Int, is_tiny: Bool) -> Int {
-  weight_at(choices, top) + 1 + if is_tiny { (1 << 256) + top * (1 << 192) } else { 0 }
+spec fn rank(choices: [Choice?], top: Int, size: SliceSize) -> Int {
+  weight_at(choices, top) + 1 + if size is :tiny { (1 << 256) + top * (1 << 192) } else { 0 }
 }
 
 // The window's starts are all above `end`. For each row from `first` up to there at which a slice
 // could start, it has one that's as cheap and will stay as long.
-spec fn Window.stands_for(self, choices: [Choice?], first: Int, end: Int, is_tiny: Bool) -> Bool {
+spec fn Window.stands_for(self, choices: [Choice?], first: Int, end: Int, size: SliceSize) -> Bool {
   every start in @starts {
-    start.top < end and start.cost.weight() == rank(choices, start.top, is_tiny)
+    start.top < end and start.cost.weight() == rank(choices, start.top, size)
   }
     and every top, choice in choices {
       if first <= top < end and choice is not none {
         any kept in @starts {
-          kept.top >= top and kept.cost.weight() <= rank(choices, top, is_tiny)
+          kept.top >= top and kept.cost.weight() <= rank(choices, top, size)
         }
       }
     }
@@ -181,7 +242,10 @@ pub proof fn shortfalls_come_first(edges: [Row], problem: Problem) {
   spec squares =
     cuts.sum_of_squared_shortfalls(problem.balloons, margin, problem.marks.pinned, edges[1..])
   spec rest = problem.penalty(edges) - squares * (1 << 384)
-  claim 0 <= rest <= edges.size * (1 << 321)
+
+  // A cut through a panel weighs 1 << 320, and all of a slice's lesser faults weigh less than that.
+  spec most_per_slice = 2 * (1 << 320)
+  claim 0 <= rest <= edges.size * most_per_slice
 
   decreases edges.size
 
