@@ -1,16 +1,17 @@
-// An episode and its plan. The claims on Episode hold for every one that's ever stored.
+// An episode and the steps of its review. The claims on Episode hold for every one that's stored.
+part proofs/episode
+
 import server/store
 import ./cuts { Marks }
 import ./manifest { Manifest }
-import ./obstacles { covers_every_obstacle, is_obstacle }
+import ./obstacles
 import ./planner { Limits, Problem }
-import ./slicing { Row, Slicing }
-import ./spans {
-  Span, are_apart, covers, crossed_edges, crossed_rows, crosses_any, runs_through, stay_whole,
+import ./plans {
+  Plan, cuts_at_every_pin, is_best_plan, is_sound, lists_only_its_own_cuts, plan_for,
 }
+import ./slicing { Row, Slicing }
+import ./spans { Span, are_apart, covers, crossed_rows, crosses_any, runs_through, stay_whole }
 import ./strip { Strip }
-
-pub type Plan = held(obstacles: List<Span>) | sliced(slices: Slicing, panel_cuts: Set<Row>)
 
 pub type Episode {
   pub readonly strip: Strip,
@@ -22,7 +23,7 @@ pub type Episode {
   pub readonly pins: Set<Row> = Set(),  // where the artist has asked for a cut
 }
   // The store runs these on each row that it saves or loads, so they have to be quick.
-  // `keeps_its_promises` says the same plainly.
+  // `keeps_its_promises`, in proofs/episode.stet, says the same plainly.
   claim is_sound(@plan, @strip, @limits, @protected)
   claim lists_only_its_own_cuts(@plan)
   claim every span in @protected { span.bottom <= @strip.height() }
@@ -37,125 +38,6 @@ pub type Episode {
   }
 
 pub Episode is store.Row
-
-// The slices cover the strip within the height limit, no cut crosses a balloon or anything
-// protected, and the cuts that cross a panel are the ones listed.
-spec fn is_sound(plan: Plan, strip: Strip, limits: Limits, protected: [Span]) -> Bool {
-  :sliced(slices, panel_cuts) = plan else return true
-  is_in_panel = crossed_edges(strip.panels, slices)
-  slices.height() == strip.height()
-    and slices.fits(limits.max_height)
-    and not crossed_edges(strip.balloons, slices).has(true)
-    and not crossed_edges(protected, slices).has(true)
-    and every i, edge in slices.edges { panel_cuts.has(edge) == is_in_panel[i] }
-}
-
-spec fn lists_only_its_own_cuts(plan: Plan) -> Bool {
-  :sliced(slices, panel_cuts) = plan else return true
-  every cut in panel_cuts { slices.has_edge(cut) }
-}
-
-spec fn cuts_at_every_pin(plan: Plan, pins: Set<Row>) -> Bool {
-  :sliced(slices, _) = plan else return true
-  every pin in pins { slices.has_edge(pin) }
-}
-
-// By `obstacles.no_way_around`, a strip with a real obstacle can't be sliced in any way.
-spec fn is_held_only_if_stuck(plan: Plan, problem: Problem) -> Bool {
-  :held(found) = plan else return true
-  (uncuttable, max_height) = (problem.balloons + problem.protected, problem.limits.max_height)
-  not found.is_empty()
-    and covers_every_obstacle(found, problem.height, uncuttable, max_height)
-    and every obstacle in found {
-      obstacle.bottom <= problem.height and is_obstacle(obstacle, uncuttable, max_height)
-    }
-}
-
-// The plan has the best slicing there is, or else there's none.
-spec fn is_best_plan(plan: Plan, problem: Problem) -> Bool {
-  :sliced(slices, _) = plan else return is_held_only_if_stuck(plan, problem)
-  planner.is_best(slices, problem)
-}
-
-// What a plan is judged by. The code builds its own, or a slip there would change the claims too.
-spec fn Episode.problem(self) -> Problem {
-  Problem {
-    height: @strip.height(),
-    limits: @limits,
-    panels: @strip.panels,
-    balloons: @strip.balloons,
-    protected: @protected,
-    marks: Marks { approved: @approved_cuts, pinned: @pins },
-  }
-}
-
-pub spec fn Episode.has_best_plan(self) -> Bool { is_best_plan(@plan, @problem()) }
-
-pub proof fn keeps_its_promises(episode: Episode) {
-  claim if episode.plan is :sliced(slices, _) {
-    slices.height() == episode.strip.height()
-      and slices.fits(episode.limits.max_height)
-      and every edge in slices.edges { not crosses_any(episode.strip.balloons, edge) }
-      and every edge in slices.edges { not crosses_any(episode.protected, edge) }
-      and every pin in episode.pins { slices.edges.has(pin) }
-  }
-
-  // An accepted episode isn't held, and has no cut through a panel that isn't approved or pinned.
-  claim if episode.is_accepted {
-    episode.plan is :sliced(slices, _) and every edge in slices.edges {
-      episode.approved_cuts.has(edge)
-        or episode.pins.has(edge)
-        or not crosses_any(episode.strip.panels, edge)
-    }
-  }
-}
-
-spec fn Episode.squared_shortfalls(self, slices: Slicing) -> Int {
-  cuts.sum_of_squared_shortfalls(@strip.balloons, @limits.balloon_margin, @pins, slices.cuts())
-}
-
-// No allowed slicing leaves the balloons more room than a new plan does.
-pub proof fn leaves_the_most_room(episode: Episode, other: Slicing) {
-  require episode.has_best_plan() and episode.problem().allows(other)
-  claim if episode.plan is :sliced(slices, _) {
-    episode.squared_shortfalls(slices) <= episode.squared_shortfalls(other)
-  }
-
-  :sliced(slices, _) = episode.plan else return
-  planner.shortfalls_come_first(slices.edges, episode.problem())
-  planner.shortfalls_come_first(other.edges, episode.problem())
-  prove slices.edges[1..] == slices.cuts() + [Row(episode.strip.height())]
-  prove other.edges[1..] == other.cuts() + [Row(episode.strip.height())]
-}
-
-spec fn Episode.is_clear_of_margins(self, slices: Slicing) -> Bool {
-  every edge in slices.edges {
-    @pins.has(edge) or not @strip.is_in_margin(edge, @limits.balloon_margin)
-  }
-}
-
-// If any allowed slicing leaves the balloons their room, a new plan does too.
-pub proof fn shaves_no_balloon_needlessly(episode: Episode, other: Slicing) {
-  require episode.has_best_plan() and episode.problem().allows(other)
-  require episode.is_clear_of_margins(other)
-  claim if episode.plan is :sliced(slices, _) { episode.is_clear_of_margins(slices) }
-
-  :sliced(slices, _) = episode.plan else return
-  only_margins_fall_short(episode, other)  // Its sum is 0, so the plan's has to be too.
-  leaves_the_most_room(episode, other)
-  only_margins_fall_short(episode, slices)
-}
-
-proof fn only_margins_fall_short(episode: Episode, slices: Slicing) {
-  require episode.problem().allows(slices)
-  claim episode.is_clear_of_margins(slices) == (episode.squared_shortfalls(slices) <= 0)
-
-  (strip, margin) = (episode.strip, episode.limits.balloon_margin)
-  prove every cut in slices.cuts() {
-    (cuts.squared_shortfall_at(strip.balloons, margin, episode.pins, cut) == 0)
-      == (episode.pins.has(cut) or not strip.is_in_margin(cut, margin))
-  }
-}
 
 pub fn Episode.new(take strip: Strip, limits: Limits) -> Episode {
   // A panic here would fail the whole batch.
@@ -180,33 +62,18 @@ fn Episode.problem_with(self, new_spans: [Span], new_pins: Set<Row>) -> Problem 
   Problem { ..Problem.of(@strip, @limits), protected: new_spans, marks }
 }
 
-fn plan_for(problem: Problem) -> Plan {
-  require problem.is_on_strip()
-  proved require every pin in problem.marks.pinned {
-    not crosses_any(problem.balloons, pin) and not crosses_any(problem.protected, pin)
+pub spec fn Episode.has_best_plan(self) -> Bool { is_best_plan(@plan, @problem()) }
+
+// What a plan is judged by. The code builds its own, or a slip there would change the claims too.
+spec fn Episode.problem(self) -> Problem {
+  Problem {
+    height: @strip.height(),
+    limits: @limits,
+    panels: @strip.panels,
+    balloons: @strip.balloons,
+    protected: @protected,
+    marks: Marks { approved: @approved_cuts, pinned: @pins },
   }
-
-  claim is_best_plan(result, problem)
-  claim if result is :sliced(slices, panel_cuts) {
-    problem.allows(slices) and every row: Row {
-      panel_cuts.has(row) == (slices.edges.has(row) and crosses_any(problem.panels, row))
-    }
-  }
-
-  found = obstacles.find(problem.height, problem.uncuttable(), problem.limits.max_height)
-  if not found.is_empty() { return :held(found) }
-
-  slices = planner.best_slicing(problem)
-  is_in_panel = crossed_edges(problem.panels, slices)
-  var panel_cuts = Set<Row>()
-  for i, edge in slices.edges {
-    invariant every cut in panel_cuts { slices.edges.has(cut) and crosses_any(problem.panels, cut) }
-    invariant every done in 0..i { panel_cuts.has(slices.edges[done]) or not is_in_panel[done] }
-
-    if is_in_panel[i] { panel_cuts.add(edge) }
-  }
-
-  :sliced(slices, panel_cuts)
 }
 
 pub type Status = held | in_review | ready | accepted
