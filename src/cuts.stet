@@ -109,9 +109,9 @@ pub spec fn sum_of_squared_shortfalls(
   balloons: [Span],
   margin: Margin,
   pins: Set<Row>,
-  cuts: [Row],
+  rows: [Row],
 ) -> Int {
-  cuts.sum(cut => squared_shortfall_at(balloons, margin, pins, cut))
+  rows.sum(cut => squared_shortfall_at(balloons, margin, pins, cut))
 }
 
 // Returns the squared shortfall of a cut at each row from 0 through `height`.

@@ -122,38 +122,39 @@ pub type Refusal =
   | pin_off_strip(Size)
   | cannot_cut(Row)
 
-// Records that the artist is content with these cuts. If one is refused, none is approved.
-pub fn Episode.approve(edit self, cuts: [Row]) {
+// Records that the artist is content with the cuts at these rows. If one is refused, none is
+// approved.
+pub fn Episode.approve(edit self, rows: [Row]) {
   claim never panics
   claim match old @status() {
     :accepted => fails Refusal.accepted
     :held => fails Refusal.held
-    :in_review | :ready => succeeds == every cut in cuts { @cuts_a_panel_at(cut) }
+    :in_review | :ready => succeeds == every cut in rows { @cuts_a_panel_at(cut) }
   }
 
   claim identical(self, Episode { ..old self, approved_cuts: @approved_cuts })
   claim every cut: Row {
-    @approved_cuts.has(cut) == ((old @approved_cuts).has(cut) or (succeeds and cuts.has(cut)))
+    @approved_cuts.has(cut) == ((old @approved_cuts).has(cut) or (succeeds and rows.has(cut)))
   }
 
   if @is_accepted { fail Refusal.accepted }
   :sliced(_, panel_cuts) = @plan else fail Refusal.held
-  if cuts.first_where(cut => not panel_cuts.has(cut)) is some(stray) {
+  if rows.first_where(cut => not panel_cuts.has(cut)) is some(stray) {
     fail Refusal.not_a_panel_cut(stray)
   }
 
-  @approved_cuts.extend(cuts)
+  @approved_cuts.extend(rows)
 }
 
 // Replaces the protected spans, joining those that touch, and plans again. Approvals are of rows,
 // which don't change, so a cut that stays where it was needn't be approved again. An approval or a
 // pin inside a joined span is taken back.
-pub fn Episode.protect(edit self, protected: [Span]) {
+pub fn Episode.protect(edit self, requested: [Span]) {
   claim never panics
   claim if @is_accepted {
     fails Refusal.accepted
   } else {
-    succeeds == every span in protected { span.bottom <= @strip.height() }
+    succeeds == every span in requested { span.bottom <= @strip.height() }
   }
 
   claim identical(self, Episode {
@@ -168,35 +169,35 @@ pub fn Episode.protect(edit self, protected: [Span]) {
     every cut: Row {
       @approved_cuts.has(cut)
         == ((old @approved_cuts).has(cut)
-          and not runs_through(protected, cut)
+          and not runs_through(requested, cut)
           and not crosses_any(old @protected, cut))
     }
   }
 
   claim if succeeds {
     every pin: Row {
-      @pins.has(pin) == ((old @pins).has(pin) and not runs_through(protected, pin))
+      @pins.has(pin) == ((old @pins).has(pin) and not runs_through(requested, pin))
     }
   }
 
   // However she divides the rows into spans, just the cuts that run through them are ruled out.
   // The claims on Episode then keep every later plan and pin away from those.
   claim if succeeds {
-    every cut: Row { crosses_any(@protected, cut) == runs_through(protected, cut) }
+    every cut: Row { crosses_any(@protected, cut) == runs_through(requested, cut) }
   }
 
   claim if succeeds {
-    are_apart(@protected) and every row: Row { covers(@protected, row) == covers(protected, row) }
+    are_apart(@protected) and every row: Row { covers(@protected, row) == covers(requested, row) }
   }
 
   claim if succeeds { @has_best_plan() and not @is_accepted } else { identical(self, old self) }
 
   if @is_accepted { fail Refusal.accepted }
-  if protected.find_where(span => span.bottom > @strip.height()) is some(i) {
+  if requested.find_where(span => span.bottom > @strip.height()) is some(i) {
     fail Refusal.span_off_strip(i)
   }
 
-  joined = spans.join_touching(protected)
+  joined = spans.join_touching(requested)
 
   // The spans being replaced count too, since an earlier release saved approvals inside them.
   is_protected = crossed_rows(@protected + joined, @strip.height())
@@ -207,12 +208,12 @@ pub fn Episode.protect(edit self, protected: [Span]) {
 }
 
 // Replaces the pins, and plans again. If one is refused, nothing changes.
-pub fn Episode.pin(edit self, cuts: [Row]) {
+pub fn Episode.pin(edit self, rows: [Row]) {
   claim never panics
   claim if @is_accepted {
     fails Refusal.accepted
   } else {
-    succeeds == every cut in cuts {
+    succeeds == every cut in rows {
       0 < cut < @strip.height()
         and not crosses_any(@strip.balloons, cut)
         and not crosses_any(@protected, cut)
@@ -221,7 +222,7 @@ pub fn Episode.pin(edit self, cuts: [Row]) {
 
   claim identical(self, Episode { ..old self, plan: @plan, pins: @pins })
   claim if succeeds {
-    every row: Row { @pins.has(row) == cuts.has(row) }
+    every row: Row { @pins.has(row) == rows.has(row) }
   } else {
     identical(self, old self)
   }
@@ -235,16 +236,16 @@ pub fn Episode.pin(edit self, cuts: [Row]) {
   }
 
   if @is_accepted { fail Refusal.accepted }
-  if cuts.find_where(cut => not (0 < cut < @strip.height())) is some(i) {
+  if rows.find_where(cut => not (0 < cut < @strip.height())) is some(i) {
     fail Refusal.pin_off_strip(i)
   }
 
   is_blocked = crossed_rows(@strip.balloons + @protected, @strip.height())
-  if cuts.first_where(cut => is_blocked[cut]) is some(row) { fail Refusal.cannot_cut(row) }
+  if rows.first_where(cut => is_blocked[cut]) is some(row) { fail Refusal.cannot_cut(row) }
 
-  pins = Set.of(cuts)
+  new_pins = Set.of(rows)
   if @plan is :sliced(slices, _) {
-    plan = plan_for(@problem_with(@protected, pins))
+    plan = plan_for(@problem_with(@protected, new_pins))
     prove plan is :sliced(_, _) by {
       if plan is :held(found) {
         obstacles.no_way_around(found[0], @strip.balloons + @protected, @limits.max_height, slices)
@@ -254,11 +255,11 @@ pub fn Episode.pin(edit self, cuts: [Row]) {
     @plan = plan
   }
 
-  @pins = pins
+  @pins = new_pins
 }
 
-spec fn Episode.has_cuts(self, cuts: [Row]) -> Bool {
-  @plan is :sliced(slices, _) and slices.edges == [Row(0)] + cuts + [Row(@strip.height())]
+spec fn Episode.has_cuts(self, rows: [Row]) -> Bool {
+  @plan is :sliced(slices, _) and slices.edges == [Row(0)] + rows + [Row(@strip.height())]
 }
 
 // Makes the plan final. Accepting it again does nothing, so a lost reply can be asked for again.
