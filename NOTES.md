@@ -44,8 +44,8 @@
 ### Planning
 - A cut through several panels at once counts as one.
 - Among equally good plans, the taller slices tend to come first.
-- Neither a margin nor a pin ever holds or frees an episode, or changes its obstacles. A held episode
-  may be pinned, and its pins take effect when it's freed.
+- Neither a margin nor a pin ever holds or frees an episode, or changes its obstacles. A held
+  episode may be pinned, and its pins take effect when it's freed.
 - Protected rows can force a cut into a margin, and aren't refused for that.
 - To free an episode that its balloons hold, submit it again with a higher limit or corrected
   balloons, and delete the old one.
@@ -80,5 +80,5 @@
 - Such an episode gets today's order of costs only when its artist next sets its protected rows or
   its pins, even to the same ones.
 - Its protected spans may touch. They stay as they are until she next sets them, even if she pins.
-  Until then, the row where two of them touch isn't inside either, so rule 2 doesn't cover it. It can
-  be cut, approved or pinned, and releasing the spans doesn't take that approval back.
+  Until then, the row where two of them touch isn't inside either, so rule 2 doesn't cover it. It
+  can be cut, approved or pinned, and releasing the spans doesn't take that approval back.

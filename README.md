@@ -1,38 +1,33 @@
 # Scrolling comic reslicing
 
-An HTTP service that replans how a webcomic's tall episodes are sliced. A developer submits a batch
-of episodes, the service chooses the cuts, and each episode's artist reviews those that cross a
-panel, or places their own. Accepting an episode gives its *manifest*: how to crop the new slices
-from the old ones, and where each comment now sits. The service handles only measurements, never
+A webcomic's episode is one tall strip, which is served as a stack of slices. This HTTP service
+plans how to cut episodes again for an app that needs shorter slices. It never cuts through a speech
+balloon, and it keeps every reader's comment where it was. It handles only measurements, and never
 images.
 
-## Running it
-
-    stet build
-    export JOIN_CODE=$(python3 -c "import secrets; print(secrets.token_urlsafe())")
-    tmp/main
-
-It listens on `HOST` and `PORT` (127.0.0.1:8080), and saves to the folder `DATA` (data/).
-
-Give `JOIN_CODE` to the platform's own developers and artists, who need it to sign up. It has 16 to
-200 printable ASCII characters, with no spaces, and with any other value, even an empty one, the
-server won't start. Changing it doesn't affect those who have joined. **With no `JOIN_CODE`, anyone
-can sign up, which is only for trying the server out.**
-
-Membership has these limits:
-
-- Guesses at the join code aren't limited, so it has to be random, like the one above.
-- A name may be an email address. As with any name, nothing checks that it's theirs.
-- Names that only look alike, such as `mina` and `ｍｉｎａ`, are different members.
-- A member can't be removed, or change their password.
+A developer submits a batch of episodes, and the service chooses their cuts. Each episode's artist
+approves or moves any cuts that cross her panels. The developer then accepts the episode and gets
+its *manifest*, which says how to crop the new slices from the old ones, and where each comment now
+sits.
 
 ## An example
+
+Run these blocks in order, in one shell, from the project's folder. They need `stet`, `python3` and
+curl 7.82 or later. The first builds the server and starts it in the background, with empty data.
+
+```sh
+stet build
+export JOIN_CODE=$(python3 -c "import secrets; print(secrets.token_urlsafe())")
+DATA=$(mktemp -d) tmp/main > example.log 2>&1 &
+server=$!
+api=127.0.0.1:8080
+curl -s --retry 5 --retry-connrefused $api/healthz
+```
 
 Sign up a developer and an artist, and submit an episode whose second panel is too tall for a slice.
 
 ```sh
 field() { python3 -c "import json, sys; print(json.load(sys.stdin)$1)"; }
-api=127.0.0.1:8080
 join() { curl -s $api/join -H "Join-Code: $JOIN_CODE" --json "$1" | field '["token"]'; }
 dev=$(join '{"name": "dev", "password": "a long password"}')
 mina=$(join '{"name": "mina", "password": "another long one"}')
@@ -75,6 +70,12 @@ curl -s $api/episodes/$id/accept --oauth2-bearer $dev --json '{"cuts": [900, 160
 #  "comments":[{"id":"c1","slice":2,"x":40,"y":350}]}
 ```
 
+Stop the server when you've finished.
+
+```sh
+kill $server
+```
+
 Rows, slices and panels count from 0. A panel or a balloon has the whole strip's rows from `top` up
 to, and not including, `bottom`. A cut at a row runs just above it, so one at a balloon's `top` or
 `bottom` leaves it whole. A comment's `y` counts from the top of its slice: an old slice when it's
@@ -82,44 +83,60 @@ submitted, and a new one in the manifest. A crop copies `height` whole rows from
 old slice to `target_y` in the new one. A cut's `old_slice` and `old_y` locate the row just below
 it.
 
+## Running the server
+
+The server listens on `HOST` and `PORT`, which default to 127.0.0.1 and 8080. It saves to the folder
+`DATA`, which defaults to data/.
+
+Give `JOIN_CODE` to the platform's own developers and artists, who need it to sign up. It has 16 to
+200 printable ASCII characters, with no spaces, and with any other value, even an empty one, the
+server won't start. Changing it doesn't affect those who have joined. **With no `JOIN_CODE`, anyone
+can sign up, which is only for trying the server out.**
+
+Membership has these limits:
+
+- Guesses at the join code aren't limited, so it has to be random, like the one above.
+- A name may be an email address. As with any name, nothing checks that it's theirs.
+- Names that only look alike, such as `mina` and `ｍｉｎａ`, are different members.
+- A member can't be removed, or change their password.
+
 ## How cuts are chosen
 
-No slice is taller than `max_height`, and no cut crosses a balloon or rows that the artist has
-protected. If that's impossible, the episode is held. Otherwise the plan has a cut at every pin, and
-among such slicings it has, in this order:
+No slice is taller than `max_height`, and no cut crosses a balloon. Until an episode is accepted,
+its artist has three ways to steer the cuts:
 
-1. the least sum of the squares of the cuts' shortfalls from balloons' margins
+- She can *approve* a cut through a panel. That doesn't plan the episode again.
+- She can *pin* rows at which there has to be a cut, and the episode is planned again.
+- She can *protect* rows that no cut may cross, such as a face, and the episode is planned again.
+  Protected spans that touch or overlap become one, and are shown in rising order. A cut is still
+  allowed where two balloons touch, or where a balloon touches protected rows.
+
+If no slicing keeps those rules, the episode is *held*. Otherwise the service weighs these faults:
+
+- A balloon's outline or glow can reach past its measurements, so a batch's `limits` may have a
+  `balloon_margin` of 0 to 200 rows, which is 0 if it's left out. A cut's *shortfall* is that margin
+  less its distance from the nearest balloon's `top` or `bottom`. It's 0 outside the margins, and
+  for a pin. With a margin of 20 and a balloon at 1800–2000, a cut at 1785 has a shortfall of 5.
+- A slice is *tiny* if it's shorter than `min_height`.
+- A cut *awaits approval* if it's through a panel, and is neither approved nor pinned.
+- A *seam* is a row that's one panel's `bottom` and another's `top`, and isn't inside any panel. A
+  cut there leaves both panels whole, so it needs no approval and isn't in the review.
+
+It chooses the slicing that has, in this order:
+
+1. the least sum of the squares of its cuts' shortfalls
 2. the fewest cuts through panels
-3. the fewest tiny slices, which are those shorter than `min_height`
-4. the fewest rows by which the tiny slices fall short, in all
+3. the fewest tiny slices
+4. the fewest rows by which the tiny slices miss `min_height`, in all
 5. the fewest cuts that await approval
 6. the fewest cuts on seams
 7. the fewest slices
 
-A balloon's outline or glow can reach past its measurements, so a batch's `limits` may have a
-`balloon_margin`: a whole number of rows from 0 to 200, which is 0 if it's left out. With a margin
-of 20 and a balloon at 1800–2000, the service may cut at 1780 or 2020, and stays out of the rows
-between them, even if that cuts a panel or makes a tiny slice.
-
-A cut's *shortfall* is the margin less its distance in rows from the nearest balloon's `top` or
-`bottom`. It's 0 for a pin, and outside the margins.
-
-- An episode keeps its margin, which is used each time it's planned.
-- Panels and protected rows have no margin. A margin may run past either end of the strip.
-- The artist may pin a cut inside a margin. An approval alone doesn't keep one there.
-- A margin never holds an episode. If no slicing stays out of the margins, the cuts share what room
-  there is, so a balloon of 990 rows in a slice of 1,000 gets 5 on each side. Such a cut is only
-  reviewed if it's through a panel.
-
-When an artist sets her protected rows, spans that touch or overlap become one, and `protected`
-shows the joined spans in rising order. A cut is still allowed where two balloons touch, or where a
-balloon touches protected rows.
-
-A cut *awaits approval* if it's through a panel, and is neither approved nor pinned. Pinning and
-protecting plan the episode again, and approving doesn't.
-
-A *seam* is a row that's one panel's `bottom` and another's `top`, and isn't inside any panel. A cut
-there leaves both panels whole, so it needs no approval and isn't in the review.
+So a plan stays out of the margins even if that cuts a panel or makes a tiny slice. If it can't, its
+cuts share what room there is, and a balloon of 990 rows in a slice of 1,000 gets 5 on each side.
+Such a cut is only reviewed if it's through a panel. The artist may pin a cut inside a margin, but
+an approval alone doesn't keep one there. Panels and protected rows have no margin, and a margin may
+run past either end of the strip.
 
 | Status | Meaning |
 |-|-|
@@ -137,7 +154,7 @@ there leaves both panels whole, so it needs no approval and isn't in the review.
 | `POST /logout` | any member | Ends the session |
 | `POST /batches` | any member | Plans and saves a batch. The caller is its developer |
 | `GET /episodes` | any member | Lists those that they submitted or drew, oldest first. Narrow it by `?batch=` and `?status=`. For pages, use `?limit=` (100, or up to 200) and pass `next` as `?from=` |
-| `GET /episodes/:id` | developer, artist | Shows its status, its `limits` (always with `balloon_margin`), its `pinned` rows in rising order, and its `cuts` or `obstacles` |
+| `GET /episodes/:id` | developer, artist | Shows its status, its `limits` (always with `balloon_margin`), its `protected` spans, its `pinned` rows in rising order, and its `cuts` or `obstacles` |
 | `GET /episodes/:id/review` | developer, artist | Shows the cuts through panels, and those panels |
 | `POST /episodes/:id/approvals` | artist | Approves the `cuts` at these rows |
 | `PUT /episodes/:id/protected` | artist | Objects to cuts, by setting the rows that mustn't be cut, as in `{"spans": [{"top": 1700, "bottom": 1850}]}`. The episode is planned again |
@@ -157,104 +174,55 @@ A batch may have 100 episodes in 16 MiB, and its `max_height` is at least 100. A
 spans and pins. A hundred episodes of 100,000 rows take about half a second, and the largest batch
 about six.
 
-## What's proved, and what isn't
+## What's proved
 
-The proofs cover every input. They trust signing in and the store, and say nothing about running out
-of time or memory. Most are about the functions that the routes call. That a route passes on what was
-sent, saves the result and replies with it is only tested.
+`stet prove` checks these for every input. The proofs trust signing in and the store, and say
+nothing about running out of time or memory. Most are about the functions that the routes call, so a
+request that they allow may still be refused for a full account or a flood of steps.
 
-**Joining.** A member is only added for a request that has passed the check of the join code. That
-check passes if and only if the server has no code, or the header that it read is exactly the code.
-Reading `JOIN_CODE`, and that the header is `Join-Code`, are only tested.
+- **Joining.** A member is only added after the check of the join code, which passes if and only if
+  the server has no code, or the header that it read is exactly the code.
+- **Submitting.** Once a batch has been read and its `max_height` checked, it's saved if and only if
+  its episodes are all valid and their artists are found. Each is saved as it was sent, under the id
+  in the reply.
+- **Slicing.** Planning ends without a panic. The new slices cover every row exactly once, within
+  the height limit, with a cut at every pin and none inside a balloon or a protected span. An
+  episode is held if and only if there's no such slicing. Its obstacles are real, and none is left
+  out.
+- **The best plan.** No slicing that keeps those rules is better than a newly made plan, in the
+  order above. Apart from its pins, that plan only cuts inside a margin if every such slicing does.
+- **The review.** A review shows the status as the table defines it, and exactly the cuts through
+  panels, where they are, whether they're approved or pinned, and the panels that they cut.
+- **The artist's steps.** Until an episode is accepted, she can approve exactly its cuts through
+  panels, protect any of its rows, and pin any cut that crosses no balloon or protected span. Once
+  she sets her protected rows, no cut, pin or approval is left between two of them. Pinning never
+  holds or frees an episode, and a refused step changes nothing.
+- **Accepting.** An episode can be accepted if and only if it isn't held, none of its cuts awaits
+  approval, and the cuts that the developer gives, if any, are exactly its own.
+- **The manifest.** Every accepted episode has one, and no other does. Its crops rebuild the strip
+  row for row, and every comment keeps its id, its `x` and its exact row in the whole strip.
+- **Changes, on every route.** Only its developer adds, accepts or deletes an episode, and it starts
+  unreviewed. Only its artist changes its approvals, protected rows, pins and plan. Neither what was
+  submitted nor an accepted episode is ever edited.
+- **Privacy.** Looking up an episode by its id gives it to its developer and its artist. Anyone else
+  gets the same refusal as if it didn't exist.
 
-**Submitting.** Once its JSON has been read and `max_height` has been checked, a batch is planned if
-and only if all of its episodes are valid. A valid episode isn't too tall, has its panels and balloons
-on the strip and its comments in their slices, and repeats no comment's id.
+## What's only tested
 
-A planned batch is still refused if an artist's name isn't found, or the account is full. Otherwise
-each episode is saved under the id in the reply, with its batch and its developer, and with exactly
-the title, artist, limits, old slices, panels, balloons and comments that were sent. That every
-member is found by their name, even if it's an email address, is only tested.
+`stet test --scripts` tries these on examples and generated inputs. None of them is proved.
 
-**Planning.**
-
-- It always ends, without a panic, with the episode either sliced or held.
-- The new slices cover every row exactly once, and none is over the height limit.
-- No cut crosses a balloon or a protected span. If an earlier release saved two spans that touch, a
-  cut may run between them until the artist sets them again.
-- An episode is held if and only if every slicing within the limit would cross one of those. Its
-  obstacles are real, and none is left out.
-- Unless an episode is held, it has a cut at every pin.
-- No allowed slicing that has every pin is better than a newly made plan, in the order under "How
-  cuts are chosen", with the margin that the episode was submitted with.
-- In particular, no such slicing has a lower sum of squared shortfalls.
-- Apart from its pins, a newly made plan has no cut inside a balloon's margin, unless every allowed
-  slicing with those pins has one.
-
-**Reviewing.** A step that's allowed below may still be refused if the account is full, or if the
-member has sent a flood of steps.
-
-- An episode's status means what the table of statuses says, and its review shows that status. That
-  the other replies and the lists show it too is only tested.
-- A review shows exactly the cuts through panels, whether each is approved or pinned, where it is in
-  the old slices, and the panels they cut. An episode shows exactly its pins, in rising order.
-- Until an episode is accepted, its cuts through panels can be approved, and no others.
-- Until then, any rows on its strip can be protected. Exactly those rows are kept, as rising spans
-  that don't touch, so no cut runs between two of them. That removes the approvals and the pins
-  inside them, keeps the other pins, and never adds an approval or a pin.
-- Until then, a cut can be pinned anywhere inside the strip, except across a balloon or protected
-  rows. The new pins replace the old, and a refusal changes nothing. Pinning never changes the
-  approvals or the obstacles, and never holds or frees the episode.
-- An episode can be accepted if and only if it isn't held and each of its cuts through panels is
-  approved or pinned. An acceptance that gives cuts also needs them to be exactly the episode's, and
-  a refusal changes nothing.
-
-**The manifest.** Every accepted episode has one, and no other does.
-
-- The crops fill each new slice exactly once, stay inside their old slices, and put every row back
-  at its own place in the strip.
-- It has every comment, with its id, its `x` and its exact row in the whole strip.
-
-**Changes.** These are proved for every route, and are also checked at run time on every change.
-
-- Only its developer adds, accepts or deletes an episode, and it starts with no approvals or pins.
-- Only its artist changes its approvals, its protected rows, its pins and its plan.
-- Neither what was submitted nor an accepted episode is ever edited.
-
-**Privacy.** Looking up an episode by its id gives that very episode to its developer and its artist,
-and to nobody else. Anyone else gets the same refusal as if it didn't exist.
-
-It's only tested that each route for an episode uses that lookup, as its real caller, and that lists
-give nothing away. A route that went around the lookup could show someone else's episode and still
-pass the proofs.
-
-Only checked at run time: the quota and the ceiling on reviews, on every change.
-
-Only tested:
-
-- The HTTP side, including the limits on requests, and lists. A review's steps are compared with a
-  model.
-- That a malformed `JOIN_CODE` stops the start and leaves the data alone, that a refusal to join is
-  the same whether or not the name is taken, and that the code is never in a reply, the log or the
-  saved data. The compiler checks that only src/join_code.stet unwraps the operator's code.
-- Which of two equally good plans is chosen, that a new episode gets the same cuts as it did before
-  there were pins, and the order of a review's lists.
-- That with no margin, or a margin of 0, an episode with the same saved spans gets the same cuts as
-  it did before there were margins.
-- Which row a refusal to pin names, and that each pin counts toward the quota.
-- That batches and a review's steps are safe to repeat under an `Idempotency-Key`.
-- That a flood of review steps has to wait (test/flood.py), and a review of a whole large batch
-  doesn't.
-- That a stranger's 404 takes under twice as long for the largest episode as for a missing one.
-  Nothing checks timing more finely.
-- That an acceptance with a malformed body or an unknown field gets 400.
-- That acknowledged work survives crashes and disk faults, and that when an acceptance races with an
-  objection, with removing a pin that it needs, or with moving a cut that it gives, only one of them
-  succeeds.
-- That what earlier releases saved stays as it was: plans, approvals, pins, protected spans and
-  manifests (test/upgrade.py, on data that two of them wrote).
-- The largest inputs, on the built server (test/largest.py).
-
-As a check on the proof's own idea of "better", plans are also compared with every slicing of 14,400
-small strips, and with a plain search on 648 strips of up to 200,000 rows, at limits from 100 up.
-Many of those strips have approvals, pins or both, and half have a margin.
+- **The routes.** Each one reads what was sent, keeps to the limits on requests, saves its result,
+  and gives the right reply, list or error. A review's steps are compared with a plain model.
+- **Privacy.** Each route uses the proved lookup, as its real caller, and lists give nothing away. A
+  route that went around the lookup would still pass the proofs. A stranger's 404 takes under twice
+  as long for the largest episode as for a missing one, and nothing checks timing more finely.
+- **Members.** `JOIN_CODE` and the `Join-Code` header are read correctly, and the code is never in a
+  reply, the log or the saved data. Logging in and out works, and every member is found by name.
+- **The order of faults.** The proof's idea of "better" agrees with a separate model of this page's,
+  on 14,400 small strips and 648 large ones. Ties are broken as they were in earlier releases.
+- **Failures and races.** Acknowledged work survives crashes and disk faults, and a write is safe to
+  repeat under its key. If an acceptance races with a step that would stop it, only one succeeds.
+- **Size.** The largest inputs work. The quota and the limit on floods are checked as the server
+  runs.
+- **Upgrades.** Data that two earlier releases saved opens with its plans, reviews and manifests
+  unchanged. NOTES.md says how their protected spans can differ from today's.
