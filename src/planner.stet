@@ -29,10 +29,10 @@ pub fn Problem.of(strip: Strip, limits: Limits) -> Problem {
   Problem { height: strip.height(), limits, panels: strip.panels, balloons: strip.balloons }
 }
 
-pub fn Problem.is_on_strip(self) -> Bool {
-  @panels.all(span => span.bottom <= @height)
-    and @balloons.all(span => span.bottom <= @height)
-    and @protected.all(span => span.bottom <= @height)
+pub spec fn Problem.is_on_strip(self) -> Bool {
+  every span in @panels { span.bottom <= @height }
+    and every span in @balloons { span.bottom <= @height }
+    and every span in @protected { span.bottom <= @height }
     and @marks.are_within(@height)
 }
 
@@ -76,7 +76,7 @@ pub spec fn is_best(slices: Slicing, problem: Problem) -> Bool {
 }
 
 pub fn best_slicing(problem: Problem) -> Slicing {
-  require problem.is_on_strip()
+  proved require problem.is_on_strip()
   spec uncuttable = problem.balloons + problem.protected
   proved require every pin in problem.marks.pinned { not crosses_any(uncuttable, pin) }
   proved require has_room_to_cut(problem.height, uncuttable, problem.limits.max_height)
@@ -101,6 +101,7 @@ pub fn best_slicing(problem: Problem) -> Slicing {
       and edges.size >= 1
       and edges[0] == height
       and edges[edges.size - 1] == row
+    invariant every i in 1..edges.size { edges[i] < edges[i - 1] }
     invariant choices[row] is not none  // So the panic below is never reached.
     invariant every edge in edges { edge <= height and not rows.is_blocked[edge] }
     invariant every pin in problem.marks.pinned { pin < row or edges.has(pin) }

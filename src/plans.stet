@@ -8,7 +8,7 @@ import ./strip { Strip }
 pub type Plan = held(obstacles: List<Span>) | sliced(slices: Slicing, panel_cuts: Set<Row>)
 
 pub fn plan_for(problem: Problem) -> Plan {
-  require problem.is_on_strip()
+  proved require problem.is_on_strip()
   proved require every pin in problem.marks.pinned {
     not crosses_any(problem.balloons, pin) and not crosses_any(problem.protected, pin)
   }

@@ -11,6 +11,9 @@ type Rows {
 } where kinds.size == squared_shortfalls.size == is_blocked.size == is_pinned.size
 
 fn Rows.of(problem: Problem) -> Rows {
+  proved require problem.is_on_strip()
+  claim never panics
+
   Problem { height, limits, panels, balloons, marks, .. } = problem
   margin = limits.balloon_margin
   Rows {
