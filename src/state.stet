@@ -94,16 +94,16 @@ pub State is saved_state.Stored {
     tx.guard_rule("only its developer can accept an episode", may_accept)
     tx.guard_rule("an accepted episode never changes", is_final)
 
-    // Those are checked on every change, and this proves that no route could break one. Only the
-    // tests that break them on purpose skip it. It has to be here, and not in a helper, for the
-    // proof to see what each route has changed.
+    // Those are checked on every change, and these lines prove that no route could break one. Only
+    // the tests that break them on purpose skip that. In a helper, the proofs wouldn't see what
+    // each route changes, and as one line, the proof for a batch doesn't always go through.
     if not tx.skips_proof {
-      proved require may_add_or_remove,
-        is_unreviewed,
-        is_as_submitted,
-        may_review,
-        may_accept,
-        is_final
+      proved require may_add_or_remove
+      proved require is_unreviewed
+      proved require is_as_submitted
+      proved require may_review
+      proved require may_accept
+      proved require is_final
     }
 
     guard_quotas(before, after, edit tx)
