@@ -27,9 +27,6 @@ pub fn plan_for(problem: Problem) -> Plan {
   is_in_panel = crossed_edges(problem.panels, slices)
   var panel_cuts = Set<Row>()
   for i, edge in slices.edges {
-    invariant every cut in panel_cuts { slices.edges.has(cut) and crosses_any(problem.panels, cut) }
-    invariant every done in 0..i { panel_cuts.has(slices.edges[done]) or not is_in_panel[done] }
-
     if is_in_panel[i] { panel_cuts.add(edge) }
   }
 

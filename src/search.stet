@@ -109,12 +109,15 @@ inline fn Starts.best_choice(
 
   full = @full.cheapest_from(first_full_start)
   var tiny = @tiny.cheapest_from(first_tiny_start)
+
+  // Each window gave its cheapest start, and has dropped none that a later row will need.
   prove is_cheapest_start(full, _choices, first_full_start, last_full_start + 1, :full)
   prove is_cheapest_start(tiny, _choices, first_tiny_start, row, :tiny)
   prove @full.stands_for(_choices, first_full_start, last_full_start + 1, :full)
   prove @tiny.stands_for(_choices, first_tiny_start, row, :tiny)
   prove if full is some(start) { start.cost.is_within(2 * row - 1) }
   prove if tiny is some(start) { start.cost.is_within(2 * row - 1) }
+
   if edit tiny is some(choice) { choice.cost.missing_rows -= last_full_start }
 
   cheaper(full, tiny)
