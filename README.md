@@ -182,9 +182,9 @@ request that they allow may still be refused for a full account or a flood of st
 
 - **Joining.** A member is only added after the check of the join code, which passes if and only if
   the server has no code, or the header that it read is exactly the code.
-- **Submitting.** Once a batch has been read and its `max_height` checked, it's saved if and only if
-  its episodes are all valid and their artists are found. Each is saved as it was sent, under the id
-  in the reply.
+- **Submitting.** Once a batch has been read and its `max_height` checked, it's refused only if a
+  strip is too tall, something is off its strip or slice, a comment's id repeats, or an artist isn't
+  found. Otherwise each episode is saved as it was sent, under the id in the reply.
 - **Slicing.** Planning ends without a panic. The new slices cover every row exactly once, within
   the height limit, with a cut at every pin and none inside a balloon or a protected span. An
   episode is held if and only if there's no such slicing. Its obstacles are real, and none is left
